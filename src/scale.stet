@@ -1,0 +1,59 @@
+// At each scale the ground is ruled into cells, one for each character. The cells belong to the
+// ground and not to the screen, which is only a window onto them. That's why panning moves nothing.
+import ./geometry { Point }
+
+type Metres = Int where 1 <= it <= 5_000_000
+
+// The width of a cell at each level. A cell is twice as tall as it's wide, like a character.
+const cell_widths: [Metres; 33] = [
+  2, 3, 5, 8, 12,
+  20, 30, 50, 80, 120,
+  200, 300, 500, 800, 1_200,
+  2_000, 3_000, 5_000, 8_000, 12_000,
+  20_000, 30_000, 50_000, 80_000, 120_000,
+  200_000, 300_000, 500_000, 800_000, 1_200_000,
+  2_000_000, 3_000_000, 5_000_000,
+]
+
+pub const max_level = 32
+
+pub type Level = Int where 0 <= it <= max_level
+
+// Level 0 is the closest.
+pub data Scale { level: Level }
+
+// Columns count to the east, and rows to the south.
+pub data Cell { column: Int, row: Int }
+
+pub fn Scale.cell_width(self) -> Metres { cell_widths[@level] }
+
+pub fn Scale.cell_height(self) -> Int { 2 * @cell_width() }
+
+pub fn Scale.cell_of(self, point: Point) -> Cell {
+  Cell { column: point.x.floor_div(@cell_width()), row: (-point.y).floor_div(@cell_height()) }
+}
+
+// The cells that are on the screen.
+pub data Window { left: Int, top: Int, columns: Size, rows: Size }
+
+pub fn Window.around(center: Cell, columns: Size, rows: Size) -> Window {
+  Window { left: center.column - columns / 2, top: center.row - rows / 2, columns, rows }
+}
+
+// The first column past the window.
+pub fn Window.right(self) -> Int { @left + @columns }
+
+// The first row below the window.
+pub fn Window.bottom(self) -> Int { @top + @rows }
+
+pub fn Window.has(self, cell: Cell) -> Bool {
+  @left <= cell.column < @right() and @top <= cell.row < @bottom()
+}
+
+test "cells are the same size on both sides of zero" {
+  scale = Scale { level: 2 }
+  expect scale.cell_of(Point { x: 4, y: -9 }) == Cell { column: 0, row: 0 }
+  expect scale.cell_of(Point { x: -1, y: 1 }) == Cell { column: -1, row: -1 }
+  expect scale.cell_of(Point { x: -5, y: 10 }) == Cell { column: -1, row: -1 }
+  expect scale.cell_of(Point { x: -6, y: 11 }) == Cell { column: -2, row: -2 }
+}
