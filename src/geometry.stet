@@ -23,3 +23,27 @@ pub fn Bounds.nearest(self, x: Int, y: Int) -> Point {
 
   Point { x: x.clamp(@west, @east), y: y.clamp(@south, @north) }
 }
+
+// Returns the smallest bounds that hold all the points.
+pub fn Bounds.of_points(points: [Point]) -> Bounds {
+  require not points.is_empty()
+
+  var bounds = Bounds.of_point(points[0])
+  for point in points { bounds = bounds.joined(Bounds.of_point(point)) }
+  bounds
+}
+
+fn Bounds.of_point(point: Point) -> Bounds {
+  Bounds { west: point.x, south: point.y, east: point.x, north: point.y }
+}
+
+pub fn Bounds.joined(self, other: Bounds) -> Bounds {
+  Bounds {
+    west: min(@west, other.west),
+    south: min(@south, other.south),
+    east: max(@east, other.east),
+    north: max(@north, other.north),
+  }
+}
+
+pub fn Bounds.longer_side(self) -> Int { max(@east - @west, @north - @south) }

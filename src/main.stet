@@ -1,4 +1,4 @@
-// streetmap
+// streetmap FILE
 //
 // Shows a map on the terminal until the user quits.
 import cli
@@ -7,20 +7,23 @@ import screen_io { ScreenIo }
 import terminal
 import extra/term_ui as ui
 import ./app { App }
-import ./geometry { Bounds }
+import ./atlas { Atlas }
+import ./map_file
 import ./view
 
 // Shows a street map.
-data Options is cli.Cli {}
+data Options { file: cli.File }
+
+Options is cli.Cli { file as "FILE" }
 
 // How long the program has to finish after a signal such as SIGTERM.
 const time_to_stop = 5s
 
 // Takes over the terminal, runs the view until it ends, and then puts the terminal back.
-fn run_on_screen(bounds: Bounds) -> ui.Ending {
+fn run_on_screen(atlas: Frozen<Atlas>) -> ui.Ending {
   (ending, received) = terminal.full_screen(time_to_stop, screen => with ScreenIo = screen.io() {
     (columns, rows) = screen.size()
-    var app = App.new(bounds, columns, max(rows - view.bar_rows, 0))
+    var app = App.new(atlas, columns, max(rows - view.bar_rows, 0))
     options = ui.Options { uses_mouse: false, uses_alt: false }
     ui.run(edit app, options, (edit draft, edit provider) => with ui.View = edit provider {
       view.show(edit draft)
@@ -33,8 +36,12 @@ fn run_on_screen(bounds: Bounds) -> ui.Ending {
 }
 
 fn main() -> u8 {
-  _ = cli.read<Options>("streetmap") catch e { return cli.report(e) }
-  ending = run_on_screen(Bounds { west: 0, south: 0, east: 7_000, north: 3_000 }) catch e {
+  options = cli.read<Options>("streetmap") catch e { return cli.report(e) }
+  atlas = map_file.parse(io.read(options.file.path())) catch e {
+    return io.report(1, "streetmap: can't load the map: {e}")
+  }
+
+  ending = run_on_screen(Frozen.of(atlas)) catch e {
     return io.report(1, "streetmap: can't use the terminal: {e}")
   }
 

@@ -1,9 +1,16 @@
 // These tests run the real main on a fake terminal. Time is simulated, so waiting takes no time.
 import sockets { FakeSignals }
-import system { FakeEnv, FakeLog, FakeStdin, FakeStdout }
+import system { FakeDisk, FakeEnv, FakeLog, FakeStdin, FakeStdout }
 import unix { FakeTerminal }
 
-with Env = FakeEnv.new(),
+fn disk_with_map() -> FakeDisk {
+  var disk = FakeDisk.new()
+  disk.files["combe.map"] = copy "title: Combe Parish\nroad: 0,0 7000,3000\n".bytes
+  disk
+}
+
+with Env = FakeEnv { vars: Map(), arguments: ["combe.map"] },
+  Fs, Disk = disk_with_map(),
   Log = FakeLog.new(),
   Signals = FakeSignals.new(),
   Stdin = FakeStdin { input: [], stays_open: true },
@@ -16,7 +23,7 @@ test "q quits, and the terminal is put back" {
   Stdin.after(1s, "+")
   Stdin.after(2s, "q")
   expect main() == 0 and Terminal.mode is :normal
-  expect Stdout.out.contains("zoom")
+  expect Stdout.out.contains("Parish")
 }
 
 test "Ctrl-C isn't a success" {
@@ -35,4 +42,15 @@ test "the terminal is put back after SIGTERM" {
 test "it says so if there's no terminal" {
   Terminal.attached = false
   expect main() == 1 and Log.lines.any(line => line.contains("can't use the terminal"))
+}
+
+test "a mistake in the file is reported with its line, and nothing is drawn" {
+  Fs.files["combe.map"] = copy "peak: 1,1\nroad Mill Lane: 1,1\n".bytes
+  expect main() == 1 and Stdout.out.is_empty()
+  expect Log.lines == ["streetmap: can't load the map: line 2: each road needs at least two points"]
+}
+
+test "a missing file is reported" {
+  Env.arguments = ["other.map"]
+  expect main() == 1 and Log.lines.any(line => line.contains("no such file"))
 }

@@ -11,7 +11,8 @@ const pan_rows = 3
 
 // This runs again after every key or timer, so change the state only inside a handler.
 pub fn show(edit app: App) {
-  ui.label("{app.camera.center.x},{app.camera.center.y} at {app.camera.scale.cell_width()} m")
+  center = app.camera.center
+  ui.label("{app.atlas.title}  {center.x},{center.y} at {app.camera.scale.cell_width()} m")
   ui.with_size((columns, rows) => {
     ui.on_event(event => event is :key(key, mods) and press(edit app, key, mods, columns, rows))
   })

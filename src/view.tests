@@ -1,10 +1,10 @@
 // A Session runs the view with no terminal.
-import ./geometry { Bounds }
+import ./map_file
 
 // Returns the text on the screen after these keys are typed.
 fn screen_after(keys: Str) -> Text {
-  bounds = Bounds { west: 0, south: 0, east: 7_000, north: 3_000 }
-  var app = App.new(bounds, 80, 22), session = ui.Session.new((80, 24))
+  atlas = Frozen.of(map_file.parse("road: 0,0 7000,3000"))
+  var app = App.new(atlas, 80, 22), session = ui.Session.new((80, 24))
   session.send_keys(keys)
   frame = session.render((edit provider) => with ui.View = edit provider { show(edit app) })
   frame.text()
