@@ -50,6 +50,12 @@ pub fn Window.has(self, cell: Cell) -> Bool {
   @left <= cell.column < @right() and @top <= cell.row < @bottom()
 }
 
+// Numbers the window's cells row by row.
+pub fn Window.position(self, cell: Cell) -> Size? {
+  if not @has(cell) { return none }
+  (cell.row - @top) * @columns + cell.column - @left
+}
+
 test "cells are the same size on both sides of zero" {
   scale = Scale { level: 2 }
   expect scale.cell_of(Point { x: 4, y: -9 }) == Cell { column: 0, row: 0 }

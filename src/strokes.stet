@@ -1,0 +1,96 @@
+// Draws lines as box characters that join up.
+import ./scale { Cell, Window }
+
+// Lines on one layer join where they touch. A later layer bridges over an earlier one.
+pub type Layer = waterways | railways | roads
+
+pub table Pen | layer: Layer | weight: Weight | color: u8 {
+  stream      | :waterways   | 1              | 32
+  river       | :waterways   | 2              | 32
+  railway     | :railways    | 1              | 240
+  path        | :roads       | 1              | 130
+  street      | :roads       | 1              | 244
+  road        | :roads       | 1              | 236
+  highway     | :roads       | 2              | 172
+  motorway    | :roads       | 2              | 160
+}
+
+// 0 is no line, 1 a light one and 2 a heavy one.
+pub type Weight = Int where 0 <= it <= 2
+
+// What's drawn in a cell: an arm toward each neighbor that a line goes on to.
+pub data Stroke { pen: Pen, up: Weight = 0, right: Weight = 0, down: Weight = 0, left: Weight = 0 }
+
+// These are indexed by the arms' weights, as digits in the order up, right, down, left.
+const single_lines =
+  "·╴╸╷╮┑╻┒┓╶─╾╭┬┭┎┰┱╺╼━┍┮┯┏┲┳╵╯┙│┤┥╽┧┪╰┴┵├┼┽┟╁╅┕┶┷┝┾┿┢╆╈╹┚┛╿┦┩┃┨┫┖┸┹┞╀╃┠╂╉┗┺┻┡╄╇┣╊╋".char_list()
+
+const double_lines = "·═║╗══╔╦║╝║╣╚╩╠╬".char_list()
+
+pub fn Stroke.glyph(self) -> Char {
+  if @pen is :railway {
+    return double_lines[@up * 8 + @right * 4 + @down * 2 + @left]
+  }
+
+  glyph = single_lines[@up * 27 + @right * 9 + @down * 3 + @left]
+  match (@pen, glyph) {
+    (:path, '─') => '╌'
+    (:path, '│') => '╎'
+    else => glyph
+  }
+}
+
+type Arm = up | right | down | left
+
+// The strokes in a window. What a cell gets doesn't depend on where the window is.
+pub type Strokes { window: Window, cells: List<Stroke?> }
+
+pub fn Strokes.new(window: Window) -> Strokes {
+  Strokes { window, cells: List.filled(window.columns * window.rows, none) }
+}
+
+pub fn Strokes.at(self, cell: Cell) -> Stroke? { @cells[try @window.position(cell)] }
+
+// Draws a staircase between two cells. It only visits the part that's in the window, since a
+// segment may be millions of cells long.
+pub fn Strokes.add_segment(edit self, from: Cell, to: Cell, pen: Pen) {
+  (west, east) = if from.column <= to.column { (from, to) } else { (to, from) }
+  @touch(west, pen, none)
+  for column in max(west.column, @window.left)..min(east.column + 1, @window.right()) {
+    entry = Cell { column, row: row_entering(column, west, east) }
+    exit = Cell { column, row: row_entering(column + 1, west, east) }
+    if column > west.column { @touch(entry, pen, :left) }
+    if column < east.column { @touch(exit, pen, :right) }
+
+    (top, bottom) = (min(entry.row, exit.row), max(entry.row, exit.row))
+    for row in max(top, @window.top)..min(bottom + 1, @window.bottom()) {
+      if row > top { @touch(Cell { column, row }, pen, :up) }
+      if row < bottom { @touch(Cell { column, row }, pen, :down) }
+    }
+  }
+}
+
+// Returns the row in which a segment crosses the west side of a column.
+fn row_entering(column: Int, west: Cell, east: Cell) -> Int {
+  if column <= west.column { return west.row }
+  if column > east.column { return east.row }
+  (run, rise) = (east.column - west.column, east.row - west.row)
+  west.row + (rise * (2 * (column - west.column) - 1) + run).floor_div(2 * run)
+}
+
+fn Strokes.touch(edit self, cell: Cell, pen: Pen, arm: Arm?) {
+  position = @window.position(cell) else return
+  var stroke = @cells[position] else Stroke { pen }
+  if Int(stroke.pen.layer) > Int(pen.layer) { return }
+  if stroke.pen.layer != pen.layer { stroke = Stroke { pen } }
+  if Int(pen) > Int(stroke.pen) { stroke.pen = pen }
+  match arm {
+    some(:up) => stroke.up = max(stroke.up, pen.weight)
+    some(:right) => stroke.right = max(stroke.right, pen.weight)
+    some(:down) => stroke.down = max(stroke.down, pen.weight)
+    some(:left) => stroke.left = max(stroke.left, pen.weight)
+    none => {}
+  }
+
+  @cells[position] = stroke
+}
