@@ -1,6 +1,7 @@
 // A whole map, which doesn't change once it's loaded.
 import ./geometry { Bounds, Point }
 import ./kinds { Kind }
+import ./scale { Scale }
 
 pub type Feature {
   pub readonly kind: Kind,
@@ -23,13 +24,23 @@ pub type Atlas {
   // The most important come first: by kind, then the longer, and then as they were given.
   pub readonly features: List<Feature>,
   pub readonly bounds: Bounds,
+  // The widest cell at which any of its kinds would be drawn.
+  drawn_to: Int,
 }
 
 pub fn Atlas.new(title: Str, take features: List<Feature>) -> Atlas {
   require not features.is_empty()
 
-  var bounds = features[0].bounds
-  for feature in features { bounds = bounds.joined(feature.bounds) }
+  var bounds = features[0].bounds, drawn_to = 0
+  for feature in features {
+    bounds = bounds.joined(feature.bounds)
+    drawn_to = max(drawn_to, feature.kind.drawn_to)
+  }
+
   features.sort_by(feature => (feature.kind.rank(), -feature.bounds.longer_side()))
-  Atlas { title, features, bounds }
+  Atlas { title, features, bounds, drawn_to }
 }
+
+// Returns the cell width to compare with a kind's `drawn_to` and `named_to`. It stops growing
+// before the last kinds drop away, so that a map of nothing but streets never goes blank.
+pub fn Atlas.detail(self, scale: Scale) -> Int { min(scale.cell_width(), @drawn_to) }

@@ -4,15 +4,15 @@ import ./geometry { Point }
 import ./scale { Cell, Scale, Window }
 
 // Textures tell the covers apart on a terminal with no colors.
-pub table Cover | color: u8 | texture: Str | texture_color: u8 {
-  off_map       | 250       | " "          | 250
-  land          | 230       | " "          | 230
-  water         | 153       | "~"          | 75
-  wood          | 151       | "♣"          | 71
-  marsh         | 195       | "⁖"          | 73
-  park          | 157       | ","          | 71
-  urban         | 224       | " "          | 224
-  field         | 229       | "'"          | 179
+pub table Cover | color: u8 | texture: Char | texture_color: u8 {
+  off_map       | 250       | ' '           | 250
+  land          | 230       | ' '           | 230
+  water         | 153       | '~'           | 75
+  wood          | 151       | '♣'           | 71
+  marsh         | 195       | '⁖'           | 73
+  park          | 157       | ','           | 71
+  urban         | 224       | ' '           | 224
+  field         | 229       | '"'           | 179
 }
 
 // What covers the cells in a window. What a cell gets doesn't depend on where the window is.

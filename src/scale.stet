@@ -1,6 +1,6 @@
 // At each scale the ground is ruled into cells, one for each character. The cells belong to the
 // ground and not to the screen, which is only a window onto them. That's why panning moves nothing.
-import ./geometry { Point }
+import ./geometry { Bounds, Point }
 
 type Metres = Int where 1 <= it <= 5_000_000
 
@@ -33,7 +33,18 @@ pub fn Scale.cell_of(self, point: Point) -> Cell {
   Cell { column: point.x.floor_div(@cell_width()), row: (-point.y).floor_div(@cell_height()) }
 }
 
-// The cells that are on the screen.
+pub fn Scale.cells_of(self, bounds: Bounds) -> Window {
+  first = @cell_of(Point { x: bounds.west, y: bounds.north })
+  last = @cell_of(Point { x: bounds.east, y: bounds.south })
+  Window {
+    left: first.column,
+    top: first.row,
+    columns: last.column - first.column + 1,
+    rows: last.row - first.row + 1,
+  }
+}
+
+// A rectangle of cells, such as those that are on the screen.
 pub data Window { left: Int, top: Int, columns: Size, rows: Size }
 
 pub fn Window.around(center: Cell, columns: Size, rows: Size) -> Window {
@@ -48,6 +59,13 @@ pub fn Window.bottom(self) -> Int { @top + @rows }
 
 pub fn Window.has(self, cell: Cell) -> Bool {
   @left <= cell.column < @right() and @top <= cell.row < @bottom()
+}
+
+pub fn Window.overlaps(self, other: Window) -> Bool {
+  @left < other.right()
+    and other.left < @right()
+    and @top < other.bottom()
+    and other.top < @bottom()
 }
 
 // Numbers the window's cells row by row.

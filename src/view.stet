@@ -2,6 +2,7 @@
 import extra/term_ui as ui
 import extra/tui { Key, Mods }
 import ./app { App }
+import ./paint
 
 // The lines above and below the map.
 pub const bar_rows = 2
@@ -14,6 +15,11 @@ pub fn show(edit app: App) {
   center = app.camera.center
   ui.label("{app.atlas.title}  {center.x},{center.y} at {app.camera.scale.cell_width()} m")
   ui.with_size((columns, rows) => {
+    ui.canvas((edit frame) => {
+      window = app.camera.window(frame.columns, frame.rows)
+      paint.map(edit frame, app.atlas.value, app.sheet.value, window)
+    })
+
     ui.on_event(event => event is :key(key, mods) and press(edit app, key, mods, columns, rows))
   })
 

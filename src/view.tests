@@ -20,3 +20,5 @@ test "+ and - zoom, and 0 goes back to the whole map" {
   expect screen_after("++-").contains("at 80 m")
   expect screen_after("+++hj0") == screen_after("")
 }
+
+test "the map is drawn" { expect screen_after("").contains("╭───╯") }
