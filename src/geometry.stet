@@ -8,6 +8,10 @@ pub type Coordinate = Int where -max_coordinate <= it <= max_coordinate
 // x grows to the east, and y to the north.
 pub data Point { x: Coordinate, y: Coordinate }
 
+pub fn Point.squared_distance(self, other: Point) -> Int {
+  (other.x - @x) * (other.x - @x) + (other.y - @y) * (other.y - @y)
+}
+
 pub data Bounds { west: Coordinate, south: Coordinate, east: Coordinate, north: Coordinate }
   where west <= east and south <= north
 

@@ -1,4 +1,4 @@
-// streetmap FILE
+// streetmap [FILE | --seed N]
 //
 // Shows a map on the terminal until the user quits.
 import cli
@@ -8,11 +8,15 @@ import terminal
 import extra/term_ui as ui
 import ./app { App }
 import ./atlas { Atlas }
+import ./county/county
 import ./map_file
 import ./view
 
-// Shows a street map.
-data Options { file: cli.File }
+// Shows the street map in FILE, or a made-up county.
+data Options {
+  file: cli.File?,
+  seed: Int?,  // which county to make up
+} where file is none or seed is none, "give a FILE or --seed, not both"
 
 Options is cli.Cli { file as "FILE" }
 
@@ -35,11 +39,14 @@ fn run_on_screen(atlas: Frozen<Atlas>) -> ui.Ending {
   ending
 }
 
+fn load(options: Options) -> Atlas {
+  file = options.file else return county.make_up(options.seed else 1)
+  map_file.parse(io.read(file.path()))
+}
+
 fn main() -> u8 {
   options = cli.read<Options>("streetmap") catch e { return cli.report(e) }
-  atlas = map_file.parse(io.read(options.file.path())) catch e {
-    return io.report(1, "streetmap: can't load the map: {e}")
-  }
+  atlas = load(options) catch e { return io.report(1, "streetmap: can't load the map: {e}") }
 
   ending = run_on_screen(Frozen.of(atlas)) catch e {
     return io.report(1, "streetmap: can't use the terminal: {e}")

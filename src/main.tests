@@ -54,3 +54,15 @@ test "a missing file is reported" {
   Env.arguments = ["other.map"]
   expect main() == 1 and Log.lines.any(line => line.contains("no such file"))
 }
+
+test "with no file, it makes up a county" {
+  run_as_written()
+  Env.arguments = ["--seed", "5"]
+  Stdin.after(1s, "q")
+  expect main() == 0 and Stdout.out.contains(county.make_up(5).title.cut(' ').0)
+}
+
+test "a file and a seed can't both be given" {
+  Env.arguments = ["combe.map", "--seed", "5"]
+  expect main() == 2
+}
