@@ -12,6 +12,18 @@ const endings = """
   stead stow thorpe ton well wick worth
   """
 
+const street_words = """
+  Abbey Albert Bakers Bell Bridge Castle Chapel Cherry Church Coopers Cross Duke Forge Garden George
+  Glebe Grove Hill Holly King Lime Manor Market Meadow Mill New Orchard Park Priory Queen Rope Rose
+  School Silver Spring Tanners Union Vicarage Victoria Water Weavers Well Willow
+  """
+
+// A larger settlement has more of these.
+pub const landmarks: List<Text> = [
+  "Church", "Inn", "School", "Post Office", "Library", "Fire Station", "Clinic", "Museum",
+  "Waterworks", "Market Hall", "Hospital",
+]
+
 // Picks one of the words, which are separated by spaces.
 pub fn pick(edit rng: Rng, words: Str) -> Text {
   choices = words.words().list()
@@ -21,3 +33,7 @@ pub fn pick(edit rng: Rng, words: Str) -> Text {
 pub fn short_name(edit rng: Rng) -> Text { pick(edit rng, starts) }
 
 pub fn place_name(edit rng: Rng) -> Text { "{pick(edit rng, starts)}{pick(edit rng, endings)}" }
+
+pub fn street_name(edit rng: Rng) -> Text {
+  "{pick(edit rng, street_words)} {pick(edit rng, "Street Lane Row Walk Avenue")}"
+}
