@@ -5,7 +5,7 @@ import ./scale { Cell, Scale, Window }
 
 // Textures tell the covers apart on a terminal with no colors.
 pub table Cover | color: u8 | texture: Char | texture_color: u8 {
-  off_map       | 250       | ' '           | 250
+  off_map       | 254       | ' '           | 254
   land          | 230       | ' '           | 230
   water         | 153       | '~'           | 75
   wood          | 151       | '♣'           | 71
@@ -18,18 +18,8 @@ pub table Cover | color: u8 | texture: Char | texture_color: u8 {
 // What covers the cells in a window. What a cell gets doesn't depend on where the window is.
 pub type Ground { window: Window, scale: Scale, halves: List<Cover> }
 
-// `paper` is the cells that the map has, which start as bare land.
-pub fn Ground.new(window: Window, scale: Scale, paper: Window) -> Ground {
-  var halves = List<Cover>()
-  for half_row in 2 * window.top..2 * window.bottom() {
-    for column in window.left..window.right() {
-      halves.push(
-        if paper.has(Cell { column, row: half_row.floor_div(2) }) { :land } else { :off_map }
-      )
-    }
-  }
-
-  Ground { window, scale, halves }
+pub fn Ground.new(window: Window, scale: Scale) -> Ground {
+  Ground { window, scale, halves: List.filled(2 * window.columns * window.rows, Cover.off_map) }
 }
 
 // Returns the covers of a cell's upper and lower halves.

@@ -3,7 +3,7 @@ type Near = Int where -20 <= it <= 20
 const closest = Scale { level: 0 }
 
 fn filled(window: Window, scale: Scale, corners: [(Int, Int)]) -> Ground {
-  var ground = Ground.new(window, scale, window)
+  var ground = Ground.new(window, scale)
   ground.fill(corners.map(((x, y)) => Point { x, y }), :water)
   ground
 }
@@ -26,14 +26,7 @@ test "half of a cell can be filled" {
   window = Window { left: 0, top: 0, columns: 3, rows: 1 }
   ground = filled(window, closest, [(0, 0), (4, 0), (4, -2), (2, -2), (2, -4), (0, -4)])
   expect List.filled_by(3, column => ground.at(Cell { column, row: 0 }))
-    == [(:water, :water), (:water, :land), (:land, :land)]
-}
-
-test "the paper ends where the map does" {
-  window = Window { left: -1, top: -1, columns: 2, rows: 2 }
-  ground = Ground.new(window, closest, Window { left: -1, top: -1, columns: 2, rows: 1 })
-  expect ground.at(Cell { column: 0, row: -1 }) == (:land, :land)
-  expect ground.at(Cell { column: 0, row: 0 }) == (:off_map, :off_map)
+    == [(:water, :water), (:water, :off_map), (:off_map, :off_map)]
 }
 
 test "an area as large as the grid is filled at every scale" {

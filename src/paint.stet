@@ -20,7 +20,8 @@ pub fn map(edit frame: Frame, atlas: Atlas, sheet: Sheet, window: Window) {
 }
 
 fn filled_ground(atlas: Atlas, sheet: Sheet, window: Window) -> Ground {
-  var ground = Ground.new(window, sheet.scale, sheet.scale.cells_of(atlas.bounds))
+  var ground = Ground.new(window, sheet.scale)
+  ground.fill(atlas.bounds.corners(), :land)
   for area in sheet.areas {
     feature = atlas.features[area.id]
     if not window.overlaps(sheet.scale.cells_of(feature.bounds)) { continue }

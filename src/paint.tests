@@ -16,7 +16,7 @@ test "every kind has a look of its own form" {
 test "zooming out straightens a road and drops a street" {
   text = "highway: 0,-90 100,-90 100,-122 140,-122 140,-90 240,-90\nstreet: 140,-122 140,-160"
   expect whole_map(text, 20) == ["╺━━━━┓ ┏━━━━╸", "     ┗━┩     ", "       ╵     "]
-  expect whole_map(text, 50) == ["╺━━━╸", "     "]
+  expect whole_map(text, 50) == ["╺━━━╸", "▀▀▀▀▀"]  // The paper ends halfway down.
 }
 
 test "a map of nothing but streets doesn't go blank" {
@@ -27,4 +27,15 @@ test "an island is painted over its lake, whichever is given first" {
   (lake, island) = ("water: 0,0 24,0 24,-12 0,-12", "island: 10,-2 16,-2 16,-8 10,-8")
   expect whole_map(each("{lake}\n{island}", "{island}\n{lake}"), 2)
     == ["~    ▀▀▀     ", "   ~     ~   ", "~     ~      ", "             "]
+}
+
+test "the paper ends where the map does, so no land shows past a sea at its edge" {
+  atlas = atlas_of("water: 0,0 40,0 40,-40 0,-40\npeak: 0,40")
+  ground = filled_ground(
+    atlas,
+    Sheet.new(atlas, scale_of(20)),
+    Window.around(Cell { column: 0, row: 0 }, 5, 5),
+  )
+  expect List.filled_by(4, row => ground.at(Cell { column: 0, row: row - 2 }).0)
+    == [:off_map, :land, :water, :off_map]
 }

@@ -12,6 +12,7 @@ pub fn make_up(seed: Int) -> Atlas {
   nature.add_rivers(edit county)
 
   towns = settlements.add_towns(edit county)
+  settlements.add_highways(edit county, towns)
   settlements.add_motorway(edit county, towns[0])
   settlements.add_railway(edit county, towns)
   settlements.add_small_places(edit county, :village, 22, 3_000)

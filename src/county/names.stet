@@ -20,8 +20,8 @@ const street_words = """
 
 // A larger settlement has more of these.
 pub const landmarks: List<Text> = [
-  "Church", "Inn", "School", "Post Office", "Library", "Fire Station", "Clinic", "Museum",
-  "Waterworks", "Market Hall", "Hospital",
+  "Church", "Inn", "School", "Post Office", "Library", "Fire Station", "Clinic", "Hospital",
+  "Museum",
 ]
 
 // Picks one of the words, which are separated by spaces.

@@ -1,4 +1,4 @@
-// The made-up county's towns and villages, and the roads between them. Each new road ends at a
+// The made-up county's towns and villages, and the roads between them. Each lesser road ends at a
 // point of an earlier one, so they're all connected.
 import /src/geometry { Point }
 import /src/kinds { Kind }
@@ -8,38 +8,52 @@ import ./names
 // `blocks` is how many blocks of streets there are from the center to the edge.
 pub data Settlement { kind: Kind, name: Text, center: Point, blocks: Int }
 
-const block = 150
+const block = 180
 
 const through_roads: [Kind; 2] = [:highway, :road]
 const places: [Kind; 4] = [:city, :town, :village, :hamlet]
 
 // Returns the city first, and then the towns.
 pub fn add_towns(edit county: Draft) -> List<Settlement> {
-  center = Point { x: county.rng.between(14_000, 21_000), y: county.rng.between(9_000, 12_000) }
-  var towns: List<Settlement> = [settle(edit county, :city, center, 11)]
+  center = Point { x: county.rng.between(14_000, 21_000), y: county.rng.between(8_500, 10_500) }
+  var towns: List<Settlement> = [settle(edit county, :city, center, 9)]
   for number in 0..6 {
     spot = county.spot_where(1_800, (so_far, spot) => so_far.is_clear_of(places, spot, 6_500))
       else continue
-    neighbors = towns.sorted_by(town => town.center.squared_distance(spot))
-    for at, neighbor in neighbors.first_items(1 + number % 2) {
-      course = county.winding(neighbor.center, spot, 0.06)
-      county.add(:highway, "A{30 + 2 * number + at}", course)
-    }
-
-    towns.push(settle(edit county, :town, spot, 5 + number % 3))
+    towns.push(settle(edit county, :town, spot, 4 + number % 3))
   }
 
   towns
 }
 
+// Two towns have a highway unless a third is nearer to both of them. That always connects them all.
+pub fn add_highways(edit county: Draft, towns: [Settlement]) {
+  var number = 30
+  for at, from in towns {
+    for to in towns[at + 1..] {
+      apart = from.center.squared_distance(to.center)
+      has_town_between = towns.any(other => {
+        max(other.center.squared_distance(from.center), other.center.squared_distance(to.center))
+          < apart
+      })
+
+      if has_town_between { continue }
+      number += county.rng.between(1, 9)
+      county.add(:highway, "A{number}", county.winding(from.center, to.center, 0.07))
+    }
+  }
+}
+
 // The motorway passes north of the city, and has one exit.
 pub fn add_motorway(edit county: Draft, city: Settlement) {
-  exit = moved(city.center, 800.0, 3_200.0)
-  from = Point { x: bounds.west, y: county.rng.between(11_000, 16_000) }
-  to = Point { x: bounds.east, y: county.rng.between(11_000, 16_000) }
+  exit = moved(city.center, 800.0, 5_500.0)
+  from = Point { x: bounds.west, y: county.rng.between(14_000, 18_500) }
+  to = Point { x: bounds.east, y: county.rng.between(14_000, 18_500) }
   course = county.winding(from, exit, 0.03) + county.winding(exit, to, 0.03)[1..]
   county.add(:motorway, "M{county.rng.between(2, 9)}", course)
-  county.add(:highway, "{city.name} Spur", county.winding(exit, city.center, 0.05))
+
+  turning = county.nearest([:highway], exit) else city.center
+  county.add(:highway, "{city.name} Spur", county.winding(exit, turning, 0.05))
 }
 
 // The railway calls at the city, and at the nearest town on each side of it.
@@ -102,7 +116,7 @@ fn settle(edit county: Draft, kind: Kind, center: Point, blocks: Int) -> Settlem
   place = Settlement { kind, name: county.new_name(), center, blocks }
   county.add(kind, place.name, [center])
   if blocks > 0 {
-    county.add(:urban, "", county.blob(center, (blocks + 1) * block))
+    county.add(:urban, "", county.blob(center, blocks * block + 100))
     add_streets(edit county, place)
     add_landmarks(edit county, place)
   } else {
