@@ -1,4 +1,5 @@
 // A whole map, which doesn't change once it's loaded.
+import ./course { Course }
 import ./geometry { Bounds, Point }
 import ./kinds { Kind }
 import ./scale { Scale }
@@ -8,12 +9,21 @@ pub type Feature {
   pub readonly name: Text,  // This is empty if it has none.
   pub readonly points: List<Point>,
   pub readonly bounds: Bounds,
+  // The one point that stands for it: halfway along a line, or well inside an area.
+  pub readonly anchor: Point,
 }
 
 pub fn Feature.new(kind: Kind, name: Str, take points: List<Point>) -> Feature {
   require points.size >= kind.form.min_points
 
-  Feature { kind, name, bounds: Bounds.of_points(points), points }
+  bounds = Bounds.of_points(points)
+  anchor = match kind.form {
+    :point => points[0]
+    :line => Course.new(points).middle()
+    :area => course.inside(points, bounds)
+  }
+
+  Feature { kind, name, points, bounds, anchor }
 }
 
 // A feature's position in `Atlas.features`.

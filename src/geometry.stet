@@ -12,6 +12,27 @@ pub fn Point.squared_distance(self, other: Point) -> Int {
   (other.x - @x) * (other.x - @x) + (other.y - @y) * (other.y - @y)
 }
 
+spec fn square(n: Int) -> Int { n * n }
+
+// Returns the straight-line distance.
+pub fn Point.distance(self, other: Point) -> Int {
+  // It's less than half a metre from the exact answer. Both sides are doubled and squared.
+  claim result >= 0
+  claim square(2 * (other.x - @x)) + square(2 * (other.y - @y)) < square(2 * result + 1)
+  claim if result > 0 {
+    square(2 * (other.x - @x)) + square(2 * (other.y - @y)) >= square(2 * result - 1)
+  }
+
+  ((4 * @squared_distance(other)).isqrt() + 1) / 2
+}
+
+// Returns the point that's `part / whole` of the way to `other`.
+pub fn Point.toward(self, other: Point, part: Int, whole: Int) -> Point {
+  require 0 <= part <= whole and whole > 0
+
+  Point { x: @x + (other.x - @x) * part / whole, y: @y + (other.y - @y) * part / whole }
+}
+
 pub data Bounds { west: Coordinate, south: Coordinate, east: Coordinate, north: Coordinate }
   where west <= east and south <= north
 
