@@ -1,4 +1,6 @@
 // A whole map, which doesn't change once it's loaded.
+import unicode
+import extra/tui
 import ./course { Course }
 import ./geometry { Bounds, Point }
 import ./kinds { Kind }
@@ -6,7 +8,8 @@ import ./scale { Scale }
 
 pub type Feature {
   pub readonly kind: Kind,
-  pub readonly name: Text,  // This is empty if it has none.
+  pub readonly name: Text,        // This is empty if it has none.
+  pub readonly name_width: Size,  // in columns
   pub readonly points: List<Point>,
   pub readonly bounds: Bounds,
   // The one point that stands for it: halfway along a line, or well inside an area.
@@ -23,7 +26,9 @@ pub fn Feature.new(kind: Kind, name: Str, take points: List<Point>) -> Feature {
     :area => course.inside(points, bounds)
   }
 
-  Feature { kind, name, points, bounds, anchor }
+  // A name is painted a character at a time, so it's measured that way too.
+  name_width = unicode.graphemes(name).map(character => tui.display_width(character)).sum()
+  Feature { kind, name, name_width, points, bounds, anchor }
 }
 
 // A feature's position in `Atlas.features`.
@@ -54,3 +59,7 @@ pub fn Atlas.new(title: Str, take features: List<Feature>) -> Atlas {
 // Returns the cell width to compare with a kind's `drawn_to` and `named_to`. It stops growing
 // before the last kinds drop away, so that a map of nothing but streets never goes blank.
 pub fn Atlas.detail(self, scale: Scale) -> Int { min(scale.cell_width(), @drawn_to) }
+
+pub fn Atlas.draws(self, feature: Feature, scale: Scale) -> Bool {
+  @detail(scale) <= feature.kind.drawn_to
+}

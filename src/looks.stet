@@ -1,4 +1,5 @@
 // How each kind of feature is drawn. Colors are from the terminal's palette of 256.
+import extra/tui { Style }
 import ./ground { Cover }
 import ./kinds { Kind }
 import ./strokes { Pen }
@@ -28,4 +29,18 @@ pub table look(kind: Kind) -> Look {
   :park     => :area(:park)
   :urban    => :area(:urban)
   :field    => :area(:field)
+}
+
+// The style of a feature's name and symbol, apart from the background.
+pub table lettering(kind: Kind) -> Style {
+  :city or :town                        => Style { color: :numbered(16), bold: true }
+  :village                              => Style { color: :numbered(16) }
+  :hamlet or :island or :urban          => Style { color: :numbered(238), italic: true }
+  :station or :landmark                 => Style { color: :numbered(55) }
+  :peak or :path or :field              => Style { color: :numbered(94) }
+  :motorway                             => Style { color: :numbered(124), bold: true }
+  :highway                              => Style { color: :numbered(130), bold: true }
+  :road or :street or :railway          => Style { color: :numbered(238) }
+  :water or :river or :stream or :marsh => Style { color: :numbered(25), italic: true }
+  :wood or :park                        => Style { color: :numbered(22), italic: true }
 }

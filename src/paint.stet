@@ -1,7 +1,9 @@
 // Paints the part of a sheet that's in a window.
+import unicode
 import extra/tui { Frame, Style }
-import ./atlas { Atlas }
+import ./atlas { Atlas, Feature }
 import ./ground { Ground }
+import ./labels { Label }
 import ./looks
 import ./scale { Cell, Window }
 import ./sheet { Sheet }
@@ -15,6 +17,10 @@ pub fn map(edit frame: Frame, atlas: Atlas, sheet: Sheet, window: Window) {
     for column in window.left..window.right() {
       (glyph, style) = cell_look(Cell { column, row }, ground, strokes)
       frame.put(column - window.left, row - window.top, "{glyph}", style)
+    }
+
+    for label in sheet.labels.between(row, window.left, window.right()) {
+      put_label(edit frame, label, atlas.features[label.id], ground, window)
     }
   }
 }
@@ -54,6 +60,30 @@ fn cell_look(cell: Cell, ground: Ground, strokes: Strokes) -> (Char, Style) {
   } else {
     (if has_texture(cell) { lower.texture } else { ' ' }, colored(lower.texture_color, lower.color))
   }
+}
+
+// Each character keeps the color of the ground behind it.
+fn put_label(edit frame: Frame, label: Label, feature: Feature, ground: Ground, window: Window) {
+  var column = label.start
+  for character in unicode.graphemes(label_text(label, feature)) {
+    cell = Cell { column, row: label.row }
+    if window.has(cell) {
+      style = Style {
+        ..looks.lettering(feature.kind),
+        background: :numbered(ground.at(cell).1.color),
+      }
+
+      frame.put(column - window.left, label.row - window.top, character, style)
+    }
+
+    column += tui.display_width(character)
+  }
+}
+
+fn label_text(label: Label, feature: Feature) -> Text {
+  if label.part is :name { return feature.name }
+  :symbol(symbol) = looks.look(feature.kind) else panic("only a point has a symbol")
+  "{symbol}"
 }
 
 fn has_texture(cell: Cell) -> Bool { (cell.column + 3 * cell.row) % 6 == 0 }

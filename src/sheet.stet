@@ -1,7 +1,9 @@
-// The whole map at one scale: which features are shown, and in what shape. It's made without
-// knowing where the screen is, so panning can't change it.
+// The whole map at one scale: which features are shown, in what shape, and where their names go.
+// It's made without knowing where the screen is, so panning can't change it.
 import ./atlas { Atlas, Feature, FeatureId }
 import ./geometry { Point }
+import ./labels { Labels }
+import ./naming
 import ./scale { Scale }
 import ./simplify
 
@@ -13,6 +15,7 @@ pub type Sheet {
   // The largest come first, so that an island is painted over its lake.
   pub readonly areas: List<Shape>,
   pub readonly lines: List<Shape>,
+  pub readonly labels: Labels,
 }
 
 // Bends that are smaller than this many cell widths are dropped.
@@ -20,10 +23,9 @@ const tolerance_in_cells = 0.75
 
 pub fn Sheet.new(atlas: Atlas, scale: Scale) -> Sheet {
   tolerance = tolerance_in_cells * F64(scale.cell_width())
-  detail = atlas.detail(scale)
   var line_ids = List<FeatureId>(), areas = List<Shape>()
   for id, feature in atlas.features {
-    if detail > feature.kind.drawn_to { continue }
+    if not atlas.draws(feature, scale) { continue }
     match feature.kind.form {
       :point => {}
       :line => line_ids.push(id)
@@ -32,7 +34,8 @@ pub fn Sheet.new(atlas: Atlas, scale: Scale) -> Sheet {
   }
 
   areas.sort_by(area => -atlas.features[area.id].bounds.area())
-  Sheet { scale, areas, lines: simplified_lines(atlas.features, line_ids, tolerance) }
+  lines = simplified_lines(atlas.features, line_ids, tolerance)
+  Sheet { scale, areas, lines, labels: naming.lay_out(atlas, scale, lines) }
 }
 
 fn simplified_lines(features: [Feature], ids: [FeatureId], tolerance: F64) -> List<Shape> {

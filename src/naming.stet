@@ -1,0 +1,145 @@
+// Decides where each name goes. The most important feature chooses first, and a name that finds no
+// room is left out.
+import ./atlas { Atlas, Feature, FeatureId }
+import ./course { Course }
+import ./labels { Label, Labels }
+import ./scale { Cell, Scale }
+import ./sheet { Shape }
+
+// Lays out the names for the whole map at one scale. `lines` are the lines that are drawn, in the
+// atlas's order.
+pub fn lay_out(atlas: Atlas, scale: Scale, lines: [Shape]) -> Labels {
+  var labels = Labels.new()
+  site = Site.new(atlas, scale, lines)
+  var next_line = 0
+  for id, feature in atlas.features {
+    if not atlas.draws(feature, scale) { continue }
+    is_named = feature.name_width > 0 and atlas.detail(scale) <= feature.kind.named_to
+    match feature.kind.form {
+      :point => site.name_place(edit labels, id, feature)
+      :area => if is_named { site.name_area(edit labels, id, feature) }
+      :line => {
+        if is_named { site.name_line(edit labels, lines[next_line], feature) }
+        next_line += 1
+      }
+    }
+  }
+
+  labels
+}
+
+// What's known about the sheet before any name is on it.
+type Site {
+  scale: Scale,
+  // For each row, the sorted columns that a name should rather not cover. Those are the bends and
+  // junctions of lines, and the places, which are listed several times so that they count for more.
+  busy_columns: Map<Int, List<Int>>,
+  // The map's first column, and the first past it.
+  left: Int,
+  right: Int,
+  // A line's name is repeated about this many metres apart.
+  spacing: Int,
+}
+
+const place_weight = 4
+const overhang_cost = 6
+const spacing_in_cells = 64
+
+// A map with more road than this many repeats would cover has its names further apart, so that the
+// time and memory that a sheet takes don't depend on how long its lines are.
+const max_repeats = 200_000
+
+fn Site.new(atlas: Atlas, scale: Scale, lines: [Shape]) -> Site {
+  var busy_columns = Map<Int, List<Int>>(), total_length = 0
+  for line in lines {
+    total_length += Course.new(line.points).length()
+    for point in line.points {
+      cell = scale.cell_of(point)
+      busy_columns.get_or_insert(cell.row, []).push(cell.column)
+    }
+  }
+
+  for feature in atlas.features {
+    if feature.kind.form is :point and atlas.draws(feature, scale) {
+      cell = scale.cell_of(feature.anchor)
+      busy_columns.get_or_insert(cell.row, []).grow_by(place_weight, cell.column)
+    }
+  }
+
+  for _, edit columns in busy_columns { columns.sort() }
+  paper = scale.cells_of(atlas.bounds)
+  spacing = max(spacing_in_cells * scale.cell_width(), total_length / max_repeats)
+  Site { scale, busy_columns, left: paper.left, right: paper.right(), spacing }
+}
+
+// A place with a name gets both its symbol and its name, or neither.
+fn Site.name_place(self, edit labels: Labels, id: FeatureId, place: Feature) {
+  Cell { column, row } = @scale.cell_of(place.anchor)
+  if not labels.has_room(row, column, column + 1) { return }
+  width = place.name_width
+  if width > 0 {
+    starts = [
+      Cell { column: column + 2, row },
+      Cell { column: column - 1 - width, row },
+      Cell { column: column - width / 2, row: row - 1 },
+      Cell { column: column - width / 2, row: row + 1 },
+      Cell { column: column + 1, row: row - 1 },
+      Cell { column: column + 1, row: row + 1 },
+      Cell { column: column - width, row: row - 1 },
+      Cell { column: column - width, row: row + 1 },
+    ]
+    if not @add_name(edit labels, id, width, starts) { return }
+  }
+
+  was_added = labels.add(Label { id, part: :symbol, row, start: column, end: column + 1 })
+  if not was_added { panic("a name leaves room for its own symbol") }
+}
+
+// An area is named once it's at least half as wide as its name.
+fn Site.name_area(self, edit labels: Labels, id: FeatureId, area: Feature) {
+  cells = @scale.cells_of(area.bounds)
+  if 2 * cells.columns < area.name_width { return }
+  Cell { column, row } = @scale.cell_of(area.anchor)
+  starts = [row, row - 1, row + 1]
+    .filter(each => cells.top <= each < cells.bottom())
+    .map(each => Cell { column: column - area.name_width / 2, row: each })
+  _ = @add_name(edit labels, id, area.name_width, starts)
+}
+
+// How far from the middle of a stretch of line its name may slide, in twelfths of the stretch.
+const slides = [0, -1, 1, -2, 2, -3, 3, -4, 4]
+
+// A line is named once it's as long as its name, and then once in each stretch of it.
+fn Site.name_line(self, edit labels: Labels, line: Shape, feature: Feature) {
+  course = Course.new(line.points)
+  if course.length() < feature.name_width * @scale.cell_width() { return }
+  count = max(course.length() / @spacing, 1)
+  stretch = course.length() / count
+  for number in 0..count {
+    starts = slides.map(slide => {
+      middle = @scale.cell_of(course.point_at(number * stretch + stretch * (6 + slide) / 12))
+      Cell { column: middle.column - feature.name_width / 2, row: middle.row }
+    })
+
+    _ = @add_name(edit labels, line.id, feature.name_width, starts)
+  }
+}
+
+// Adds a name at whichever start has room and hides least, or the first of those that tie. It asks
+// for two blank columns on each side, so that neighbors don't read as one name.
+fn Site.add_name(self, edit labels: Labels, id: FeatureId, width: Size, starts: [Cell]) -> Bool {
+  best = starts
+      .filter(start => labels.has_room(start.row, start.column - 1, start.column + width + 1))
+      .min_by(start => @cost(start, width))
+    else return false
+  labels.add(Label { id, part: :name, row: best.row, start: best.column, end: best.column + width })
+}
+
+fn Site.cost(self, start: Cell, width: Size) -> Int {
+  end = start.column + width
+  overhang = if start.column < @left or end > @right { overhang_cost } else { 0 }
+  busy = @busy_columns.get(start.row) else return overhang
+  hidden = busy.partition_point(column => column < end)
+    - busy.partition_point(column => column < start.column)
+  overhang + hidden
+}
