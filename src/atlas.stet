@@ -5,11 +5,13 @@ import ./course { Course }
 import ./geometry { Bounds, Point }
 import ./kinds { Kind }
 import ./scale { Scale }
+import ./search
 
 pub type Feature {
   pub readonly kind: Kind,
   pub readonly name: Text,        // This is empty if it has none.
   pub readonly name_width: Size,  // in columns
+  pub readonly search_key: Text,
   pub readonly points: List<Point>,
   pub readonly bounds: Bounds,
   // The one point that stands for it: halfway along a line, or well inside an area.
@@ -28,7 +30,7 @@ pub fn Feature.new(kind: Kind, name: Str, take points: List<Point>) -> Feature {
 
   // A name is painted a character at a time, so it's measured that way too.
   name_width = unicode.graphemes(name).map(character => tui.display_width(character)).sum()
-  Feature { kind, name, name_width, points, bounds, anchor }
+  Feature { kind, name, name_width, search_key: search.key(name), points, bounds, anchor }
 }
 
 // A feature's position in `Atlas.features`.

@@ -13,11 +13,11 @@ pub table Kind | form: Form | drawn_to: Int | named_to: Int {
   town         | :point     | 3_000         | 3_000
   water        | :area      | 5_000_000     | 5_000_000
   island       | :area      | 5_000_000     | 5_000_000
-  village      | :point     | 500           | 500
+  village      | :point     | 300           | 300
   motorway     | :line      | 5_000         | 800
   river        | :line      | 3_000         | 500
-  peak         | :point     | 300           | 300
-  wood         | :area      | 2_000         | 500
+  peak         | :point     | 200           | 200
+  wood         | :area      | 2_000         | 200
   hamlet       | :point     | 120           | 120
   highway      | :line      | 1_200         | 200
   station      | :point     | 50            | 50

@@ -31,8 +31,8 @@ pub fn lay_out(atlas: Atlas, scale: Scale, lines: [Shape]) -> Labels {
 // What's known about the sheet before any name is on it.
 type Site {
   scale: Scale,
-  // For each row, the sorted columns that a name should rather not cover. Those are the bends and
-  // junctions of lines, and the places, which are listed several times so that they count for more.
+  // For each row, the sorted columns that a name should rather not cover. Lines are sampled along
+  // their length and again at their bends and junctions, and a place is listed several times.
   busy_columns: Map<Int, List<Int>>,
   // The map's first column, and the first past it.
   left: Int,
@@ -41,28 +41,30 @@ type Site {
   spacing: Int,
 }
 
-const place_weight = 4
+const place_weight = 8
 const overhang_cost = 6
 const spacing_in_cells = 64
 
-// A map with more road than this many repeats would cover has its names further apart, so that the
-// time and memory that a sheet takes don't depend on how long its lines are.
+// On a map with more road than these would cover, names and samples are further apart. So the time
+// and memory that a sheet takes don't depend on how long its lines are.
 const max_repeats = 200_000
+const max_samples = 500_000
 
 fn Site.new(atlas: Atlas, scale: Scale, lines: [Shape]) -> Site {
-  var busy_columns = Map<Int, List<Int>>(), total_length = 0
-  for line in lines {
-    total_length += Course.new(line.points).length()
-    for point in line.points {
-      cell = scale.cell_of(point)
-      busy_columns.get_or_insert(cell.row, []).push(cell.column)
+  courses = lines.map(line => Course.new(line.points))
+  total_length = courses.sum(course => course.length())
+  step = max(scale.cell_width(), total_length / max_samples)
+  var busy_columns = Map<Int, List<Int>>()
+  for at, course in courses {
+    for point in lines[at].points { add_busy(edit busy_columns, scale.cell_of(point), 1) }
+    for distance in 0..course.length() by step {
+      add_busy(edit busy_columns, scale.cell_of(course.point_at(distance)), 1)
     }
   }
 
   for feature in atlas.features {
     if feature.kind.form is :point and atlas.draws(feature, scale) {
-      cell = scale.cell_of(feature.anchor)
-      busy_columns.get_or_insert(cell.row, []).grow_by(place_weight, cell.column)
+      add_busy(edit busy_columns, scale.cell_of(feature.anchor), place_weight)
     }
   }
 
@@ -70,6 +72,10 @@ fn Site.new(atlas: Atlas, scale: Scale, lines: [Shape]) -> Site {
   paper = scale.cells_of(atlas.bounds)
   spacing = max(spacing_in_cells * scale.cell_width(), total_length / max_repeats)
   Site { scale, busy_columns, left: paper.left, right: paper.right(), spacing }
+}
+
+fn add_busy(edit busy_columns: Map<Int, List<Int>>, cell: Cell, weight: Size) {
+  busy_columns.get_or_insert(cell.row, []).grow_by(weight, cell.column)
 }
 
 // A place with a name gets both its symbol and its name, or neither.

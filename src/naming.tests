@@ -26,6 +26,11 @@ test "a name goes to the right of its place, unless it would hide another" {
     == [("Ashby", -6, 0), ("*", 0, 0), ("*", 4, 0), ("Elm", 6, 0)]
 }
 
+test "a name keeps off a road if it can" {
+  expect labels_of("{paper}town Ashby: 0,0\nroad: -900,0 900,0", 20)
+    == [("Ashby", -2, -1), ("*", 0, 0)]
+}
+
 test "a name stays on the paper if it can" {
   expect labels_of("{paper}town Ashby: 2000,0", 20) == [("Ashby", 94, 0), ("*", 100, 0)]
 }

@@ -3,7 +3,7 @@ import unicode
 import extra/tui { Frame, Style }
 import ./atlas { Atlas, Feature }
 import ./ground { Ground }
-import ./labels { Label }
+import ./labels { Label, Labels }
 import ./looks
 import ./scale { Cell, Window }
 import ./sheet { Sheet }
@@ -15,7 +15,7 @@ pub fn map(edit frame: Frame, atlas: Atlas, sheet: Sheet, window: Window) {
   strokes = drawn_strokes(atlas, sheet, window)
   for row in window.top..window.bottom() {
     for column in window.left..window.right() {
-      (glyph, style) = cell_look(Cell { column, row }, ground, strokes)
+      (glyph, style) = cell_look(Cell { column, row }, ground, strokes, sheet.labels)
       frame.put(column - window.left, row - window.top, "{glyph}", style)
     }
 
@@ -51,14 +51,15 @@ fn drawn_strokes(atlas: Atlas, sheet: Sheet, window: Window) -> Strokes {
   strokes
 }
 
-fn cell_look(cell: Cell, ground: Ground, strokes: Strokes) -> (Char, Style) {
+fn cell_look(cell: Cell, ground: Ground, strokes: Strokes, labels: Labels) -> (Char, Style) {
   (upper, lower) = ground.at(cell)
   if strokes.at(cell) is some(stroke) {
     (stroke.glyph(), colored(stroke.pen.color, lower.color))
   } else if upper != lower {
     ('▀', colored(upper.color, lower.color))
   } else {
-    (if has_texture(cell) { lower.texture } else { ' ' }, colored(lower.texture_color, lower.color))
+    glyph = if has_texture(cell, labels) { lower.texture } else { ' ' }
+    (glyph, colored(lower.texture_color, lower.color))
   }
 }
 
@@ -86,7 +87,10 @@ fn label_text(label: Label, feature: Feature) -> Text {
   "{symbol}"
 }
 
-fn has_texture(cell: Cell) -> Bool { (cell.column + 3 * cell.row) % 6 == 0 }
+// A texture that touched a name would read as one of its letters.
+fn has_texture(cell: Cell, labels: Labels) -> Bool {
+  (cell.column + 3 * cell.row) % 6 == 0 and labels.has_room(cell.row, cell.column, cell.column + 1)
+}
 
 fn colored(color: u8, background: u8) -> Style {
   Style { color: :numbered(color), background: :numbered(background) }

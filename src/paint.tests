@@ -41,9 +41,9 @@ test "the paper ends where the map does, so no land shows past a sea at its edge
 }
 
 test "a name is cut by the window's edge, and not moved" {
-  atlas = atlas_of("town Ashby: 0,0\nroad: 0,0 400,0")
+  atlas = atlas_of("town Ashby: 0,0\npeak: 400,0")
   sheet = Sheet.new(atlas, scale_of(20))
-  expect painted(atlas, sheet, Window { left: -1, top: 0, columns: 10, rows: 1 }) == [" ●─Ashby──"]
-  expect painted(atlas, sheet, Window { left: 4, top: 0, columns: 5, rows: 1 }) == ["hby──"]
-  expect painted(atlas, sheet, Window { left: -1, top: 0, columns: 5, rows: 1 }) == [" ●─As"]
+  expect painted(atlas, sheet, Window { left: -1, top: 0, columns: 10, rows: 1 }) == [" ● Ashby  "]
+  expect painted(atlas, sheet, Window { left: 4, top: 0, columns: 5, rows: 1 }) == ["hby  "]
+  expect painted(atlas, sheet, Window { left: -1, top: 0, columns: 5, rows: 1 }) == [" ● As"]
 }

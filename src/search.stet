@@ -1,0 +1,36 @@
+// Finds features by name, whatever their case and accents.
+import text_search
+import unicode
+import ./atlas { Atlas, FeatureId }
+import ./geometry { Point }
+
+// How well a name matches, from the best.
+type Match = whole | start | word_start | inside
+
+// Returns every feature whose name has the query in it. The best matches come first, then the more
+// important kinds, and then the nearest. Every name matches an empty query.
+pub fn find(atlas: Atlas, query: Str, near: Point) -> List<FeatureId> {
+  wanted = key(query)
+  as_word = " {wanted}"
+  var found = List<(Int, Int, Int, FeatureId)>()
+  for id, feature in atlas.features {
+    if feature.name_width == 0 or not feature.search_key.contains(wanted) { continue }
+    quality: Match = if feature.search_key == wanted {
+      :whole
+    } else if feature.search_key.starts_with(wanted) {
+      :start
+    } else if feature.search_key.contains(as_word) {
+      :word_start
+    } else {
+      :inside
+    }
+
+    found.push((Int(quality), feature.kind.rank(), near.squared_distance(feature.anchor), id))
+  }
+
+  found.sort()
+  found.map(entry => entry.3)
+}
+
+// Returns a name or a query in the form in which they're compared.
+pub fn key(text: Str) -> Text { unicode.words(text_search.fold(text)).join(" ") }

@@ -1,0 +1,35 @@
+import ./helpers { atlas_of }
+
+const district = """
+  city Welbrook: 0,0
+  town Old Brook: 0,100
+  hamlet Brookend: 0,200
+  stream Brook: 0,300 0,400
+  street Mill  Lane: 0,0 100,0
+  street Mill Lane: 900,0 1000,0
+  landmark Café Ünter: 5,5
+  wood: 0,0 9,0 9,9
+  """
+
+fn found(query: Str, x: Int = 0) -> List<Text> {
+  atlas = atlas_of(district)
+  find(atlas, query, Point { x, y: 0 }).map(id => atlas.features[id].name)
+}
+
+test "a whole name comes first, however minor, then the start of a name or a word" {
+  expect found("brook") == ["Brook", "Brookend", "Old Brook", "Welbrook"]
+}
+
+test "of two with one name, the nearer comes first" {
+  expect found("mill lane") == ["Mill  Lane", "Mill Lane"]
+  expect found("mill lane", 800) == ["Mill Lane", "Mill  Lane"]
+}
+
+test "case, accents and spacing don't matter" {
+  expect found(each("cafe unter", " CAFÉ  ün", "e\u{301} u")) == ["Café Ünter"]
+}
+
+test "an empty query lists all that has a name, and a wrong one nothing" {
+  expect found("").size == 7 and found("")[0] == "Welbrook"
+  expect found("castle").is_empty()
+}
