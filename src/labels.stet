@@ -56,6 +56,10 @@ pub spec fn Labels.has(self, label: Label) -> Bool {
   @rows.get(label.row) is some(row) and row.labels.has(label)
 }
 
+pub spec fn Labels.has_all(self, other: Labels) -> Bool {
+  every label: Label { not other.has(label) or @has(label) }
+}
+
 pub proof fn labels_never_overlap(labels: Labels, a: Label, b: Label) {
   require labels.has(a), labels.has(b), a != b
   claim are_apart(a, b)

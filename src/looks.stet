@@ -44,3 +44,17 @@ pub table lettering(kind: Kind) -> Style {
   :water or :river or :stream or :marsh => Style { color: :numbered(25), italic: true }
   :wood or :park                        => Style { color: :numbered(22), italic: true }
 }
+
+// What was searched for is traced in this color, which nothing else has.
+pub const found_color: u8 = 163
+
+// Reversing it makes it stand out on a terminal with no colors too.
+pub const found_lettering = Style {
+  color: :numbered(found_color),
+  background: :numbered(231),
+  bold: true,
+  reverse: true,
+}
+
+// A line or an area has no symbol of its own, and gets this when it's searched for.
+pub const found_symbol = '◆'

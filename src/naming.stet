@@ -2,25 +2,33 @@
 // room is left out.
 import ./atlas { Atlas, Feature, FeatureId }
 import ./course { Course }
+import ./geometry { Point }
 import ./labels { Label, Labels }
 import ./scale { Cell, Scale }
 import ./sheet { Shape }
 
-// Lays out the names for the whole map at one scale. `lines` are the lines that are drawn, in the
-// atlas's order.
-pub fn lay_out(atlas: Atlas, scale: Scale, lines: [Shape]) -> Labels {
+// Lays out the names for the whole map at one scale. `lines` are the lines that are drawn, and
+// `found` is the feature that was searched for.
+pub fn lay_out(atlas: Atlas, scale: Scale, lines: [Shape], found: FeatureId?) -> Labels {
+  claim if found is some(id) { is_pinned(result, id, atlas.features[id], scale) }
+
   var labels = Labels.new()
-  site = Site.new(atlas, scale, lines)
-  var next_line = 0
+  if found is some(id) { pin(edit labels, id, atlas.features[id], scale) }
+
+  site = Site.new(atlas, scale, lines, found)
+  shapes = Map.of(lines, line => (line.id, line.points[..]))
   for id, feature in atlas.features {
-    if not atlas.draws(feature, scale) { continue }
-    is_named = feature.name_width > 0 and atlas.detail(scale) <= feature.kind.named_to
+    invariant if found is some(pinned) { is_pinned(labels, pinned, atlas.features[pinned], scale) }
+
+    is_found = found == id
+    is_named = feature.name_width > 0 and (is_found or atlas.detail(scale) <= feature.kind.named_to)
     match feature.kind.form {
-      :point => site.name_place(edit labels, id, feature)
-      :area => if is_named { site.name_area(edit labels, id, feature) }
-      :line => {
-        if is_named { site.name_line(edit labels, lines[next_line], feature) }
-        next_line += 1
+      :point => if not is_found and atlas.draws(feature, scale) {
+        site.name_place(edit labels, id, feature)
+      }
+      :area => if not is_found and is_named { site.name_area(edit labels, id, feature) }
+      :line => if is_named and shapes.get(id) is some(points) {
+        site.name_line(edit labels, id, feature, points)
       }
     }
   }
@@ -28,9 +36,34 @@ pub fn lay_out(atlas: Atlas, scale: Scale, lines: [Shape]) -> Labels {
   labels
 }
 
+// The feature has a symbol in its anchor's cell, and room for its whole name centered above that.
+pub spec fn is_pinned(labels: Labels, id: FeatureId, feature: Feature, scale: Scale) -> Bool {
+  Cell { column, row } = scale.cell_of(feature.anchor)
+  start = column - feature.name_width / 2
+  labels.has(Label { id, part: :symbol, row, start: column, end: column + 1 })
+    and (feature.name_width == 0 or labels.has(Label {
+      id,
+      part: :name,
+      row: row - 1,
+      start,
+      end: start + feature.name_width,
+    }))
+}
+
+// This goes first, so there's always room. A centered name fits the narrowest screen that it could.
+fn pin(edit labels: Labels, id: FeatureId, feature: Feature, scale: Scale) {
+  Cell { column, row } = scale.cell_of(feature.anchor)
+  _ = labels.add(Label { id, part: :symbol, row, start: column, end: column + 1 })
+  if feature.name_width > 0 {
+    start = column - feature.name_width / 2
+    _ = labels.add(Label { id, part: :name, row: row - 1, start, end: start + feature.name_width })
+  }
+}
+
 // What's known about the sheet before any name is on it.
 type Site {
   scale: Scale,
+  found: FeatureId?,
   // For each row, the sorted columns that a name should rather not cover. Lines are sampled along
   // their length and again at their bends and junctions, and a place is listed several times.
   busy_columns: Map<Int, List<Int>>,
@@ -50,7 +83,7 @@ const spacing_in_cells = 64
 const max_repeats = 200_000
 const max_samples = 500_000
 
-fn Site.new(atlas: Atlas, scale: Scale, lines: [Shape]) -> Site {
+fn Site.new(atlas: Atlas, scale: Scale, lines: [Shape], found: FeatureId?) -> Site {
   courses = lines.map(line => Course.new(line.points))
   total_length = courses.sum(course => course.length())
   step = max(scale.cell_width(), total_length / max_samples)
@@ -71,7 +104,7 @@ fn Site.new(atlas: Atlas, scale: Scale, lines: [Shape]) -> Site {
   for _, edit columns in busy_columns { columns.sort() }
   paper = scale.cells_of(atlas.bounds)
   spacing = max(spacing_in_cells * scale.cell_width(), total_length / max_repeats)
-  Site { scale, busy_columns, left: paper.left, right: paper.right(), spacing }
+  Site { scale, found, busy_columns, left: paper.left, right: paper.right(), spacing }
 }
 
 fn add_busy(edit busy_columns: Map<Int, List<Int>>, cell: Cell, weight: Size) {
@@ -80,6 +113,8 @@ fn add_busy(edit busy_columns: Map<Int, List<Int>>, cell: Cell, weight: Size) {
 
 // A place with a name gets both its symbol and its name, or neither.
 fn Site.name_place(self, edit labels: Labels, id: FeatureId, place: Feature) {
+  claim labels.has_all(old labels)
+
   Cell { column, row } = @scale.cell_of(place.anchor)
   if not labels.has_room(row, column, column + 1) { return }
   width = place.name_width
@@ -103,6 +138,8 @@ fn Site.name_place(self, edit labels: Labels, id: FeatureId, place: Feature) {
 
 // An area is named once it's at least half as wide as its name.
 fn Site.name_area(self, edit labels: Labels, id: FeatureId, area: Feature) {
+  claim labels.has_all(old labels)
+
   cells = @scale.cells_of(area.bounds)
   if 2 * cells.columns < area.name_width { return }
   Cell { column, row } = @scale.cell_of(area.anchor)
@@ -116,24 +153,29 @@ fn Site.name_area(self, edit labels: Labels, id: FeatureId, area: Feature) {
 const slides = [0, -1, 1, -2, 2, -3, 3, -4, 4]
 
 // A line is named once it's as long as its name, and then once in each stretch of it.
-fn Site.name_line(self, edit labels: Labels, line: Shape, feature: Feature) {
-  course = Course.new(line.points)
+fn Site.name_line(self, edit labels: Labels, id: FeatureId, feature: Feature, points: [Point]) {
+  claim labels.has_all(old labels)
+
+  course = Course.new(points)
   if course.length() < feature.name_width * @scale.cell_width() { return }
   count = max(course.length() / @spacing, 1)
   stretch = course.length() / count
   for number in 0..count {
+    if @found == id and number == count / 2 { continue }  // Its pin names this stretch.
     starts = slides.map(slide => {
       middle = @scale.cell_of(course.point_at(number * stretch + stretch * (6 + slide) / 12))
       Cell { column: middle.column - feature.name_width / 2, row: middle.row }
     })
 
-    _ = @add_name(edit labels, line.id, feature.name_width, starts)
+    _ = @add_name(edit labels, id, feature.name_width, starts)
   }
 }
 
 // Adds a name at whichever start has room and hides least, or the first of those that tie. It asks
 // for two blank columns on each side, so that neighbors don't read as one name.
 fn Site.add_name(self, edit labels: Labels, id: FeatureId, width: Size, starts: [Cell]) -> Bool {
+  claim labels.has_all(old labels)
+
   best = starts
       .filter(start => labels.has_room(start.row, start.column - 1, start.column + width + 1))
       .min_by(start => @cost(start, width))

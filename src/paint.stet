@@ -2,25 +2,34 @@
 import unicode
 import extra/tui { Frame, Style }
 import ./atlas { Atlas, Feature }
+import ./geometry { Point }
 import ./ground { Ground }
 import ./labels { Label, Labels }
 import ./looks
-import ./scale { Cell, Window }
+import ./scale { Cell, Scale, Window }
 import ./sheet { Sheet }
-import ./strokes { Strokes }
+import ./strokes { Pen, Strokes }
+
+// What's under the labels in a window.
+type Layers { window: Window, ground: Ground, strokes: Strokes, highlight: Strokes }
 
 // `frame` is the same size as `window`.
 pub fn map(edit frame: Frame, atlas: Atlas, sheet: Sheet, window: Window) {
-  ground = filled_ground(atlas, sheet, window)
-  strokes = drawn_strokes(atlas, sheet, window)
+  layers = Layers {
+    window,
+    ground: filled_ground(atlas, sheet, window),
+    strokes: drawn_strokes(atlas, sheet, window),
+    highlight: traced_find(sheet, window),
+  }
+
   for row in window.top..window.bottom() {
     for column in window.left..window.right() {
-      (glyph, style) = cell_look(Cell { column, row }, ground, strokes, sheet.labels)
+      (glyph, style) = layers.look_at(Cell { column, row }, sheet.labels)
       frame.put(column - window.left, row - window.top, "{glyph}", style)
     }
 
     for label in sheet.labels.between(row, window.left, window.right()) {
-      put_label(edit frame, label, atlas.features[label.id], ground, window)
+      layers.put_label(edit frame, label, atlas.features[label.id], sheet.found == label.id)
     }
   }
 }
@@ -44,16 +53,39 @@ fn drawn_strokes(atlas: Atlas, sheet: Sheet, window: Window) -> Strokes {
     feature = atlas.features[line.id]
     if not window.overlaps(sheet.scale.cells_of(feature.bounds)) { continue }
     :line(pen) = looks.look(feature.kind) else panic("a line's kind has a pen")
-    cells = line.points.map(point => sheet.scale.cell_of(point))
-    for end in 1..cells.size { strokes.add_segment(cells[end - 1], cells[end], pen) }
+    add_line(edit strokes, line.points, sheet.scale, pen)
   }
 
   strokes
 }
 
-fn cell_look(cell: Cell, ground: Ground, strokes: Strokes, labels: Labels) -> (Char, Style) {
-  (upper, lower) = ground.at(cell)
-  if strokes.at(cell) is some(stroke) {
+// Traces the line that was searched for, or the area's outline.
+fn traced_find(sheet: Sheet, window: Window) -> Strokes {
+  var strokes = Strokes.new(window)
+  if sheet.lines.first_where(shape => sheet.found == shape.id) is some(line) {
+    add_line(edit strokes, line.points, sheet.scale, :road)
+  }
+
+  if sheet.areas.first_where(shape => sheet.found == shape.id) is some(area) {
+    add_line(edit strokes, area.points + area.points[..1], sheet.scale, :road)
+  }
+
+  strokes
+}
+
+fn add_line(edit strokes: Strokes, points: [Point], scale: Scale, pen: Pen) {
+  for end in 1..points.size {
+    strokes.add_segment(scale.cell_of(points[end - 1]), scale.cell_of(points[end]), pen)
+  }
+}
+
+fn Layers.look_at(self, cell: Cell, labels: Labels) -> (Char, Style) {
+  (upper, lower) = @ground.at(cell)
+  if @highlight.at(cell) is some(traced) {
+    // The glyph still shows the roads that join here.
+    stroke = @strokes.at(cell) else traced
+    (stroke.glyph(), Style { ..colored(looks.found_color, lower.color), bold: true })
+  } else if @strokes.at(cell) is some(stroke) {
     (stroke.glyph(), colored(stroke.pen.color, lower.color))
   } else if upper != lower {
     ('▀', colored(upper.color, lower.color))
@@ -64,17 +96,15 @@ fn cell_look(cell: Cell, ground: Ground, strokes: Strokes, labels: Labels) -> (C
 }
 
 // Each character keeps the color of the ground behind it.
-fn put_label(edit frame: Frame, label: Label, feature: Feature, ground: Ground, window: Window) {
+fn Layers.put_label(self, edit frame: Frame, label: Label, feature: Feature, is_found: Bool) {
   var column = label.start
   for character in unicode.graphemes(label_text(label, feature)) {
     cell = Cell { column, row: label.row }
-    if window.has(cell) {
-      style = Style {
-        ..looks.lettering(feature.kind),
-        background: :numbered(ground.at(cell).1.color),
-      }
-
-      frame.put(column - window.left, label.row - window.top, character, style)
+    if @window.has(cell) {
+      (_, lower) = @ground.at(cell)
+      usual = Style { ..looks.lettering(feature.kind), background: :numbered(lower.color) }
+      style = if is_found { looks.found_lettering } else { usual }
+      frame.put(column - @window.left, label.row - @window.top, character, style)
     }
 
     column += tui.display_width(character)
@@ -83,8 +113,7 @@ fn put_label(edit frame: Frame, label: Label, feature: Feature, ground: Ground, 
 
 fn label_text(label: Label, feature: Feature) -> Text {
   if label.part is :name { return feature.name }
-  :symbol(symbol) = looks.look(feature.kind) else panic("only a point has a symbol")
-  "{symbol}"
+  if looks.look(feature.kind) is :symbol(symbol) { "{symbol}" } else { "{looks.found_symbol}" }
 }
 
 // A texture that touched a name would read as one of its letters.

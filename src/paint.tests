@@ -47,3 +47,27 @@ test "a name is cut by the window's edge, and not moved" {
   expect painted(atlas, sheet, Window { left: 4, top: 0, columns: 5, rows: 1 }) == ["hby  "]
   expect painted(atlas, sheet, Window { left: -1, top: 0, columns: 5, rows: 1 }) == [" ● As"]
 }
+
+test "a searched street is drawn and named at a scale that has no streets" {
+  atlas = atlas_of("highway: 0,0 2400,0\nstreet Cut: 1200,0 1200,-1600")
+  scale = scale_of(200)
+  window = Window { left: 3, top: 0, columns: 7, rows: 4 }
+  expect painted(atlas, Sheet.new(atlas, scale), window)
+    == ["━━━━━━━", "       ", "       ", "       "]
+  expect painted(atlas, Sheet.new(atlas, scale, 1), window)
+    == ["━━━┯━━━", "  Cut  ", "   ◆   ", "   │   "]
+}
+
+test "a searched area is outlined" {
+  atlas = atlas_of("urban Docks: 0,0 160,0 160,-160 0,-160")
+  scale = scale_of(20)
+  expect painted(atlas, Sheet.new(atlas, scale, 0), scale.cells_of(atlas.bounds))
+    == ["╭───────╮", "│ Docks │", "│   ◆   │", "│       │", "╰───────╯"]
+}
+
+test "a searched landmark takes the room of a city, at every scale" {
+  atlas = atlas_of("city Ashby: 0,0\nlandmark Old Pump: 0,0")
+  sheet = Sheet.new(atlas, Scale { level: each(0..=32) }, 1)
+  expect painted(atlas, sheet, Window.around(Cell { column: 0, row: 0 }, 8, 2))
+    == ["Old Pump", "    ✦   "]
+}

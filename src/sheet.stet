@@ -12,6 +12,8 @@ pub data Shape { id: FeatureId, points: List<Point> }
 
 pub type Sheet {
   pub readonly scale: Scale,
+  // What was searched for, which is drawn and named however minor it is.
+  pub readonly found: FeatureId?,
   // The largest come first, so that an island is painted over its lake.
   pub readonly areas: List<Shape>,
   pub readonly lines: List<Shape>,
@@ -21,11 +23,34 @@ pub type Sheet {
 // Bends that are smaller than this many cell widths are dropped.
 const tolerance_in_cells = 0.75
 
-pub fn Sheet.new(atlas: Atlas, scale: Scale) -> Sheet {
+pub fn Sheet.new(atlas: Atlas, scale: Scale, found: FeatureId? = none) -> Sheet {
+  claim result.scale == scale and result.found == found
+
+  // What was searched for has its symbol and its name, and its shape if it's a line or an area.
+  claim if found is some(id) {
+    naming.is_pinned(result.labels, id, atlas.features[id], scale)
+  }
+
+  claim if found is some(id) and atlas.features[id].kind.form is :line {
+    any line in result.lines { line.id == id }
+  }
+
+  claim if found is some(id) and atlas.features[id].kind.form is :area {
+    any area in result.areas { area.id == id }
+  }
+
+  claim keeps_junctions(atlas.features, result.lines)
+
   tolerance = tolerance_in_cells * F64(scale.cell_width())
   var line_ids = List<FeatureId>(), areas = List<Shape>()
   for id, feature in atlas.features {
-    if not atlas.draws(feature, scale) { continue }
+    invariant if found is some(passed)
+        and passed < id
+        and atlas.features[passed].kind.form is :line {
+      line_ids.has(passed)
+    }
+
+    if found != id and not atlas.draws(feature, scale) { continue }
     match feature.kind.form {
       :point => {}
       :line => line_ids.push(id)
@@ -35,10 +60,24 @@ pub fn Sheet.new(atlas: Atlas, scale: Scale) -> Sheet {
 
   areas.sort_by(area => -atlas.features[area.id].bounds.area())
   lines = simplified_lines(atlas.features, line_ids, tolerance)
-  Sheet { scale, areas, lines, labels: naming.lay_out(atlas, scale, lines) }
+  Sheet { scale, found, areas, lines, labels: naming.lay_out(atlas, scale, lines, found) }
+}
+
+// If two of the lines share a point in the atlas, both still pass through it.
+spec fn keeps_junctions(features: [Feature], lines: [Shape]) -> Bool {
+  every a in lines {
+    every b in lines {
+      every point in features[a.id].points {
+        if a.id != b.id and features[b.id].points.has(point) { a.points.has(point) }
+      }
+    }
+  }
 }
 
 fn simplified_lines(features: [Feature], ids: [FeatureId], tolerance: F64) -> List<Shape> {
+  claim result.size == ids.size and every at, line in result { line.id == ids[at] }
+  claim keeps_junctions(features, result)
+
   simplified = simplify.network(ids.map(id => features[id].points[..]), tolerance)
   List.filled_by(ids.size, at => Shape { id: ids[at], points: simplified[at] })
 }
