@@ -4,9 +4,17 @@ import ./scale { Scale, Window, max_level }
 
 pub data Camera { center: Point, scale: Scale }
 
-// Returns the closest camera that shows all of `bounds`, or the widest if none does.
+// Returns the closest camera that shows all of `bounds`.
 pub fn Camera.showing(bounds: Bounds, columns: Size, rows: Size) -> Camera {
-  var camera = Camera { center: bounds.center(), scale: Scale { level: 0 } }
+  closest = Camera { center: bounds.center(), scale: Scale { level: 0 } }
+  closest.widened_to_show(bounds, columns, rows)
+}
+
+// Zooms out until all of `bounds` is shown, or as far as there is.
+pub fn Camera.widened_to_show(self, bounds: Bounds, columns: Size, rows: Size) -> Camera {
+  claim result.center == @center
+
+  var camera = self
   while camera.scale.level < max_level and not camera.shows(bounds, columns, rows) {
     camera.scale.level += 1
   }
