@@ -1,33 +1,76 @@
 // The program's state, and what the user can do to it. This module knows nothing about keys.
-import ./atlas { Atlas }
+import ./atlas { Atlas, FeatureId }
 import ./camera { Camera }
+import ./flight { Flight }
 import ./sheet { Sheet }
 
 // The event loop copies this for each key, so anything large is Frozen.
 pub type App {
   pub readonly atlas: Frozen<Atlas>,
   pub readonly camera: Camera,
+  // The feature that was searched for.
+  pub readonly found: FeatureId? = none,
   pub readonly sheet: Frozen<Sheet>,
+  pub readonly flight: Flight? = none,
 }
+  // The sheet depends on nothing else. It's never stale, and coming back to a scale restores it.
+  claim identical(@sheet.value, Sheet.new(@atlas.value, @camera.scale, @found))
 
 // Starts with the whole map on a screen of this size.
 pub fn App.new(atlas: Frozen<Atlas>, columns: Size, rows: Size) -> App {
   camera = Camera.showing(atlas.bounds, columns, rows)
-  App { atlas, camera, sheet: Frozen.of(Sheet.new(atlas.value, camera.scale)) }
+  App { atlas, camera, sheet: Frozen.of(Sheet.new(atlas.value, camera.scale, none)) }
 }
 
-fn App.move_to(edit self, camera: Camera) {
-  if camera.scale != @camera.scale { @sheet = Frozen.of(Sheet.new(@atlas.value, camera.scale)) }
-  @camera = camera
+fn App.show(edit self, camera: Camera, found: FeatureId?) {
+  if camera.scale != @camera.scale or found != @found {
+    @sheet = Frozen.of(Sheet.new(@atlas.value, camera.scale, found))
+  }
+
+  (@camera, @found) = (camera, found)
 }
 
 pub fn App.pan(edit self, columns: Int, rows: Int) {
-  @move_to(@camera.panned(columns, rows, @atlas.bounds))
+  // No label moves on the map, or comes or goes.
+  claim identical(@sheet, old @sheet) and @camera.scale == old @camera.scale
+
+  @show(@camera.panned(columns, rows, @atlas.bounds), @found)
 }
 
 // Zooms out by `levels`, or in if that's negative.
-pub fn App.zoom(edit self, levels: Int) { @move_to(@camera.zoomed(levels, @atlas.bounds)) }
+pub fn App.zoom(edit self, levels: Int) {
+  claim @found == old @found
+
+  @show(@camera.zoomed(levels, @atlas.bounds), @found)
+}
 
 pub fn App.show_whole_map(edit self, columns: Size, rows: Size) {
-  @move_to(Camera.showing(@atlas.bounds, columns, rows))
+  claim @found == old @found
+
+  @show(Camera.showing(@atlas.bounds, columns, rows), @found)
 }
+
+// Makes this the found feature, and starts a flight to it on a screen of this size.
+pub fn App.fly_to(edit self, id: FeatureId, columns: Size, rows: Size, now: Duration) {
+  claim @found == id and @flight is some(flight) and flight.to.center == @atlas.features[id].anchor
+
+  @flight = Flight.new(@camera, @atlas.features[id], columns, rows, now)
+  @show(@camera, id)
+}
+
+pub fn App.fly_on(edit self, now: Duration) {
+  claim @found == old @found
+
+  if @flight?.camera_at(now) is some(camera) { @show(camera, @found) } else { @land() }
+}
+
+// Skips to the end of the flight, if there is one.
+pub fn App.land(edit self) {
+  claim @found == old @found and @flight is none
+  claim if old @flight is some(flight) { @camera == flight.to }
+
+  flight = @flight.take() else return
+  @show(flight.to, @found)
+}
+
+pub fn App.forget_found(edit self) { @show(@camera, none) }

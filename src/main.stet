@@ -27,10 +27,10 @@ const time_to_stop = 5s
 fn run_on_screen(atlas: Frozen<Atlas>) -> ui.Ending {
   (ending, received) = terminal.full_screen(time_to_stop, screen => with ScreenIo = screen.io() {
     (columns, rows) = screen.size()
-    var app = App.new(atlas, columns, max(rows - view.bar_rows, 0))
+    var state = view.Screen.new(App.new(atlas, columns, max(rows - view.bar_rows, 0)))
     options = ui.Options { uses_mouse: false, uses_alt: false }
-    ui.run(edit app, options, (edit draft, edit provider) => with ui.View = edit provider {
-      view.show(edit draft)
+    ui.run(edit state, options, (edit draft, edit provider) => with ui.View = edit provider {
+      draft.show()
     })
   })
 

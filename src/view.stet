@@ -3,6 +3,7 @@ import extra/term_ui as ui
 import extra/tui { Key, Mods }
 import ./app { App }
 import ./paint
+import ./search_box { SearchBox }
 
 // The lines above and below the map.
 pub const bar_rows = 2
@@ -10,39 +11,69 @@ pub const bar_rows = 2
 // How many rows a key pans by. Sideways it's twice as many columns, which is as far on the ground.
 const pan_rows = 3
 
+const frame_time = 33ms
+
+// What's open over the map.
+type Dialog = closed | search(SearchBox)
+
+pub type Screen { pub readonly app: App, dialog: Dialog = :closed }
+
+pub fn Screen.new(take app: App) -> Screen { Screen { app } }
+
 // This runs again after every key or timer, so change the state only inside a handler.
-pub fn show(edit app: App) {
-  center = app.camera.center
-  ui.label("{app.atlas.title}  {center.x},{center.y} at {app.camera.scale.cell_width()} m")
+pub fn Screen.show(edit self) {
+  center = @app.camera.center
+  ui.label("{@app.atlas.title}  {center.x},{center.y} at {@app.camera.scale.cell_width()} m")
   ui.with_size((columns, rows) => {
     ui.canvas((edit frame) => {
-      window = app.camera.window(frame.columns, frame.rows)
-      paint.map(edit frame, app.atlas.value, app.sheet.value, window)
+      window = @app.camera.window(frame.columns, frame.rows)
+      paint.map(edit frame, @app.atlas.value, @app.sheet.value, window)
     })
 
-    ui.on_event(event => event is :key(key, mods) and press(edit app, key, mods, columns, rows))
+    ui.on_event(event => event is :key(key, mods) and @press(key, mods, columns, rows))
+    @show_dialog(columns, rows)
   })
 
-  ui.label("←↑↓→ pan  +- zoom  q quit")
+  ui.label("←↑↓→ pan  +- zoom  / search  q quit")
+  if @app.flight is not none and ui.every("flight", frame_time) { @app.fly_on(ui.elapsed()) }
+}
+
+fn Screen.show_dialog(edit self, columns: Size, rows: Size) {
+  if edit @dialog is :search(box) {
+    match box.show(@app.atlas.value) {
+      :still_open => {}
+      :canceled => @dialog = :closed
+      :chosen(id) => {
+        @dialog = :closed
+        @app.fly_to(id, columns, rows, ui.elapsed())
+      }
+    }
+  }
 }
 
 // Returns false if the key does nothing. `columns` and `rows` are the size of the map's area.
-fn press(edit app: App, key: Key, mods: Mods, columns: Size, rows: Size) -> Bool {
+fn Screen.press(edit self, key: Key, mods: Mods, columns: Size, rows: Size) -> Bool {
   if mods is not :plain | :shift { return false }
+
+  // A key that's typed during a flight acts on where the flight was going.
+  @app.land()
   if heading(key) is some((east, south)) {
     if mods is :shift or key is :char('A'..='Z') {
-      app.pan(east, south)
+      @app.pan(east, south)
     } else {
-      app.pan(east * 2 * pan_rows, south * pan_rows)
+      @app.pan(east * 2 * pan_rows, south * pan_rows)
     }
 
     return true
   }
 
   match key {
-    :char('+' | '=') => app.zoom(-1)
-    :char('-' | '_') => app.zoom(1)
-    :char('0') => app.show_whole_map(columns, rows)
+    :char('+' | '=') => @app.zoom(-1)
+    :char('-' | '_') => @app.zoom(1)
+    :char('0') => @app.show_whole_map(columns, rows)
+    :char('/') => @dialog = :search(SearchBox.new(@app.atlas.value, @app.camera.center))
+    :char('f') => if @app.found is some(id) { @app.fly_to(id, columns, rows, ui.elapsed()) }
+    :escape => @app.forget_found()
     :char('q') => ui.quit()
     else => return false
   }

@@ -1,14 +1,48 @@
 // A Session runs the view with no terminal.
-import ./map_file
+import extra/tui { Frame }
+import ./atlas { Atlas }
+import ./geometry { Point }
+import ./helpers { atlas_of }
+
+const district = """
+  title: Combe Parish
+  town Combe: 3500,2500
+  highway A30: 0,0 3500,2500 7000,3000
+  street Mill Lane: 1000,2000 1200,2000
+  street Mill Row: 6000,500 6200,500
+  landmark Old Pump: 3510,2500
+  """
+
+type Player { screen: Screen, session: ui.Session }
+
+fn Player.new(take atlas: Atlas, columns: Size = 80, rows: Size = 24) -> Player {
+  app = App.new(Frozen.of(atlas), columns, max(rows - bar_rows, 0))
+  Player { screen: Screen.new(app), session: ui.Session.new((columns, rows)) }
+}
+
+fn Player.frame(edit self) -> Frame {
+  @session.render((edit provider) => with ui.View = edit provider { @screen.show() })
+}
 
 // Returns the text on the screen after these keys are typed.
-fn screen_after(keys: Str) -> Text {
-  atlas = Frozen.of(map_file.parse("road: 0,0 7000,3000"))
-  var app = App.new(atlas, 80, 22), session = ui.Session.new((80, 24))
-  session.send_keys(keys)
-  frame = session.render((edit provider) => with ui.View = edit provider { show(edit app) })
-  frame.text()
+fn Player.press(edit self, keys: Str) -> Text {
+  @session.send_keys(keys, uses_alt: false)
+  @frame().text()
 }
+
+fn Player.wait(edit self, time: Duration) -> Text {
+  @session.advance(time)
+  @frame().text()
+}
+
+fn Player.center(self) -> Point { @screen.app.camera.center }
+
+fn screen_after(keys: Str) -> Text {
+  var player = Player.new(atlas_of(district))
+  player.press(keys)
+}
+
+test "the map is drawn" { expect screen_after("").contains("Combe┏●━━━━━━┛") }
 
 test "arrows and letters pan, by one cell with Shift" {
   expect screen_after("").contains("3500,1500")
@@ -21,4 +55,36 @@ test "+ and - zoom, and 0 goes back to the whole map" {
   expect screen_after("+++hj0") == screen_after("")
 }
 
-test "the map is drawn" { expect screen_after("").contains("╭───╯") }
+test "a search lists its matches, and Esc leaves the map as it was" {
+  listed = screen_after("/mill")
+  expect listed.contains("Mill Lane")
+    and listed.contains("2,452 m W")
+    and listed.contains("Mill Row")
+  expect not listed.contains("Old Pump")
+  expect screen_after("/qh+0\r").contains("Nothing has that name.")
+  expect screen_after("/qh+0\x1b") == screen_after("")
+}
+
+test "Enter flies to the selected match" {
+  var player = Player.new(atlas_of(district))
+  _ = player.press("/mill\x1b[B\r")
+  _ = player.wait(600ms)
+  expect 3_500 < player.center().x < 6_100
+  expect player.wait(700ms).contains("Mill Row") and player.center() == Point { x: 6_100, y: 500 }
+  expect player.session.next_timeout() is none
+}
+
+test "a key during a flight acts on where it was going, and f flies back" {
+  var player = Player.new(atlas_of(district))
+  _ = player.press("/pump\rL")
+  _ = player.wait(2s)
+  expect player.center() == Point { x: 3_518, y: 2_500 }
+  _ = player.press("0f")
+  _ = player.wait(2s)
+  expect player.center() == Point { x: 3_510, y: 2_500 }
+}
+
+test "the found place stays on the whole map until Esc" {
+  expect screen_after("/pump\r0").contains("✦")
+  expect screen_after("/pump\r0\x1b") == screen_after("")
+}

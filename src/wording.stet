@@ -1,0 +1,21 @@
+// How distances and directions are written.
+import math { tau }
+import ./geometry { Point }
+
+const compass = ["N", "NE", "E", "SE", "S", "SW", "W", "NW"]
+
+// Returns how far it is from one point to another and in which direction, as in "1,250 m NE".
+pub fn way(from: Point, to: Point) -> Text {
+  if from == to { return "0 m" }
+  turns = F64(to.x - from.x).atan2(F64(to.y - from.y)) / tau
+  eighths = (8.0 * turns).round().to_int() else panic("an angle is finite")
+  "{from.distance(to).with_commas()} m {compass[eighths.floor_mod(8)]}"
+}
+
+test "a way has its metres and the nearest compass point" {
+  origin = Point { x: 0, y: 0 }
+  expect way(origin, Point { x: 3_000, y: 4_000 }) == "5,000 m NE"
+  expect way(origin, Point { x: -1, y: -90 }) == "90 m S"
+    and way(origin, Point { x: 1, y: -90 }) == "90 m S"
+  expect way(origin, Point { x: -90, y: 30 }) == "95 m W" and way(origin, origin) == "0 m"
+}
