@@ -2,6 +2,7 @@
 import ./atlas { Atlas, FeatureId }
 import ./camera { Camera }
 import ./flight { Flight }
+import ./marks { Marks }
 import ./sheet { Sheet }
 
 // The event loop copies this for each key, so anything large is Frozen.
@@ -12,6 +13,7 @@ pub type App {
   pub readonly found: FeatureId? = none,
   pub readonly sheet: Frozen<Sheet>,
   pub readonly flight: Flight? = none,
+  pub readonly marks: Marks = :unset,
 }
   // The sheet depends on nothing else. It's never stale, and coming back to a scale restores it.
   claim identical(@sheet.value, Sheet.new(@atlas.value, @camera.scale, @found))
@@ -74,3 +76,7 @@ pub fn App.land(edit self) {
 }
 
 pub fn App.forget_found(edit self) { @show(@camera, none) }
+
+pub fn App.mark(edit self) { @marks = @marks.with_mark(@camera.center) }
+
+pub fn App.clear_marks(edit self) { @marks = :unset }

@@ -58,3 +58,13 @@ pub const found_lettering = Style {
 
 // A line or an area has no symbol of its own, and gets this when it's searched for.
 pub const found_symbol = '◆'
+
+// The crosshair, and the dots between the marks.
+pub const pointer_color: u8 = 21
+
+pub const mark_lettering = Style {
+  color: :numbered(pointer_color),
+  background: :numbered(231),
+  bold: true,
+  reverse: true,
+}

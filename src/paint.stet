@@ -6,20 +6,44 @@ import ./geometry { Point }
 import ./ground { Ground }
 import ./labels { Label, Labels }
 import ./looks
+import ./marks { Marks }
 import ./scale { Cell, Scale, Window }
 import ./sheet { Sheet }
 import ./strokes { Pen, Strokes }
 
 // What's under the labels in a window.
-type Layers { window: Window, ground: Ground, strokes: Strokes, highlight: Strokes }
+type Layers {
+  window: Window,
+  ground: Ground,
+  strokes: Strokes,
+  highlight: Strokes,
+  ruler: Strokes,
+  crosshair: Cell?,
+}
+
+// What the user has put on the map.
+pub data Pointers { center: Point, marks: Marks }
 
 // `frame` is the same size as `window`.
-pub fn map(edit frame: Frame, atlas: Atlas, sheet: Sheet, window: Window) {
+pub fn map(
+  edit frame: Frame,
+  atlas: Atlas,
+  sheet: Sheet,
+  window: Window,
+  pointers: Pointers? = none,
+) {
+  var ruler = Strokes.new(window)
+  if pointers is some(given) and given.marks.ends(given.center) is some((from, to)) {
+    add_line(edit ruler, [from, to], sheet.scale, :road)
+  }
+
   layers = Layers {
     window,
     ground: filled_ground(atlas, sheet, window),
     strokes: drawn_strokes(atlas, sheet, window),
     highlight: traced_find(sheet, window),
+    ruler,
+    crosshair: pointers.map(given => sheet.scale.cell_of(given.center)),
   }
 
   for row in window.top..window.bottom() {
@@ -32,6 +56,25 @@ pub fn map(edit frame: Frame, atlas: Atlas, sheet: Sheet, window: Window) {
       layers.put_label(edit frame, label, atlas.features[label.id], sheet.found == label.id)
     }
   }
+
+  if pointers is some(given) {
+    for (letter, point) in given.marks.lettered() {
+      put_mark(edit frame, letter, point, sheet, window)
+    }
+  }
+}
+
+// A mark steps aside for the symbol and the name of what was searched for.
+fn put_mark(edit frame: Frame, letter: Char, point: Point, sheet: Sheet, window: Window) {
+  Cell { column, row } = sheet.scale.cell_of(point)
+  under =
+    sheet.labels.between(row, column, column + 1).first_where(label => sheet.found == label.id)
+  frame.put(
+    (under?.end else column) - window.left,
+    row - window.top,
+    "{letter}",
+    looks.mark_lettering,
+  )
 }
 
 fn filled_ground(atlas: Atlas, sheet: Sheet, window: Window) -> Ground {
@@ -81,12 +124,17 @@ fn add_line(edit strokes: Strokes, points: [Point], scale: Scale, pen: Pen) {
 
 fn Layers.look_at(self, cell: Cell, labels: Labels) -> (Char, Style) {
   (upper, lower) = @ground.at(cell)
-  if @highlight.at(cell) is some(traced) {
+  pointer = Style { ..colored(looks.pointer_color, lower.color), bold: true }
+  if @crosshair == cell {
+    (@strokes.at(cell)?.glyph() else '+', Style { ..pointer, reverse: true })
+  } else if @highlight.at(cell) is some(traced) {
     // The glyph still shows the roads that join here.
     stroke = @strokes.at(cell) else traced
     (stroke.glyph(), Style { ..colored(looks.found_color, lower.color), bold: true })
   } else if @strokes.at(cell) is some(stroke) {
     (stroke.glyph(), colored(stroke.pen.color, lower.color))
+  } else if @ruler.at(cell) is not none {
+    ('·', pointer)
   } else if upper != lower {
     ('▀', colored(upper.color, lower.color))
   } else {

@@ -4,6 +4,7 @@ import extra/tui { Key, Mods }
 import ./app { App }
 import ./paint
 import ./search_box { SearchBox }
+import ./wording
 
 // The lines above and below the map.
 pub const bar_rows = 2
@@ -27,14 +28,23 @@ pub fn Screen.show(edit self) {
   ui.with_size((columns, rows) => {
     ui.canvas((edit frame) => {
       window = @app.camera.window(frame.columns, frame.rows)
-      paint.map(edit frame, @app.atlas.value, @app.sheet.value, window)
+      pointers = paint.Pointers { center, marks: @app.marks }
+      paint.map(edit frame, @app.atlas.value, @app.sheet.value, window, pointers)
+
+      // The crosshair never hides a name, so there only the terminal's cursor shows where it is.
+      if @dialog is :closed { frame.cursor = (frame.columns / 2, frame.rows / 2) }
     })
 
     ui.on_event(event => event is :key(key, mods) and @press(key, mods, columns, rows))
     @show_dialog(columns, rows)
   })
 
-  ui.label("←↑↓→ pan  +- zoom  / search  q quit")
+  if @app.marks.ends(center) is some((from, to)) {
+    ui.label("A to {if @app.marks is :one(_) { "here" } else { "B" }}: {wording.way(from, to)}")
+  } else {
+    ui.label("←↑↓→ pan  +- zoom  / search  m mark  q quit")
+  }
+
   if @app.flight is not none and ui.every("flight", frame_time) { @app.fly_on(ui.elapsed()) }
 }
 
@@ -74,6 +84,8 @@ fn Screen.press(edit self, key: Key, mods: Mods, columns: Size, rows: Size) -> B
     :char('/') => @dialog = :search(SearchBox.new(@app.atlas.value, @app.camera.center))
     :char('f') => if @app.found is some(id) { @app.fly_to(id, columns, rows, ui.elapsed()) }
     :escape => @app.forget_found()
+    :char('m') => @app.mark()
+    :char('c') => @app.clear_marks()
     :char('q') => ui.quit()
     else => return false
   }

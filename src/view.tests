@@ -88,3 +88,23 @@ test "the found place stays on the whole map until Esc" {
   expect screen_after("/pump\r0").contains("✦")
   expect screen_after("/pump\r0\x1b") == screen_after("")
 }
+
+test "two marks give the distance between two places, at any scale" {
+  expect screen_after("/mill lane\rm/mill row\r ").contains("A to here: 5,220 m E")
+  expect screen_after("/mill lane\rm/mill row\rm{each("", "+++", "0", "hhj")}")
+    .contains("A to B: 5,220 m E")
+}
+
+test "marks are drawn with dots between them" {
+  expect screen_after("jmlm l").contains("A·····B     +")
+}
+
+test "a third mark starts again, and c clears them" {
+  expect screen_after("mlmlmk").contains("A to here: 720 m N")
+  expect screen_after("mlmhc") == screen_after("")
+}
+
+test "a mark doesn't hide the place that was searched for" {
+  expect screen_after("/pump\rm").contains("✦A")
+  expect screen_after("/pump\rKm").contains("Old PumpA")
+}
