@@ -9,7 +9,7 @@ pub table Cover | color: u8 | texture: Char | texture_color: u8 {
   land          | 230       | ' '           | 230
   water         | 153       | '~'           | 75
   wood          | 151       | '♣'           | 71
-  marsh         | 195       | '⁖'           | 73
+  marsh         | 195       | '≡'           | 73
   park          | 157       | ','           | 71
   urban         | 224       | ' '           | 224
   field         | 229       | '"'           | 179

@@ -68,3 +68,7 @@ pub const mark_lettering = Style {
   bold: true,
   reverse: true,
 }
+
+pub fn colored(color: u8, background: u8) -> Style {
+  Style { color: :numbered(color), background: :numbered(background) }
+}

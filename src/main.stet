@@ -8,6 +8,7 @@ import terminal
 import extra/term_ui as ui
 import ./app { App }
 import ./atlas { Atlas }
+import ./bars
 import ./county/county
 import ./map_file
 import ./view
@@ -27,7 +28,7 @@ const time_to_stop = 5s
 fn run_on_screen(atlas: Frozen<Atlas>) -> ui.Ending {
   (ending, received) = terminal.full_screen(time_to_stop, screen => with ScreenIo = screen.io() {
     (columns, rows) = screen.size()
-    var state = view.Screen.new(App.new(atlas, columns, max(rows - view.bar_rows, 0)))
+    var state = view.Screen.new(App.new(atlas, columns, max(rows - bars.rows, 0)))
     options = ui.Options { uses_mouse: false, uses_alt: false }
     ui.run(edit state, options, (edit draft, edit provider) => with ui.View = edit provider {
       draft.show()

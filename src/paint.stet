@@ -124,22 +124,22 @@ fn add_line(edit strokes: Strokes, points: [Point], scale: Scale, pen: Pen) {
 
 fn Layers.look_at(self, cell: Cell, labels: Labels) -> (Char, Style) {
   (upper, lower) = @ground.at(cell)
-  pointer = Style { ..colored(looks.pointer_color, lower.color), bold: true }
+  pointer = Style { ..looks.colored(looks.pointer_color, lower.color), bold: true }
   if @crosshair == cell {
     (@strokes.at(cell)?.glyph() else '+', Style { ..pointer, reverse: true })
   } else if @highlight.at(cell) is some(traced) {
     // The glyph still shows the roads that join here.
     stroke = @strokes.at(cell) else traced
-    (stroke.glyph(), Style { ..colored(looks.found_color, lower.color), bold: true })
+    (stroke.glyph(), Style { ..looks.colored(looks.found_color, lower.color), bold: true })
   } else if @strokes.at(cell) is some(stroke) {
-    (stroke.glyph(), colored(stroke.pen.color, lower.color))
+    (stroke.glyph(), looks.colored(stroke.pen.color, lower.color))
   } else if @ruler.at(cell) is not none {
     ('·', pointer)
   } else if upper != lower {
-    ('▀', colored(upper.color, lower.color))
+    ('▀', looks.colored(upper.color, lower.color))
   } else {
     glyph = if has_texture(cell, labels) { lower.texture } else { ' ' }
-    (glyph, colored(lower.texture_color, lower.color))
+    (glyph, looks.colored(lower.texture_color, lower.color))
   }
 }
 
@@ -167,8 +167,4 @@ fn label_text(label: Label, feature: Feature) -> Text {
 // A texture that touched a name would read as one of its letters.
 fn has_texture(cell: Cell, labels: Labels) -> Bool {
   (cell.column + 3 * cell.row) % 6 == 0 and labels.has_room(cell.row, cell.column, cell.column + 1)
-}
-
-fn colored(color: u8, background: u8) -> Style {
-  Style { color: :numbered(color), background: :numbered(background) }
 }

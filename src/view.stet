@@ -2,12 +2,10 @@
 import extra/term_ui as ui
 import extra/tui { Key, Mods }
 import ./app { App }
+import ./bars
+import ./help
 import ./paint
 import ./search_box { SearchBox }
-import ./wording
-
-// The lines above and below the map.
-pub const bar_rows = 2
 
 // How many rows a key pans by. Sideways it's twice as many columns, which is as far on the ground.
 const pan_rows = 3
@@ -15,7 +13,7 @@ const pan_rows = 3
 const frame_time = 33ms
 
 // What's open over the map.
-type Dialog = closed | search(SearchBox)
+type Dialog = closed | help | search(SearchBox)
 
 pub type Screen { pub readonly app: App, dialog: Dialog = :closed }
 
@@ -23,12 +21,11 @@ pub fn Screen.new(take app: App) -> Screen { Screen { app } }
 
 // This runs again after every key or timer, so change the state only inside a handler.
 pub fn Screen.show(edit self) {
-  center = @app.camera.center
-  ui.label("{@app.atlas.title}  {center.x},{center.y} at {@app.camera.scale.cell_width()} m")
+  bars.top(@app)
   ui.with_size((columns, rows) => {
     ui.canvas((edit frame) => {
       window = @app.camera.window(frame.columns, frame.rows)
-      pointers = paint.Pointers { center, marks: @app.marks }
+      pointers = paint.Pointers { center: @app.camera.center, marks: @app.marks }
       paint.map(edit frame, @app.atlas.value, @app.sheet.value, window, pointers)
 
       // The crosshair never hides a name, so there only the terminal's cursor shows where it is.
@@ -39,16 +36,12 @@ pub fn Screen.show(edit self) {
     @show_dialog(columns, rows)
   })
 
-  if @app.marks.ends(center) is some((from, to)) {
-    ui.label("A to {if @app.marks is :one(_) { "here" } else { "B" }}: {wording.way(from, to)}")
-  } else {
-    ui.label("←↑↓→ pan  +- zoom  / search  m mark  q quit")
-  }
-
+  bars.bottom(@app)
   if @app.flight is not none and ui.every("flight", frame_time) { @app.fly_on(ui.elapsed()) }
 }
 
 fn Screen.show_dialog(edit self, columns: Size, rows: Size) {
+  if @dialog is :help and help.show() { @dialog = :closed }
   if edit @dialog is :search(box) {
     match box.show(@app.atlas.value) {
       :still_open => {}
@@ -86,6 +79,7 @@ fn Screen.press(edit self, key: Key, mods: Mods, columns: Size, rows: Size) -> B
     :escape => @app.forget_found()
     :char('m') => @app.mark()
     :char('c') => @app.clear_marks()
+    :char('?') => @dialog = :help
     :char('q') => ui.quit()
     else => return false
   }

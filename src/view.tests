@@ -3,6 +3,7 @@ import extra/tui { Frame }
 import ./atlas { Atlas }
 import ./geometry { Point }
 import ./helpers { atlas_of }
+import ./kinds { Kind }
 
 const district = """
   title: Combe Parish
@@ -16,7 +17,7 @@ const district = """
 type Player { screen: Screen, session: ui.Session }
 
 fn Player.new(take atlas: Atlas, columns: Size = 80, rows: Size = 24) -> Player {
-  app = App.new(Frozen.of(atlas), columns, max(rows - bar_rows, 0))
+  app = App.new(Frozen.of(atlas), columns, max(rows - bars.rows, 0))
   Player { screen: Screen.new(app), session: ui.Session.new((columns, rows)) }
 }
 
@@ -51,7 +52,7 @@ test "arrows and letters pan, by one cell with Shift" {
 }
 
 test "+ and - zoom, and 0 goes back to the whole map" {
-  expect screen_after("++-").contains("at 80 m")
+  expect screen_after("++-").contains("┤ 800 m")
   expect screen_after("+++hj0") == screen_after("")
 }
 
@@ -107,4 +108,16 @@ test "a third mark starts again, and c clears them" {
 test "a mark doesn't hide the place that was searched for" {
   expect screen_after("/pump\rm").contains("✦A")
   expect screen_after("/pump\rKm").contains("Old PumpA")
+}
+
+test "the top line names the found place when it's off the screen" {
+  screen = screen_after("/pump\r{"h".repeat(20)}")
+  expect screen.lines()[0].contains("Old Pump (landmark, 960 m E)") and not screen.contains("✦")
+}
+
+test "the help fits an ordinary screen, and any key closes it" {
+  shown = screen_after("?")
+  expect shown.contains("clear the marks") and not shown.contains("…")
+  for kind in Kind.all { expect shown.contains(" {kind.name}") }
+  expect screen_after(each("?q", "?\x1b", "?l")) == screen_after("")
 }

@@ -30,9 +30,9 @@ fn main() {
   :started(child) = exec.start("{program} combe.map", options) else panic("it didn't start")
   terminal = Exec.stream(child, :input) else panic("it has no terminal")
   var screen = tui.Pane.new(80, 24, 0)
-  wait_for(terminal, edit screen, "at 120 m")
+  wait_for(terminal, edit screen, "1,200 m")
   terminal.add("+".bytes)
-  wait_for(terminal, edit screen, "at 80 m")
+  wait_for(terminal, edit screen, "800 m")
   terminal.add("q".bytes)
 
   // Read to the end, since it can't end while the terminal's buffer is full.
