@@ -111,12 +111,16 @@ fn add_busy(edit busy_columns: Map<Int, List<Int>>, cell: Cell, weight: Size) {
   busy_columns.get_or_insert(cell.row, []).grow_by(weight, cell.column)
 }
 
-// A place with a name gets both its symbol and its name, or neither.
+// A place with a name gets both its symbol and its name, or neither. But if what was searched for
+// is in the way of its symbol, it can have just its name, so that finding a shop doesn't lose its
+// town.
 fn Site.name_place(self, edit labels: Labels, id: FeatureId, place: Feature) {
   claim labels.has_all(old labels)
 
   Cell { column, row } = @scale.cell_of(place.anchor)
-  if not labels.has_room(row, column, column + 1) { return }
+  in_the_way = labels.between(row, column - 1, column + 2)
+  if in_the_way.any(label => @found != label.id) { return }
+  has_symbol = in_the_way.is_empty()
   width = place.name_width
   if width > 0 {
     starts = [
@@ -132,6 +136,7 @@ fn Site.name_place(self, edit labels: Labels, id: FeatureId, place: Feature) {
     if not @add_name(edit labels, id, width, starts) { return }
   }
 
+  if not has_symbol { return }
   was_added = labels.add(Label { id, part: :symbol, row, start: column, end: column + 1 })
   if not was_added { panic("a name leaves room for its own symbol") }
 }

@@ -71,3 +71,10 @@ test "a searched landmark takes the room of a city, at every scale" {
   expect painted(atlas, sheet, Window.around(Cell { column: 0, row: 0 }, 8, 2))
     == ["Old Pump", "    ✦   "]
 }
+
+test "a city keeps its name when a searched landmark takes its symbol's place" {
+  atlas = atlas_of("city Ashby: 0,0\nlandmark Old Pump: 0,0")
+  sheet = Sheet.new(atlas, scale_of(500), 1)
+  expect painted(atlas, sheet, Window.around(Cell { column: 0, row: 0 }, 8, 3))
+    == ["Old Pump", "    ✦   ", "  Ashby "]
+}
