@@ -1,6 +1,8 @@
 // Shared by the tests that look at a painted map.
 import extra/tui { Frame }
-import ./atlas { Atlas }
+import ./atlas { Atlas, Feature }
+import ./geometry { Point }
+import ./kinds { Kind }
 import ./map_file
 import ./paint
 import ./scale { Scale, Window }
@@ -23,4 +25,21 @@ pub fn painted(atlas: Atlas, sheet: Sheet, window: Window) -> List<Text> {
   var frame = Frame.new((window.columns, window.rows))
   paint.map(edit frame, atlas, sheet, window)
   frame.runs().map(runs => runs.map(run => run.text[..]).join("").pad_end(window.columns))
+}
+
+// A generated map has so few positions that its names are crowded, and its lines share junctions.
+pub type Position = Int where -4 <= it <= 4
+
+pub data Sketch { kind: Kind, corners: [(Position, Position); 5] }
+
+// Each feature has a name that's no part of another's.
+pub fn crowded_atlas(first: Sketch, rest: [Sketch]) -> Atlas {
+  var features = List<Feature>()
+  for number, sketch in [first] + rest.first_items(40) {
+    corners = sketch.corners.map(((x, y)) => Point { x: 23 * x + y, y: 17 * y })
+    points = if sketch.kind.form is :point { copy corners[..1] } else { corners }
+    features.push(Feature.new(sketch.kind, "<{"n".repeat(number % 5)}{number}>", points))
+  }
+
+  Atlas.new("Crowded", features)
 }

@@ -1,4 +1,5 @@
-import ./helpers { atlas_of, painted, scale_of }
+import ./county/county
+import ./helpers { Position, Sketch, atlas_of, crowded_atlas, painted, scale_of }
 import ./kinds { Kind }
 
 fn whole_map(text: Str, cell_width: Int) -> List<Text> {
@@ -77,4 +78,101 @@ test "a city keeps its name when a searched landmark takes its symbol's place" {
   sheet = Sheet.new(atlas, scale_of(500), 1)
   expect painted(atlas, sheet, Window.around(Cell { column: 0, row: 0 }, 8, 3))
     == ["Old Pump", "    ✦   ", "  Ashby "]
+}
+
+// The rest check NOTES.md's rules on what's painted, which is past the end of their proofs.
+
+type Near = Int where 0 <= it <= 12
+
+fn expect_whole_names(atlas: Atlas, sheet: Sheet, window: Window) {
+  for at, line in painted(atlas, sheet, window) {
+    characters = line.char_list()
+    for label in sheet.labels.between(window.top + at, window.left, window.right()) {
+      for offset, character in label_text(label, atlas.features[label.id]).char_list() {
+        if characters.get(label.start + offset - window.left) is some(shown) {
+          expect shown == character
+        }
+      }
+    }
+  }
+}
+
+fn expect_steady_pan(atlas: Atlas, sheet: Sheet, window: Window, columns: Size, rows: Size) {
+  before = painted(atlas, sheet, window)
+  after =
+    painted(atlas, sheet, Window { ..window, left: window.left + columns, top: window.top + rows })
+  for row in rows..window.rows {
+    expect before[row].char_list()[columns..]
+      == after[row - rows].char_list()[..window.columns - columns]
+  }
+}
+
+test "on a crowded map, every name is painted whole, and panning only slides the picture" (
+  first: Sketch,
+  rest: List<Sketch>,
+  level: Near,
+  pan: (Near, Near),
+  left: Position,
+) {
+  atlas = crowded_atlas(first, rest)
+  sheet = Sheet.new(atlas, Scale { level: level / 2 }, atlas.features.size / 2)
+  window = Window { left: 4 * left - 20, top: -8, columns: 30, rows: 14 }
+  expect_whole_names(atlas, sheet, window)
+  expect_steady_pan(atlas, sheet, window, pan.0, pan.1)
+}
+
+test "so it is in the county, at every scale" {
+  atlas = county.make_up(1)
+  for level in 0..=16 {
+    sheet = Sheet.new(atlas, Scale { level })
+    window = Window.around(sheet.scale.cell_of(atlas.features[0].anchor), 80, 22)
+    expect_whole_names(atlas, sheet, window)
+    expect_steady_pan(atlas, sheet, window, 7, 3)
+  }
+}
+
+// Returns the cells that can be reached from `start` by arms that meet.
+fn reached_from(start: Cell, strokes: Strokes) -> Set<Cell> {
+  var reached = Set.of([start]), waiting: List<Cell> = [start]
+  while waiting.pop() is some(cell) {
+    here = strokes.at(cell) else continue
+    for (east, south, arm) in [
+      (0, -1, here.up),
+      (1, 0, here.right),
+      (0, 1, here.down),
+      (-1, 0, here.left),
+    ] {
+      next = Cell { column: cell.column + east, row: cell.row + south }
+      if arm == 0 or reached.has(next) { continue }
+      there = strokes.at(next) else panic("an arm leads nowhere")
+      expect (if east == 0 {
+        if south < 0 { there.down } else { there.up }
+      } else if east < 0 {
+        there.right
+      } else {
+        there.left
+      }) > 0
+
+      reached.add(next)
+      waiting.push(next)
+    }
+  }
+
+  reached
+}
+
+test "a side road meets the main road on the screen, wherever it joins" (
+  main_road: [(Position, Position); 7],
+  far_end: (Position, Position),
+  junction: Near,
+  level: Near,
+) {
+  // The main road goes east, with bends of about a cell at the middle scales.
+  through = List.filled_by(7, at => Point { x: 60 * at + main_road[at].0, y: 9 * main_road[at].1 })
+  side: List<Point> = [through[junction % 7], Point { x: 180 + 40 * far_end.0, y: 150 + far_end.1 }]
+  atlas = Atlas.new("", [Feature.new(:highway, "", through), Feature.new(:road, "", side)])
+  sheet = Sheet.new(atlas, Scale { level: level % 11 })
+  strokes = drawn_strokes(atlas, sheet, sheet.scale.cells_of(atlas.bounds))
+  reached = reached_from(sheet.scale.cell_of(side[1]), strokes)
+  for point in [side[0], through[0], through[6]] { expect reached.has(sheet.scale.cell_of(point)) }
 }

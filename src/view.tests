@@ -2,7 +2,8 @@
 import extra/tui { Frame }
 import ./atlas { Atlas }
 import ./geometry { Point }
-import ./helpers { atlas_of }
+import ./county/county
+import ./helpers { Sketch, atlas_of, crowded_atlas }
 import ./kinds { Kind }
 
 const district = """
@@ -120,4 +121,51 @@ test "the help fits an ordinary screen, and any key closes it" {
   expect shown.contains("clear the marks") and not shown.contains("…")
   for kind in Kind.all { expect shown.contains(" {kind.name}") }
   expect screen_after(each("?q", "?\x1b", "?l")) == screen_after("")
+}
+
+// Returns the screen without its bars, which name the found place too.
+fn map_area(screen: Str) -> Text { screen.lines()[1..23].join("\n") }
+
+test "whatever is searched for on a crowded map is named on it, at every scale" (
+  first: Sketch,
+  rest: List<Sketch>,
+  choice: u8,
+) {
+  atlas = crowded_atlas(first, rest)
+  name = atlas.features[choice % atlas.features.size].name
+  var player = Player.new(atlas, 20, 24)
+  _ = player.press("/{name}\r")
+  expect map_area(player.wait(2s)).contains(name)
+  for key in ["m", "+++++", "-", "-", "--", "-----"] {
+    expect map_area(player.press(key)).contains(name)
+  }
+}
+
+test "the county's most minor places are named on the whole map once they're searched for" {
+  atlas = county.make_up(1)
+  kinds: [Kind; 4] = [:landmark, :field, :street, :path]
+  var player = Player.new(atlas)
+  for kind in kinds {
+    feature = atlas.features.last_where(each => each.kind == kind) else panic("it has every kind")
+    expect map_area(player.press("/{feature.name}\r------------")).contains(feature.name)
+  }
+}
+
+type Step = key(u8) | resize(u8, u8) | wait(u8)
+
+test "no keys on any screen cause a panic, or lead off the map" (is_vast: Bool, steps: List<Step>) {
+  keys = [
+    "h", "j", "K", "L", "+++", "----", "0", "/", "/o\r", "\x1b[B", "\r", "\x1b", "f", "m", "c", "?",
+  ]
+  vast = "water Ocean: -50000000,-50000000 50000000,-50000000 50000000,50000000\ncity 東o: -50000000,50000000"
+  var player = Player.new(atlas_of(if is_vast { vast } else { district }), 30, 8)
+  for step in steps.first_items(20) {
+    match step {
+      :key(choice) => _ = player.press(keys[choice % keys.size])
+      :resize(columns, rows) => player.session.resize((columns % 40, rows % 12))
+      :wait(time) => _ = player.wait(5ms * time)
+    }
+
+    expect player.screen.app.atlas.bounds.has(player.center())
+  }
 }
