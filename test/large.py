@@ -1,0 +1,74 @@
+#!/usr/bin/env python3
+"""Opens very large and awkward maps in the built program, and searches, zooms and pans in them."""
+import fcntl, os, pty, random, re, select, struct, subprocess, termios, time
+
+FAR = 50_000_000
+
+
+def district():
+    """A city of 100,000 streets, 20,000 places and 10,000 areas, with 700,000 points."""
+    rng = random.Random(1)
+    for n in range(100_000):
+        x, y = n % 250 * 240, n // 250 * 100
+        points = [(x + 40 * step, y + rng.randrange(9) * (step % 6 > 0)) for step in range(7)]
+        yield f"{'highway' if y % 2000 == 0 else 'street'} Street {n}", points
+    for n in range(30_000):
+        x, y = rng.randrange(60_000), rng.randrange(40_000)
+        if n % 3:
+            yield f"{'village' if n % 100 == 1 else 'landmark'} Place {n}", [(x, y)]
+        else:
+            yield f"wood Wood {n}", [(x, y), (x + 300, y + 20), (x + 200, y + 250)]
+
+
+def vast():
+    """Lines that cross the whole grid, and a shore that's one long zigzag."""
+    for n in range(2_000):
+        yield f"motorway M{n}", [(-FAR, -FAR + 50_000 * n), (FAR, FAR - 50_000 * n)]
+    yield "water Ocean", [(400 * n, n % 2 * (FAR - 400 * n)) for n in range(20_000)]
+
+
+def one_row():
+    """Every name wants the same row, and each comes west of the last."""
+    for n in range(15_000):
+        yield f"city C{n}", [(-40 * n, 0)]
+
+
+def explore(features):
+    with open("large.map", "w") as file:
+        for heading, points in features():
+            print(f"{heading}:", *(f"{x},{y}" for x, y in points), file=file)
+        print("landmark Needle: 107,9", file=file)
+
+    terminal, child_end = pty.openpty()
+    fcntl.ioctl(child_end, termios.TIOCSWINSZ, struct.pack("HHHH", 50, 160, 0, 0))
+    program = subprocess.Popen(
+        [os.environ["PROGRAM"], "large.map"], stdin=child_end, stdout=child_end, stderr=child_end
+    )
+
+    def press(keys, expected):
+        started, shown = time.monotonic(), b""
+        os.write(terminal, keys.encode())
+        while expected.encode() not in re.sub(rb"\x1b\[[0-9;?]*.| ", b"", shown):
+            assert select.select([terminal], [], [], 30)[0], f"{keys!r} didn't show {expected}"
+            shown += os.read(terminal, 1 << 16)
+        assert b"panic" not in shown
+        print(f"{features.__name__}: {keys!r} took {time.monotonic() - started:.2f} s")
+
+    try:
+        press("", "help")
+        press("/needle", "landmark")
+        press("\r", "┤80m")
+        press("+++", "┤20m")
+        press("m" + "H" * 20, "Atohere:40mW")
+        press("0?", "symbols")
+        os.write(terminal, b"qq")
+        while program.poll() is None:
+            if select.select([terminal], [], [], 0.1)[0]:
+                os.read(terminal, 1 << 16)
+        assert program.returncode == 0
+    finally:
+        program.kill()
+
+
+for features in [district, vast, one_row]:
+    explore(features)
