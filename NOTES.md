@@ -17,3 +17,22 @@
 4. The place that I searched for is drawn and named at every scale, however minor it is.
 5. The distance between my two marks is right to the nearest metre, whatever the scale.
 6. A map file is shown whole, or refused with the line that's wrong. Nothing is silently left out.
+
+## Other rules
+- With no file and no seed, the county is that of seed 1.
+- Within a kind, the longer feature is more important, and then the one that's earlier in the file.
+- A place whose name finds no room isn't drawn at that scale. If it's the searched place that covers
+  its symbol, it keeps its name where there's room.
+- A line is named once it's as long as its name, and again about every 64 columns. An area is named
+  once, in its middle, when it's at least half as wide as its name.
+- A name is cut by the screen's edge, and not moved. It may cover a road or a junction, though it
+  prefers not to. A mark's letter may cover a character of any label but the searched place's.
+- The longest-lasting kind in a map never drops away, so a map of just streets doesn't go blank.
+- Smaller areas are painted over larger ones. Roads bridge railways, and both bridge rivers. Roads
+  that pass through the same cell are drawn joined, even if they have no junction.
+- Panning stops when the crosshair reaches the map's edge. The closest scale is 2 m to a column, and
+  zooming out stops once the map fits in 24 columns and 8 rows.
+- Search ignores case, accents and extra spaces. Whole names come first, then starts of names, then
+  starts of words. Ties go to the more important kind, and then the nearer.
+- A flight goes to the middle of a line or an area. A key during a flight ends it at its destination.
+- With one mark, the distance is to the crosshair. A third mark starts again as A.

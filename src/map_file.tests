@@ -1,3 +1,5 @@
+const sample: [u8] = embed "../maps/combe.map"
+
 test "points, lines and areas are read, and put in order of importance" {
   atlas = parse("""
     # A comment
@@ -64,3 +66,5 @@ test "every feature that's written is read" (rows: List<(Kind, Point, Point, Poi
 test "no file makes the reader panic" (kind: Kind, name: Text, rest: List<u8>) {
   _ = parse(concat(["{kind.name} {name}: 1,2 ", rest])) catch _ { return }
 }
+
+test "the sample map is read" { expect parse(sample).title == "Combe Parish" }
