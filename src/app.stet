@@ -62,6 +62,7 @@ pub fn App.fly_to(edit self, id: FeatureId, columns: Size, rows: Size, now: Dura
 
 pub fn App.fly_on(edit self, now: Duration) {
   claim @found == old @found
+  claim if old @flight is some(flight) { @flight == flight or @camera == flight.to }
 
   if @flight?.camera_at(now) is some(camera) { @show(camera, @found) } else { @land() }
 }

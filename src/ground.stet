@@ -11,7 +11,7 @@ pub table Cover | color: u8 | texture: Char | texture_color: u8 {
   wood          | 151       | '♣'           | 71
   marsh         | 195       | '≡'           | 73
   park          | 157       | ','           | 71
-  urban         | 224       | ' '           | 224
+  urban         | 224       | '.'           | 224
   field         | 229       | '"'           | 179
 }
 

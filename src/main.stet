@@ -28,7 +28,8 @@ const time_to_stop = 5s
 fn run_on_screen(atlas: Frozen<Atlas>) -> ui.Ending {
   (ending, received) = terminal.full_screen(time_to_stop, screen => with ScreenIo = screen.io() {
     (columns, rows) = screen.size()
-    var state = view.Screen.new(App.new(atlas, columns, max(rows - bars.rows, 0)))
+    app = App.new(atlas, columns, max(rows - bars.rows, 0))
+    var state = view.Screen.new(app, terminal.palette(:output))
     options = ui.Options { uses_mouse: false, uses_alt: false }
     ui.run(edit state, options, (edit draft, edit provider) => with ui.View = edit provider {
       draft.show()

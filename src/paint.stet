@@ -19,18 +19,21 @@ type Layers {
   highlight: Strokes,
   ruler: Strokes,
   crosshair: Cell?,
+  has_fills: Bool,
 }
 
 // What the user has put on the map.
 pub data Pointers { center: Point, marks: Marks }
 
-// `frame` is the same size as `window`.
+// `frame` is the same size as `window`. `has_fills` is false if the terminal has too few colors
+// to tell areas apart.
 pub fn map(
   edit frame: Frame,
   atlas: Atlas,
   sheet: Sheet,
   window: Window,
   pointers: Pointers? = none,
+  has_fills: Bool = true,
 ) {
   var ruler = Strokes.new(window)
   if pointers is some(given) and given.marks.ends(given.center) is some((from, to)) {
@@ -44,6 +47,7 @@ pub fn map(
     highlight: traced_find(sheet, window),
     ruler,
     crosshair: pointers.map(given => sheet.scale.cell_of(given.center)),
+    has_fills,
   }
 
   for row in window.top..window.bottom() {
@@ -135,10 +139,12 @@ fn Layers.look_at(self, cell: Cell, labels: Labels) -> (Char, Style) {
     (stroke.glyph(), looks.colored(stroke.pen.color, lower.color))
   } else if @ruler.at(cell) is not none {
     ('·', pointer)
-  } else if upper != lower {
+  } else if upper != lower and @has_fills {
     ('▀', looks.colored(upper.color, lower.color))
   } else {
-    glyph = if has_texture(cell, labels) { lower.texture } else { ' ' }
+    // With no fills, a closer texture has to show the area's shape.
+    spacing = if @has_fills { 6 } else { 2 }
+    glyph = if has_texture(cell, spacing, labels) { lower.texture } else { ' ' }
     (glyph, looks.colored(lower.texture_color, lower.color))
   }
 }
@@ -165,6 +171,7 @@ fn label_text(label: Label, feature: Feature) -> Text {
 }
 
 // A texture that touched a name would read as one of its letters.
-fn has_texture(cell: Cell, labels: Labels) -> Bool {
-  (cell.column + 3 * cell.row) % 6 == 0 and labels.has_room(cell.row, cell.column, cell.column + 1)
+fn has_texture(cell: Cell, spacing: Int, labels: Labels) -> Bool {
+  (cell.column + spacing / 2 * cell.row) % spacing == 0
+    and labels.has_room(cell.row, cell.column, cell.column + 1)
 }

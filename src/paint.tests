@@ -63,7 +63,7 @@ test "a searched area is outlined" {
   atlas = atlas_of("urban Docks: 0,0 160,0 160,-160 0,-160")
   scale = scale_of(20)
   expect painted(atlas, Sheet.new(atlas, scale, 0), scale.cells_of(atlas.bounds))
-    == ["╭───────╮", "│ Docks │", "│   ◆   │", "│       │", "╰───────╯"]
+    == ["╭───────╮", "│ Docks │", "│   ◆ . │", "│  .    │", "╰───────╯"]
 }
 
 test "a searched landmark takes the room of a city, at every scale" {

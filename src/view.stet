@@ -1,4 +1,5 @@
 // What the screen shows, and what each key does.
+import colors { ColorSupport }
 import extra/term_ui as ui
 import extra/tui { Key, Mods }
 import ./app { App }
@@ -15,9 +16,11 @@ const frame_time = 33ms
 // What's open over the map.
 type Dialog = closed | help | search(SearchBox)
 
-pub type Screen { pub readonly app: App, dialog: Dialog = :closed }
+pub type Screen { pub readonly app: App, has_fills: Bool, dialog: Dialog = :closed }
 
-pub fn Screen.new(take app: App) -> Screen { Screen { app } }
+pub fn Screen.new(take app: App, palette: ColorSupport) -> Screen {
+  Screen { app, has_fills: palette is :ansi256 | :true_color }
+}
 
 // This runs again after every key or timer, so change the state only inside a handler.
 pub fn Screen.show(edit self) {
@@ -26,7 +29,7 @@ pub fn Screen.show(edit self) {
     ui.canvas((edit frame) => {
       window = @app.camera.window(frame.columns, frame.rows)
       pointers = paint.Pointers { center: @app.camera.center, marks: @app.marks }
-      paint.map(edit frame, @app.atlas.value, @app.sheet.value, window, pointers)
+      paint.map(edit frame, @app.atlas.value, @app.sheet.value, window, pointers, @has_fills)
 
       // The crosshair never hides a name, so there only the terminal's cursor shows where it is.
       if @dialog is :closed { frame.cursor = (frame.columns / 2, frame.rows / 2) }

@@ -19,7 +19,7 @@ type Player { screen: Screen, session: ui.Session }
 
 fn Player.new(take atlas: Atlas, columns: Size = 80, rows: Size = 24) -> Player {
   app = App.new(Frozen.of(atlas), columns, max(rows - bars.rows, 0))
-  Player { screen: Screen.new(app), session: ui.Session.new((columns, rows)) }
+  Player { screen: Screen.new(app, :ansi256), session: ui.Session.new((columns, rows)) }
 }
 
 fn Player.frame(edit self) -> Frame {
@@ -45,6 +45,13 @@ fn screen_after(keys: Str) -> Text {
 }
 
 test "the map is drawn" { expect screen_after("").contains("Combe┏●━━━━━━┛") }
+
+test "with few colors, an area is shown by its texture alone" {
+  var player = Player.new(atlas_of("water: 0,0 900,0 0,700"))
+  expect player.press("").contains("▀")
+  player.screen = Screen.new(player.screen.app, each(:no_color, :ansi16))
+  expect player.press("").contains("~ ~ ~ ~") and not player.press("").contains("▀")
+}
 
 test "arrows and letters pan, by one cell with Shift" {
   expect screen_after("").contains("3500,1500")
