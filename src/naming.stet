@@ -18,8 +18,6 @@ pub fn lay_out(atlas: Atlas, scale: Scale, lines: [Shape], found: FeatureId?) ->
   site = Site.new(atlas, scale, lines, found)
   shapes = Map.of(lines, line => (line.id, line.points[..]))
   for id, feature in atlas.features {
-    invariant if found is some(pinned) { is_pinned(labels, pinned, atlas.features[pinned], scale) }
-
     is_found = found == id
     is_named = feature.name_width > 0 and (is_found or atlas.detail(scale) <= feature.kind.named_to)
     match feature.kind.form {

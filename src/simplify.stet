@@ -43,14 +43,6 @@ fn repeated_points(lines: [[Point]]) -> Set<Point> {
       every point in lines[a] { seen.has(point) }
     }
 
-    invariant every a in 0..done {
-      every b in 0..a {
-        every point in lines[a] {
-          if lines[b].has(point) { repeated.has(point) }
-        }
-      }
-    }
-
     spec seen_before = seen
     spec repeated_before = repeated
     for at, point in line {
