@@ -25,8 +25,9 @@
   its symbol, it keeps its name where there's room.
 - A line is named once it's as long as its name, and again about every 64 columns. An area is named
   once, in its middle, when it's at least half as wide as its name.
-- A name is cut by the screen's edge, and not moved. It may cover a road or a junction, though it
-  prefers not to. A mark's letter may cover a character of any label but the searched place's.
+- A name is cut by the screen's edge, and not moved. Half of a wide character shows as a blank.
+- A name may cover a road or a junction, though it prefers not to. A mark's letter may cover a
+  character of any label but the searched place's.
 - The longest-lasting kind in a map never drops away, so a map of just streets doesn't go blank.
 - Smaller areas are painted over larger ones. Roads bridge railways, and both bridge rivers. Roads
   that pass through the same cell are drawn joined, even if they have no junction.

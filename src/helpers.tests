@@ -1,11 +1,13 @@
 // Shared by the tests that look at a painted map.
-import extra/tui { Frame }
+import unicode
+import extra/tui { Frame, Style }
 import ./atlas { Atlas, Feature }
 import ./geometry { Point }
 import ./kinds { Kind }
+import ./looks
 import ./map_file
 import ./paint
-import ./scale { Scale, Window }
+import ./scale { Cell, Scale, Window }
 import ./sheet { Sheet }
 
 pub fn atlas_of(text: Str) -> Atlas {
@@ -20,17 +22,112 @@ pub fn scale_of(cell_width: Int) -> Scale {
   panic("there's no such scale")
 }
 
-// Returns the rows of a window onto a sheet, each at its full width.
-pub fn painted(atlas: Atlas, sheet: Sheet, window: Window) -> List<Text> {
+// What one cell shows. The further cells of a wide character have no text.
+pub data Tile { text: Text, style: Style }
+
+// What's on the screen, cell by cell, and which cells of the ground those are.
+pub data Picture { window: Window, rows: List<List<Tile>> }
+
+// Reads the window's rows from a frame, starting at `first_row`.
+pub fn Picture.read(frame: Frame, window: Window, first_row: Size = 0) -> Picture {
+  rows = frame.runs()[first_row..first_row + window.rows].map(runs => {
+    var tiles = List<Tile>()
+    for run in runs {
+      for text in unicode.graphemes(run.text) {
+        tiles.push(Tile { text, style: run.style })
+        tiles.grow_by(tui.display_width(text) - 1, Tile { text: "", style: run.style })
+      }
+    }
+
+    tiles.grow_to(window.columns, Tile { text: " ", style: Style {} })
+    tiles
+  })
+
+  Picture { window, rows }
+}
+
+pub fn Picture.new(atlas: Atlas, sheet: Sheet, window: Window) -> Picture {
   var frame = Frame.new((window.columns, window.rows))
   paint.map(edit frame, atlas, sheet, window)
-  frame.runs().map(runs => runs.map(run => run.text[..]).join("").pad_end(window.columns))
+  Picture.read(frame, window)
+}
+
+pub fn Picture.at(self, cell: Cell) -> read Tile {
+  @rows[cell.row - @window.top][cell.column - @window.left]
+}
+
+// Returns the rows of a window onto a sheet, each at its full width.
+pub fn painted(atlas: Atlas, sheet: Sheet, window: Window) -> List<Text> {
+  Picture.new(atlas, sheet, window).rows.map(tiles => tiles.map(tile => tile.text[..]).join(""))
+}
+
+// Returns what each of a label's cells should show. A character that an edge cuts leaves a blank.
+fn spelled(text: Str, start: Int, window: Window) -> List<Text> {
+  var cells = List<Text>()
+  for character in unicode.graphemes(text) {
+    width = Letter.all.first_where(letter => letter.text == character)?.columns else 1
+    is_cut = start + cells.size < window.left or start + cells.size + width > window.right()
+    cells.push(if is_cut { " " } else { character })
+    cells.grow_by(width - 1, if is_cut { " " } else { "" })
+  }
+
+  cells
+}
+
+// Rule 1. Each label's text fills its cells exactly, and can be read there.
+pub fn Picture.expect_whole_names(self, atlas: Atlas, sheet: Sheet) {
+  for row in @window.top..@window.bottom() {
+    for label in sheet.labels.between(row, @window.left, @window.right()) {
+      feature = atlas.features[label.id]
+      symbol = if looks.look(feature.kind) is :symbol(own) { own } else { '◆' }
+      text = if label.part is :name { feature.name } else { "{symbol}" }
+      cells = spelled(text, label.start, @window)
+      expect cells.size == label.end - label.start
+      for offset, expected in cells {
+        cell = Cell { column: label.start + offset, row }
+        if @window.has(cell) { expect (cell, @at(cell).text) == (cell, expected) }
+      }
+    }
+  }
+}
+
+// Returns whether a cell has half of a wide character, whose other half is outside `other`.
+fn Picture.is_cut_by(self, other: Window, cell: Cell) -> Bool {
+  next = Cell { ..cell, column: cell.column + 1 }
+  (cell.column == other.left and @at(cell).text.is_empty())
+    or (next.column == other.right() and @window.has(next) and @at(next).text.is_empty())
+}
+
+// Rule 2. Each cell of the ground that's in both pictures has the same text and style in both.
+pub fn Picture.expect_same_ground(self, other: Picture) {
+  for row in max(@window.top, other.window.top)..min(@window.bottom(), other.window.bottom()) {
+    for column in max(@window.left, other.window.left)..min(@window.right(), other.window.right()) {
+      cell = Cell { column, row }
+      if @is_cut_by(other.window, cell) {
+        expect other.at(cell).text == " "
+      } else if other.is_cut_by(@window, cell) {
+        expect @at(cell).text == " "
+      } else {
+        expect (cell, @at(cell)) == (cell, other.at(cell))
+      }
+    }
+  }
+}
+
+// Characters for names, with their widths written out so that no test takes them from the program.
+pub table Letter  | text: Str      | columns: Size {
+  plain           | "n"            | 1
+  wide            | "東"           | 2
+  accented        | "e\u{301}"     | 1
+  with_vowel_sign | "कि"           | 2
+  flag            | "🇳🇴"           | 2
+  joined          | "👩\u{200d}🌾" | 2
 }
 
 // A generated map has so few positions that its names are crowded, and its lines share junctions.
 pub type Position = Int where -4 <= it <= 4
 
-pub data Sketch { kind: Kind, corners: [(Position, Position); 5] }
+pub data Sketch { kind: Kind, corners: [(Position, Position); 5], letter: Letter }
 
 // Each feature has a name that's no part of another's.
 pub fn crowded_atlas(first: Sketch, rest: [Sketch]) -> Atlas {
@@ -38,7 +135,8 @@ pub fn crowded_atlas(first: Sketch, rest: [Sketch]) -> Atlas {
   for number, sketch in [first] + rest.first_items(40) {
     corners = sketch.corners.map(((x, y)) => Point { x: 23 * x + y, y: 17 * y })
     points = if sketch.kind.form is :point { copy corners[..1] } else { corners }
-    features.push(Feature.new(sketch.kind, "<{"n".repeat(number % 5)}{number}>", points))
+    name = "<{sketch.letter.text.repeat((number + 1) % 5)}{number}>"
+    features.push(Feature.new(sketch.kind, name, points))
   }
 
   Atlas.new("Crowded", features)

@@ -153,15 +153,18 @@ fn Layers.look_at(self, cell: Cell, labels: Labels) -> (Char, Style) {
 fn Layers.put_label(self, edit frame: Frame, label: Label, feature: Feature, is_found: Bool) {
   var column = label.start
   for character in unicode.graphemes(label_text(label, feature)) {
-    cell = Cell { column, row: label.row }
-    if @window.has(cell) {
+    end = column + tui.display_width(character)
+
+    // A wide character that the left edge cuts is put too, which blanks the half that's in view.
+    cell = Cell { column: max(column, @window.left), row: label.row }
+    if cell.column < end and @window.has(cell) {
       (_, lower) = @ground.at(cell)
       usual = Style { ..looks.lettering(feature.kind), background: :numbered(lower.color) }
       style = if is_found { looks.found_lettering } else { usual }
       frame.put(column - @window.left, label.row - @window.top, character, style)
     }
 
-    column += tui.display_width(character)
+    column = end
   }
 }
 

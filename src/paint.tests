@@ -1,5 +1,5 @@
 import ./county/county
-import ./helpers { Position, Sketch, atlas_of, crowded_atlas, painted, scale_of }
+import ./helpers { Letter, Picture, Position, Sketch, atlas_of, crowded_atlas, painted, scale_of }
 import ./kinds { Kind }
 
 fn whole_map(text: Str, cell_width: Int) -> List<Text> {
@@ -49,6 +49,24 @@ test "a name is cut by the window's edge, and not moved" {
   expect painted(atlas, sheet, Window { left: -1, top: 0, columns: 5, rows: 1 }) == [" ● As"]
 }
 
+// Returns eight columns of a road, with the name of a searched town written over it.
+fn over_a_road(name: Str, left: Int) -> Text {
+  atlas = atlas_of("town {name}: 0,0\nroad: -900,40 900,40")
+  window = Window { left, top: -1, columns: 8, rows: 1 }
+  painted(atlas, Sheet.new(atlas, scale_of(20), 0), window)[0]
+}
+
+test "a wide character is painted in two columns, and an accent or an invisible one in none" {
+  expect over_a_road("東京都", -4) == "─東京都─"
+  expect over_a_road("Cafe\u{301}s", -4) == "──Cafe\u{301}s─"
+  expect over_a_road("\u{301}ab\u{200b}c\u{200b}", -4) == "───abc──"
+}
+
+test "the road doesn't show through a wide character that an edge cuts in half" {
+  expect over_a_road("東京都", -2) == " 京都───"
+  expect over_a_road("東京都", -6) == "───東京 "
+}
+
 test "a searched street is drawn and named at a scale that has no streets" {
   atlas = atlas_of("highway: 0,0 2400,0\nstreet Cut: 1200,0 1200,-1600")
   scale = scale_of(200)
@@ -84,26 +102,21 @@ test "a city keeps its name when a searched landmark takes its symbol's place" {
 
 type Near = Int where 0 <= it <= 12
 
-fn expect_whole_names(atlas: Atlas, sheet: Sheet, window: Window) {
-  for at, line in painted(atlas, sheet, window) {
-    characters = line.char_list()
-    for label in sheet.labels.between(window.top + at, window.left, window.right()) {
-      for offset, character in label_text(label, atlas.features[label.id]).char_list() {
-        if characters.get(label.start + offset - window.left) is some(shown) {
-          expect shown == character
-        }
-      }
-    }
-  }
+fn expect_steady_pan(atlas: Atlas, sheet: Sheet, window: Window, columns: Size, rows: Size) {
+  panned = Window { ..window, left: window.left + columns, top: window.top + rows }
+  (before, after) = (Picture.new(atlas, sheet, window), Picture.new(atlas, sheet, panned))
+  before.expect_whole_names(atlas, sheet)
+  after.expect_whole_names(atlas, sheet)
+  before.expect_same_ground(after)
 }
 
-fn expect_steady_pan(atlas: Atlas, sheet: Sheet, window: Window, columns: Size, rows: Size) {
-  before = painted(atlas, sheet, window)
-  after =
-    painted(atlas, sheet, Window { ..window, left: window.left + columns, top: window.top + rows })
-  for row in rows..window.rows {
-    expect before[row].char_list()[columns..]
-      == after[row - rows].char_list()[..window.columns - columns]
+test "a name of any characters is painted whole, wherever the window's edges cut it" {
+  (first, last) = (each(Letter.all), each(Letter.all))
+  roads = [-40, 0, 40].map(y => "road: -900,{y} 900,{y}").join("\n")
+  atlas = atlas_of("town {first.text}x{last.text}: 0,0\n{roads}")
+  sheet = Sheet.new(atlas, scale_of(20), each(none, some(0)))
+  for left in -14..8 {
+    expect_steady_pan(atlas, sheet, Window { left, top: -2, columns: 8, rows: 4 }, 1, 0)
   }
 }
 
@@ -117,7 +130,6 @@ test "on a crowded map, every name is painted whole, and panning only slides the
   atlas = crowded_atlas(first, rest)
   sheet = Sheet.new(atlas, Scale { level: level / 2 }, atlas.features.size / 2)
   window = Window { left: 4 * left - 20, top: -8, columns: 30, rows: 14 }
-  expect_whole_names(atlas, sheet, window)
   expect_steady_pan(atlas, sheet, window, pan.0, pan.1)
 }
 
@@ -126,7 +138,6 @@ test "so it is in the county, at every scale" {
   for level in 0..=16 {
     sheet = Sheet.new(atlas, Scale { level })
     window = Window.around(sheet.scale.cell_of(atlas.features[0].anchor), 80, 22)
-    expect_whole_names(atlas, sheet, window)
     expect_steady_pan(atlas, sheet, window, 7, 3)
   }
 }
