@@ -3,6 +3,7 @@ import ./atlas { Atlas, FeatureId }
 import ./camera { Camera }
 import ./flight { Flight }
 import ./marks { Marks }
+import ./naming
 import ./sheet { Sheet }
 
 // The event loop copies this for each key, so anything large is Frozen.
@@ -17,6 +18,7 @@ pub type App {
 }
   // The sheet depends on nothing else. It's never stale, and coming back to a scale restores it.
   claim identical(@sheet.value, Sheet.new(@atlas.value, @camera.scale, @found))
+  claim naming.all_fit(@sheet.labels, @atlas.features, @sheet.scale)
 
 // Starts with the whole map on a screen of this size.
 pub fn App.new(atlas: Frozen<Atlas>, columns: Size, rows: Size) -> App {

@@ -17,6 +17,14 @@ pub type Feature {
   // The one point that stands for it: halfway along a line, or well inside an area.
   pub readonly anchor: Point,
 }
+  claim @name_width == painted_width(@name)
+
+// Text on the map is painted a character at a time, so it's measured that way too.
+pub fn characters(text: Str) -> List<Str> { unicode.graphemes(text).list() }
+
+fn painted_width(text: Str) -> Size {
+  characters(text).sum(character => tui.display_width(character))
+}
 
 pub fn Feature.new(kind: Kind, name: Str, take points: List<Point>) -> Feature {
   require points.size >= kind.form.min_points
@@ -28,8 +36,7 @@ pub fn Feature.new(kind: Kind, name: Str, take points: List<Point>) -> Feature {
     :area => course.inside(points, bounds)
   }
 
-  // A name is painted a character at a time, so it's measured that way too.
-  name_width = unicode.graphemes(name).map(character => tui.display_width(character)).sum()
+  name_width = painted_width(name)
   Feature { kind, name, name_width, search_key: search.key(name), points, bounds, anchor }
 }
 

@@ -11,6 +11,7 @@ import ./sheet { Shape }
 // `found` is the feature that was searched for.
 pub fn lay_out(atlas: Atlas, scale: Scale, lines: [Shape], found: FeatureId?) -> Labels {
   claim if found is some(id) { is_pinned(result, id, atlas.features[id], scale) }
+  claim all_fit(result, atlas.features, scale)
 
   var labels = Labels.new()
   if found is some(id) { pin(edit labels, id, atlas.features[id], scale) }
@@ -32,6 +33,35 @@ pub fn lay_out(atlas: Atlas, scale: Scale, lines: [Shape], found: FeatureId?) ->
   }
 
   labels
+}
+
+// A name's label is exactly as wide as the name, and a symbol's is the one cell where its feature
+// is.
+pub spec fn fits(label: Label, feature: Feature, scale: Scale) -> Bool {
+  Cell { column, row } = scale.cell_of(feature.anchor)
+  match label.part {
+    :name => label.end - label.start == feature.name_width
+    :symbol => label.row == row and label.start == column and label.end == column + 1
+  }
+}
+
+pub spec fn all_fit(labels: Labels, features: [Feature], scale: Scale) -> Bool {
+  every label: Label {
+    not labels.has(label) or (label.id < features.size and fits(label, features[label.id], scale))
+  }
+}
+
+// No label has gone, and each new one is this feature's and fits it.
+spec fn only_adds(
+  before: Labels,
+  after: Labels,
+  id: FeatureId,
+  feature: Feature,
+  scale: Scale,
+) -> Bool {
+  after.has_all(before) and every label: Label {
+    not after.has(label) or before.has(label) or (label.id == id and fits(label, feature, scale))
+  }
 }
 
 // The feature has a symbol in its anchor's cell, and room for its whole name centered above that.
@@ -113,7 +143,7 @@ fn add_busy(edit busy_columns: Map<Int, List<Int>>, cell: Cell, weight: Size) {
 // is in the way of its symbol, it can have just its name, so that finding a shop doesn't lose its
 // town.
 fn Site.name_place(self, edit labels: Labels, id: FeatureId, place: Feature) {
-  claim labels.has_all(old labels)
+  claim only_adds(old labels, labels, id, place, @scale)
 
   Cell { column, row } = @scale.cell_of(place.anchor)
   in_the_way = labels.between(row, column - 1, column + 2)
@@ -131,7 +161,7 @@ fn Site.name_place(self, edit labels: Labels, id: FeatureId, place: Feature) {
       Cell { column: column - width, row: row - 1 },
       Cell { column: column - width, row: row + 1 },
     ]
-    if not @add_name(edit labels, id, width, starts) { return }
+    if not @add_name(edit labels, id, place, starts) { return }
   }
 
   if not has_symbol { return }
@@ -141,7 +171,7 @@ fn Site.name_place(self, edit labels: Labels, id: FeatureId, place: Feature) {
 
 // An area is named once it's at least half as wide as its name.
 fn Site.name_area(self, edit labels: Labels, id: FeatureId, area: Feature) {
-  claim labels.has_all(old labels)
+  claim only_adds(old labels, labels, id, area, @scale)
 
   cells = @scale.cells_of(area.bounds)
   if 2 * cells.columns < area.name_width { return }
@@ -149,7 +179,7 @@ fn Site.name_area(self, edit labels: Labels, id: FeatureId, area: Feature) {
   starts = [row, row - 1, row + 1]
     .filter(each => cells.top <= each < cells.bottom())
     .map(each => Cell { column: column - area.name_width / 2, row: each })
-  _ = @add_name(edit labels, id, area.name_width, starts)
+  _ = @add_name(edit labels, id, area, starts)
 }
 
 // How far from the middle of a stretch of line its name may slide, in twelfths of the stretch.
@@ -157,7 +187,7 @@ const slides = [0, -1, 1, -2, 2, -3, 3, -4, 4]
 
 // A line is named once it's as long as its name, and then once in each stretch of it.
 fn Site.name_line(self, edit labels: Labels, id: FeatureId, feature: Feature, points: [Point]) {
-  claim labels.has_all(old labels)
+  claim only_adds(old labels, labels, id, feature, @scale)
 
   course = Course.new(points)
   if course.length() < feature.name_width * @scale.cell_width() { return }
@@ -170,15 +200,22 @@ fn Site.name_line(self, edit labels: Labels, id: FeatureId, feature: Feature, po
       Cell { column: middle.column - feature.name_width / 2, row: middle.row }
     })
 
-    _ = @add_name(edit labels, id, feature.name_width, starts)
+    _ = @add_name(edit labels, id, feature, starts)
   }
 }
 
 // Adds a name at whichever start has room and hides least, or the first of those that tie. It asks
 // for two blank columns on each side, so that neighbors don't read as one name.
-fn Site.add_name(self, edit labels: Labels, id: FeatureId, width: Size, starts: [Cell]) -> Bool {
-  claim labels.has_all(old labels)
+fn Site.add_name(
+  self,
+  edit labels: Labels,
+  id: FeatureId,
+  feature: Feature,
+  starts: [Cell],
+) -> Bool {
+  claim only_adds(old labels, labels, id, feature, @scale)
 
+  width = feature.name_width
   best = starts
       .filter(start => labels.has_room(start.row, start.column - 1, start.column + width + 1))
       .min_by(start => @cost(start, width))

@@ -1,12 +1,12 @@
 // Paints the part of a sheet that's in a window.
-import unicode
 import extra/tui { Frame, Style }
-import ./atlas { Atlas, Feature }
+import ./atlas { Atlas, Feature, characters }
 import ./geometry { Point }
 import ./ground { Ground }
 import ./labels { Label, Labels }
 import ./looks
 import ./marks { Marks }
+import ./naming
 import ./scale { Cell, Scale, Window }
 import ./sheet { Sheet }
 import ./strokes { Pen, Strokes }
@@ -35,6 +35,8 @@ pub fn map(
   pointers: Pointers? = none,
   has_fills: Bool = true,
 ) {
+  proved require naming.all_fit(sheet.labels, atlas.features, sheet.scale)
+
   var ruler = Strokes.new(window)
   if pointers is some(given) and given.marks.ends(given.center) is some((from, to)) {
     add_line(edit ruler, [from, to], sheet.scale, :road)
@@ -151,8 +153,23 @@ fn Layers.look_at(self, cell: Cell, labels: Labels) -> (Char, Style) {
 
 // Each character keeps the color of the ground behind it.
 fn Layers.put_label(self, edit frame: Frame, label: Label, feature: Feature, is_found: Bool) {
+  proved require if label.part is :name { label.end - label.start == feature.name_width }
+
+  // A name is written only in its label's cells, which no other label has.
+  claim before Frame.put(_, at_column, at_row, written, _) {
+    if label.part is :name {
+      at_row + @window.top == label.row
+        and label.start <= at_column + @window.left
+        and at_column + @window.left + tui.display_width(written) <= label.end
+    }
+  }
+
+  text = label_text(label, feature)
+  all = characters(text)
   var column = label.start
-  for character in unicode.graphemes(label_text(label, feature)) {
+  for at, character in all {
+    invariant column == label.start + all[..at].sum(each => tui.display_width(each))
+
     end = column + tui.display_width(character)
 
     // A wide character that the left edge cuts is put too, which blanks the half that's in view.

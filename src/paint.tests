@@ -14,6 +14,11 @@ test "every kind has a look of its own form" {
     | (:area, :area(_))
 }
 
+test "every symbol is one column wide" {
+  symbol = if looks.look(each(Kind.all)) is :symbol(own) { own } else { looks.found_symbol }
+  expect tui.display_width("{symbol}") == 1
+}
+
 test "zooming out straightens a road and drops a street" {
   text = "highway: 0,-90 100,-90 100,-122 140,-122 140,-90 240,-90\nstreet: 140,-122 140,-160"
   expect whole_map(text, 20) == ["╺━━━━┓ ┏━━━━╸", "     ┗━┩     ", "       ╵     "]

@@ -30,6 +30,10 @@ pub fn Scale.cell_width(self) -> Metres { cell_widths[@level] }
 pub fn Scale.cell_height(self) -> Int { 2 * @cell_width() }
 
 pub fn Scale.cell_of(self, point: Point) -> Cell {
+  // The point is in that cell. The claims about labels and marks take this function's word for it.
+  claim result.column * @cell_width() <= point.x < (result.column + 1) * @cell_width()
+  claim result.row * 2 * @cell_width() <= -point.y < (result.row + 1) * 2 * @cell_width()
+
   Cell { column: point.x.floor_div(@cell_width()), row: (-point.y).floor_div(@cell_height()) }
 }
 

@@ -40,6 +40,7 @@ pub fn Sheet.new(atlas: Atlas, scale: Scale, found: FeatureId? = none) -> Sheet 
   }
 
   claim keeps_junctions(atlas.features, result.lines)
+  claim naming.all_fit(result.labels, atlas.features, scale)
 
   tolerance = tolerance_in_cells * F64(scale.cell_width())
   var line_ids = List<FeatureId>(), areas = List<Shape>()
