@@ -20,6 +20,10 @@ pub type App {
   claim identical(@sheet.value, Sheet.new(@atlas.value, @camera.scale, @found))
   claim naming.all_fit(@sheet.labels, @atlas.features, @sheet.scale)
 
+  // Marks stay where they were put, and what was found stays found, whatever else is done.
+  claim every method except [mark, clear_marks] { @marks == old @marks }
+  claim every method except [show, fly_to, forget_found] { @found == old @found }
+
 // Starts with the whole map on a screen of this size.
 pub fn App.new(atlas: Frozen<Atlas>, columns: Size, rows: Size) -> App {
   camera = Camera.showing(atlas.bounds, columns, rows)

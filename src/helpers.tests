@@ -6,7 +6,8 @@ import ./geometry { Point }
 import ./kinds { Kind }
 import ./looks
 import ./map_file
-import ./paint
+import ./marks { Marks }
+import ./paint { Pointers }
 import ./scale { Cell, Scale, Window }
 import ./sheet { Sheet }
 
@@ -46,9 +47,15 @@ pub fn Picture.read(frame: Frame, window: Window, first_row: Size = 0) -> Pictur
   Picture { window, rows }
 }
 
-pub fn Picture.new(atlas: Atlas, sheet: Sheet, window: Window) -> Picture {
+pub fn Picture.new(
+  atlas: Atlas,
+  sheet: Sheet,
+  window: Window,
+  pointers: Pointers? = none,
+  has_fills: Bool = true,
+) -> Picture {
   var frame = Frame.new((window.columns, window.rows))
-  paint.map(edit frame, atlas, sheet, window)
+  paint.map(edit frame, atlas, sheet, window, pointers, has_fills)
   Picture.read(frame, window)
 }
 
@@ -109,6 +116,74 @@ pub fn Picture.expect_same_ground(self, other: Picture) {
         expect @at(cell).text == " "
       } else {
         expect (cell, @at(cell)) == (cell, other.at(cell))
+      }
+    }
+  }
+}
+
+// Returns the letter in each cell that should have one. It steps past the searched place's labels.
+fn mark_letters(marks: Marks, sheet: Sheet) -> Map<Cell, Text> {
+  points: List<Point> = match marks {
+    :unset => []
+    :one(a) => [a]
+    :two(a, b) => [a, b]
+  }
+
+  var letters = Map<Cell, Text>()
+  for at, point in points {
+    var cell = sheet.scale.cell_of(point)
+    while sheet.labels.between(cell.row, cell.column, cell.column + 1)
+        .any(label => sheet.found == label.id) {
+      cell.column += 1
+    }
+
+    letters[cell] = if at == 0 { "A" } else { "B" }
+  }
+
+  letters
+}
+
+// Returns whether the straight line between the middles of two cells touches a third.
+fn is_on_the_way(cell: Cell, from: Cell, to: Cell) -> Bool {
+  (run, rise) = (to.column - from.column, to.row - from.row)
+  aside = run * (cell.row - from.row) - rise * (cell.column - from.column)
+  min(from.column, to.column) <= cell.column <= max(from.column, to.column)
+    and min(from.row, to.row) <= cell.row <= max(from.row, to.row)
+    and 2 * aside.abs() <= run.abs() + rise.abs()
+}
+
+// A line that's all in one cell is drawn as a dot.
+fn Tile.is_line(self) -> Bool { @text.chars.any(char => char is '─'..='╿' | '·') }
+
+// This picture is `plain` with the marks' letters, the crosshair and the dots between the marks.
+// Nothing else differs, and only a letter covers any of a label or a road.
+pub fn Picture.expect_only_pointers_over(self, plain: Picture, sheet: Sheet, pointers: Pointers) {
+  letters = mark_letters(pointers.marks, sheet)
+  crosshair = sheet.scale.cell_of(pointers.center)
+  ruler: (Cell, Cell)? = match pointers.marks {
+    :unset => none
+    :one(a) => (sheet.scale.cell_of(a), crosshair)
+    :two(a, b) => (sheet.scale.cell_of(a), sheet.scale.cell_of(b))
+  }
+
+  for row in @window.top..@window.bottom() {
+    for column in @window.left..@window.right() {
+      cell = Cell { column, row }
+      (shown, under) = (@at(cell), plain.at(cell))
+      is_label = not sheet.labels.between(row, column, column + 1).is_empty()
+      other_half = Cell { column: if under.text.is_empty() { column - 1 } else { column + 1 }, row }
+      if letters.get(cell) is some(letter) {
+        expect (cell, shown.text) == (cell, letter)
+      } else if tui.display_width(under.text) != 1 and letters.has(other_half) {
+        expect (cell, shown.text) == (cell, " ")
+      } else if cell == crosshair and not is_label {
+        expect shown.style.reverse and shown.style.color == :numbered(looks.pointer_color)
+        if under.style.color != :numbered(looks.found_color) {
+          expect shown.text == if under.is_line() { under.text } else { "+" }
+        }
+      } else if shown != under {
+        expect shown.text == "·" and not is_label and not under.is_line()
+        expect ruler is some((from, to)) and is_on_the_way(cell, from, to)
       }
     }
   }

@@ -21,6 +21,10 @@ data Options {
 
 Options is cli.Cli { file as "FILE" }
 
+// Only a key changes the marks, and `press` says which.
+claim never uses App.mark except [view.Screen.press]
+claim never uses App.clear_marks except [view.Screen.press]
+
 // How long the program has to finish after a signal such as SIGTERM.
 const time_to_stop = 5s
 

@@ -1,3 +1,4 @@
+import arrays
 import ./county/county
 import ./helpers { Letter, Picture, Position, Sketch, atlas_of, crowded_atlas, painted, scale_of }
 import ./kinds { Kind }
@@ -138,7 +139,45 @@ test "on a crowded map, every name is painted whole, and panning only slides the
   expect_steady_pan(atlas, sheet, window, pan.0, pan.1)
 }
 
-test "so it is in the county, at every scale" {
+// A spot on a crowded map, or just off it.
+data Spot { x: Position, y: Position, nudge: Near }
+
+fn Spot.point(self) -> Point { Point { x: 23 * @x + 2 * @nudge, y: 17 * @y } }
+
+test "marks and the crosshair change only their own cells, and slide with the picture" (
+  first: Sketch,
+  rest: List<Sketch>,
+  level: Near,
+  pan: (Near, Near),
+  spots: [Spot; 3],
+  has_fills: Bool,
+) {
+  atlas = crowded_atlas(first, rest)
+  sheet = Sheet.new(atlas, Scale { level: level / 2 }, atlas.features.size / 2)
+  [center, a, b] = arrays.map(spots, spot => spot.point())
+  window = Window.around(sheet.scale.cell_of(a), 30, 14)
+  panned = Window { ..window, left: window.left + pan.0, top: window.top + pan.1 / 2 }
+  plain = Picture.new(atlas, sheet, window, none, has_fills)
+  plain.expect_whole_names(atlas, sheet)
+  for marks in [Marks.unset, :one(a), :two(a, b)] {
+    pointers = Pointers { center, marks }
+    picture = Picture.new(atlas, sheet, window, pointers, has_fills)
+    picture.expect_only_pointers_over(plain, sheet, pointers)
+    picture.expect_same_ground(Picture.new(atlas, sheet, panned, pointers, has_fills))
+  }
+}
+
+test "a mark covers one character of a name, and the crosshair none" {
+  atlas = atlas_of("town a東京b: 0,0\npeak: 400,0")
+  sheet = Sheet.new(atlas, scale_of(20))
+  window = Window { left: 0, top: 0, columns: 9, rows: 1 }
+  point = Point { x: 20 * each(-1..=9), y: 0 }
+  pointers = Pointers { center: point, marks: each(Marks.unset, :one(point)) }
+  Picture.new(atlas, sheet, window, pointers)
+    .expect_only_pointers_over(Picture.new(atlas, sheet, window), sheet, pointers)
+}
+
+test "names are whole and panning is steady in the county, at every scale" {
   atlas = county.make_up(1)
   for level in 0..=16 {
     sheet = Sheet.new(atlas, Scale { level })

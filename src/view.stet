@@ -24,6 +24,9 @@ pub fn Screen.new(take app: App, palette: ColorSupport) -> Screen {
 
 // This runs again after every key or timer, so change the state only inside a handler.
 pub fn Screen.show(edit self) {
+  // Dialogs, timers and drawing leave the marks alone.
+  claim if Screen.press never called { @app.marks == old @app.marks }
+
   bars.top(@app)
   ui.with_size((columns, rows) => {
     ui.canvas((edit frame) => {
@@ -59,6 +62,25 @@ fn Screen.show_dialog(edit self, columns: Size, rows: Size) {
 
 // Returns false if the key does nothing. `columns` and `rows` are the size of the map's area.
 fn Screen.press(edit self, key: Key, mods: Mods, columns: Size, rows: Size) -> Bool {
+  // Only m and c change the marks. A new one goes at the crosshair, and B leaves A where it is.
+  claim match key {
+    :char('m') if mods is :plain | :shift => if old @app.marks is :one(a) {
+      @app.marks == :two(a, @app.camera.center)
+    } else {
+      @app.marks == :one(@app.camera.center)
+    }
+    :char('c') if mods is :plain | :shift => @app.marks is :unset
+    else => @app.marks == old @app.marks
+  }
+
+  // Only Esc forgets what was found.
+  claim key is :escape or @app.found == old @app.found
+
+  // No key that pans moves a label on the map, unless it ends a flight.
+  claim if heading(key) is not none and old @app.flight is none {
+    identical(@app.sheet, old @app.sheet)
+  }
+
   if mods is not :plain | :shift { return false }
 
   // A key that's typed during a flight acts on where the flight was going.

@@ -3,8 +3,10 @@ import extra/tui { Frame }
 import ./atlas { Atlas }
 import ./geometry { Point }
 import ./county/county
-import ./helpers { Sketch, atlas_of, crowded_atlas }
+import ./helpers { Picture, Sketch, atlas_of, crowded_atlas }
 import ./kinds { Kind }
+import ./scale { Window }
+import ./sheet { Sheet }
 
 const district = """
   title: Combe Parish
@@ -156,6 +158,98 @@ test "the county's most minor places are named on the whole map once they're sea
     feature = atlas.features.last_where(each => each.kind == kind) else panic("it has every kind")
     expect map_area(player.press("/{feature.name}\r------------")).contains(feature.name)
   }
+}
+
+// Expects the screen to be a window onto a newly made sheet, with whole names, and nothing over it
+// but the marks and the crosshair. Returns that window.
+fn Player.expect_true_picture(edit self) -> Window {
+  frame = @frame()
+  app = @screen.app
+  atlas = app.atlas.value
+  sheet = Sheet.new(atlas, app.camera.scale, app.found)
+  crosshair = sheet.scale.cell_of(app.camera.center)
+  (column, row) = frame.cursor else panic("the cursor is on the crosshair")
+  expect (column, row) == (frame.columns / 2, frame.rows / 2)
+  window = Window {
+    left: crosshair.column - column,
+    top: crosshair.row - (row - 1),
+    columns: frame.columns,
+    rows: frame.rows - 2,
+  }
+
+  plain = Picture.new(atlas, sheet, window)
+  plain.expect_whole_names(atlas, sheet)
+  pointers = paint.Pointers { center: app.camera.center, marks: app.marks }
+  Picture.read(frame, window, 1).expect_only_pointers_over(plain, sheet, pointers)
+  window
+}
+
+table PanKey  | keys: Str   | columns: Int | rows: Int {
+  h           | "h"         | -6           | 0
+  j           | "j"         | 0            | 3
+  k           | "k"         | 0            | -3
+  l           | "l"         | 6            | 0
+  shift_h     | "H"         | -1           | 0
+  shift_j     | "J"         | 0            | 1
+  shift_k     | "K"         | 0            | -1
+  shift_l     | "L"         | 1            | 0
+  up          | "\x1b[A"    | 0            | -3
+  down        | "\x1b[B"    | 0            | 3
+  right       | "\x1b[C"    | 6            | 0
+  left        | "\x1b[D"    | -6           | 0
+  shift_up    | "\x1b[1;2A" | 0            | -1
+  shift_down  | "\x1b[1;2B" | 0            | 1
+  shift_right | "\x1b[1;2C" | 1            | 0
+  shift_left  | "\x1b[1;2D" | -1           | 0
+}
+
+// Expects the key to move the window over the same sheet, as far as it should or to the map's edge.
+fn Player.expect_steady_pan(edit self, key: PanKey) {
+  before = @screen.app
+  from = @expect_true_picture()
+  _ = @press(key.keys)
+  to = @expect_true_picture()
+  after = @screen.app
+  expect (after.camera.scale, after.found, after.marks)
+    == (before.camera.scale, before.found, before.marks)
+
+  paper = before.camera.scale.cells_of(before.atlas.bounds)
+  start = before.camera.scale.cell_of(before.camera.center)
+  expect to.left - from.left
+    == key.columns.clamp(paper.left - start.column, paper.right() - 1 - start.column)
+  expect to.top - from.top == key.rows.clamp(paper.top - start.row, paper.bottom() - 1 - start.row)
+}
+
+test "each key pans the county steadily, with no mark, one or two, and after a search" {
+  var player = Player.new(county.make_up(1))
+  _ = player.press(each("++", "+++m", "++++mlkm", "/road\rmLm"))
+  for key in PanKey.all { player.expect_steady_pan(key) }
+}
+
+type Move = pan(PanKey) | mark | zoom_in | zoom_out | find(u8)
+
+test "panning a crowded map by keys keeps names whole and in place, whatever came before" (
+  first: Sketch,
+  rest: List<Sketch>,
+  moves: [Move; 8],
+  is_odd_size: Bool,
+) {
+  atlas = crowded_atlas(first, rest)
+  var player = if is_odd_size { Player.new(atlas, 31, 13) } else { Player.new(atlas, 30, 12) }
+  for move in moves {
+    match move {
+      :pan(key) => player.expect_steady_pan(key)
+      :mark => _ = player.press("m")
+      :zoom_in => _ = player.press("+")
+      :zoom_out => _ = player.press("-")
+      :find(choice) => {
+        _ = player.press("/{atlas.features[choice % atlas.features.size].name}\r")
+        _ = player.wait(2s)
+      }
+    }
+  }
+
+  _ = player.expect_true_picture()
 }
 
 type Step = key(u8) | resize(u8, u8) | wait(u8)

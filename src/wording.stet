@@ -6,6 +6,9 @@ const compass = ["N", "NE", "E", "SE", "S", "SW", "W", "NW"]
 
 // Returns how far it is from one point to another and in which direction, as in "1,250 m NE".
 pub fn way(from: Point, to: Point) -> Text {
+  // The number is the distance itself, not rounded any further.
+  claim result.bytes.starts_with(decimal_with_commas(from.distance(to)) + " m".bytes)
+
   if from == to { return "0 m" }
   turns = F64(to.x - from.x).atan2(F64(to.y - from.y)) / tau
   eighths = (8.0 * turns).round().to_int() else panic("an angle is finite")
