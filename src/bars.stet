@@ -29,6 +29,11 @@ pub fn top(app: App) {
 }
 
 pub fn bottom(app: App) {
+  // The distance is from A to B, or to the crosshair until there's a B.
+  claim before wording.way(from, to) {
+    app.marks == :two(from, to) or (app.marks == :one(from) and to == app.camera.center)
+  }
+
   ui.row(gap: 2, style: bar_style, () => {
     ui.label(" {scale_bar(app.camera.scale)}")
     if app.marks.ends(app.camera.center) is some((from, to)) {

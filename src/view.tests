@@ -5,6 +5,7 @@ import ./geometry { Point }
 import ./county/county
 import ./helpers { Picture, Sketch, atlas_of, crowded_atlas }
 import ./kinds { Kind }
+import ./marks { Marks }
 import ./scale { Window }
 import ./sheet { Sheet }
 
@@ -113,6 +114,80 @@ test "marks are drawn with dots between them" {
 test "a third mark starts again, and c clears them" {
   expect screen_after("mlmlmk").contains("A to here: 720 m N")
   expect screen_after("mlmhc") == screen_after("")
+}
+
+// Returns what can be typed that isn't meant to change the marks, each ending back on the map.
+fn other_keys() -> List<Text> {
+  var keys: List<Text> = [
+    "\r", "\t", "\x7f", "\x1b", "\x1b[A", "\x1b[1;2D", "\x1b[H", "\x1b[3~", "\x1bOP", "\x0c",
+    "\x1b[109;5u", "\x1b[99;3u", "\x1b[200~mc\x1b[201~",  // Ctrl-M, Alt-C and a paste
+    "?m", "?c", "/mc\x1b", "/combe\r", "/pump\r0", "/pump\r\x1b", "/mill\x1b[B\rhf",
+  ]
+  for byte in u8(' ')..=u8('~') {
+    if not "mcq/?".has(byte) { keys.push("{Char(byte)}") }
+  }
+
+  keys
+}
+
+test "no other key moves or clears a mark" {
+  var player = Player.new(atlas_of(district))
+  _ = player.press(each("", "mlk", "mlkmh"))
+  marks = player.screen.app.marks
+  for keys in other_keys() {
+    _ = player.press(keys)
+    expect (keys, player.screen.app.marks) == (keys, marks)
+  }
+}
+
+// Returns the name of the far end and the metres that the bottom line gives, if it gives any.
+fn reading(screen: Str) -> (Text, Int)? {
+  measure = try screen.lines()[screen.lines().size - 1].cut_text("A to ").1
+  (end, rest) = measure.cut_text(": ")
+  (end, try (try rest).cut_text(" m").0.replace(",", "").to_int())
+}
+
+type Errand = mark | clear | pan(PanKey) | other(u8) | search_and_mark | wait(u8) | resize(u8)
+
+test "the marks and their distance agree with a plain list of where m was pressed" (
+  is_vast: Bool,
+  errands: [Errand; 16],
+) {
+  far_corner = "\ncity Far: -50000000,-50000000\npeak: 50000000,50000000"
+  var player = Player.new(atlas_of("{district}{if is_vast { far_corner } else { "" }}"), 80, 8)
+  var marked = List<Point>()
+  keys = other_keys()
+  for errand in errands {
+    match errand {
+      :mark | :search_and_mark => {
+        _ = player.press(if errand is :mark { "m" } else { "/mill row\rm" })
+        if marked.size == 2 { marked.clear() }
+        marked.push(if errand is :mark { player.center() } else { Point { x: 6_100, y: 500 } })
+      }
+      :clear => {
+        _ = player.press("c")
+        marked.clear()
+      }
+      :pan(key) => _ = player.press(key.keys)
+      :other(choice) => _ = player.press(keys[choice % keys.size])
+      :wait(time) => _ = player.wait(10ms * time)
+      :resize(extra) => player.session.resize((80 + extra % 20, 4 + extra % 9))
+    }
+
+    shown = reading(player.frame().text())
+    from = marked.first() else {
+      expect player.screen.app.marks is :unset and shown is none
+      continue
+    }
+
+    to = marked.get(1) else player.center()
+    expect player.screen.app.marks
+      == if marked.size == 2 { Marks.two(from, to) } else { :one(from) }
+    (end, metres) = shown else panic("the distance isn't shown")
+    expect end == if marked.size == 2 { "B" } else { "here" }
+    doubled_squared = 4 * ((to.x - from.x).pow(2) + (to.y - from.y).pow(2))
+    expect max(2 * metres - 1, 0).pow(2) <= doubled_squared < (2 * metres + 1).pow(2)
+  }
 }
 
 test "a mark doesn't hide the place that was searched for" {
