@@ -20,6 +20,8 @@
 
 ## Other rules
 - With no file and no seed, the county is that of seed 1.
+- A map file's lines end with a line feed, or a carriage return and a line feed. A comment with a
+  carriage return inside it is refused, since it could hide a feature.
 - Within a kind, the longer feature is more important, and then the one that's earlier in the file.
 - A place whose name finds no room isn't drawn at that scale. If it's the searched place that covers
   its symbol, it keeps its name where there's room.

@@ -19,6 +19,7 @@ pub type Problem =
   | bad_point(Text)
   | wrong_point_count(Kind)
   | second_title
+  | return_in_comment
 
 pub type Error = on_line(Int, Problem) | no_features
 
@@ -40,6 +41,7 @@ fn describe(problem: Problem) -> LogLine {
     :bad_point(word) => "{word} isn't x,y in whole metres, each within {max_coordinate} of 0"
     :wrong_point_count(kind) => "each {kind} needs {kind.form.needs}"
     :second_title => "the map already has a title"
+    :return_in_comment => "a comment has a carriage return with no line feed after it"
   }
 }
 
@@ -50,9 +52,12 @@ pub fn parse(contents: [u8]) -> Atlas {
   for bytes in (contents.strip_prefix(byte_order_mark) else contents).split('\n') {
     number += 1
     line = bytes.trim().utf8() else fail Error.on_line(number, :not_utf8)
-    if line.is_empty() or line.starts_with("#") { continue }
+    if line.is_empty() { continue }
     {
-      if line.strip_prefix("title:") is some(rest) {
+      if line.starts_with("#") {
+        // An editor may show what follows as a line of its own, which would be silently left out.
+        if line.has('\r') { fail Problem.return_in_comment }
+      } else if line.strip_prefix("title:") is some(rest) {
         if title is not none { fail Problem.second_title }
         title = parse_name(rest)
       } else {

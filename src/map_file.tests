@@ -63,6 +63,85 @@ test "every feature that's written is read" (rows: List<(Kind, Point, Point, Poi
   expect features.size == expected.size and expected.all(feature => features.has(feature))
 }
 
+fn written(points: [Point]) -> Text { points.map(point => "{point.x},{point.y}").join(" ") }
+
+test "a long feature is read to its last point, and a mistake there is refused" {
+  kind: Kind = each(:river, :wood)
+  points = List.filled_by(each(49, 50, 51, 257, 70_000), at => Point { x: at, y: at * at % 997 })
+  line = "{kind.name} Long: {written(points)}"
+  expect parse(line).features.map(feature => feature.points) == [points]
+  expect parse("{line} 1;2") fails :on_line(1, :bad_point("1;2"))
+}
+
+test "a long file is read to its last line, and a mistake there is refused" {
+  points = List.filled_by(70_000, x => Point { x, y: 0 })
+  text = points.map(point => "peak: {written([point])}\n").join("")
+  expect parse(text).features.map(feature => feature.anchor) == points
+  expect parse("{text}peak: 1") fails :on_line(70_001, :bad_point("1"))
+}
+
+test "a long name is read whole" {
+  name = "Llan 東: ".repeat(1_000) + "end"
+  expect parse("village {name}: 1,2").features[0].name == name
+}
+
+test "a feature or a point that's given twice is kept twice" {
+  points = [0, 0, 5, 0].map(x => Point { x, y: 1 })
+  line = "{each("road", "wood")} Twin: {written(points)}\n"
+  expect parse(line.repeat(2)).features.map(feature => feature.points) == [points, points]
+}
+
+type Line = feature(Kind, List<Point>) | comment | blank | mistake(u8)
+
+const mistakes: List<Text> = [
+  "peak 1,1",
+  "tower: 1,1",
+  "peak: 1,1 2,2",
+  "road: 1,1",
+  "road: 1,1 2,2 # a note",
+  "road: 1,1 x 2,2 3,3",
+  "1,1 2,2",
+  "; peak: 1,1",
+]
+
+test "a file is read whole, or refused at its first wrong line" (
+  lines: List<Line>,
+  is_windows: Bool,
+  has_mistakes: Bool,
+) {
+  var texts = List<Text>(), expected = List<(Kind, Text, List<Point>)>(), first_wrong: Int? = none
+  for at, line in lines {
+    match line {
+      :feature(kind, more) => {
+        padded = more + List.filled(kind.form.min_points, Point { x: at, y: 0 })
+        points = if kind.form is :point { copy padded[..1] } else { padded }
+        texts.push(" {kind.name} #{at}: {written(points)}")
+        expected.push((kind, "#{at}", points))
+      }
+      :mistake(choice) if has_mistakes => {
+        texts.push(mistakes[choice % mistakes.size])
+        first_wrong = first_wrong else (at + 1)
+      }
+      :comment | :mistake(_) => texts.push("# peak: 1,1")
+      :blank => texts.push(" \t")
+    }
+  }
+
+  text = texts.join(if is_windows { "\r\n" } else { "\n" })
+  if first_wrong is some(wrong) {
+    expect parse(text) fails :on_line(number, _) and number == wrong
+  } else if expected.is_empty() {
+    expect parse(text) fails :no_features
+  } else {
+    found = parse(text).features.map(feature => (feature.kind, feature.name, feature.points))
+    expect found.size == expected.size and expected.all(feature => found.has(feature))
+  }
+}
+
+test "a comment can't hide a feature behind a carriage return" {
+  expect parse("peak: 1,1\n# Towns\rtown Ashby: 1,2\n") fails :on_line(2, :return_in_comment)
+}
+
 test "no file makes the reader panic" (kind: Kind, name: Text, rest: List<u8>) {
   _ = parse(concat(["{kind.name} {name}: 1,2 ", rest])) catch _ { return }
 }
