@@ -28,6 +28,7 @@ fn painted_width(text: Str) -> Size {
 
 pub fn Feature.new(kind: Kind, name: Str, take points: List<Point>) -> Feature {
   require points.size >= kind.form.min_points
+  claim result.kind == kind and result.name == name and result.points == old points
 
   bounds = Bounds.of_points(points)
   anchor = match kind.form {
@@ -54,6 +55,7 @@ pub type Atlas {
 
 pub fn Atlas.new(title: Str, take features: List<Feature>) -> Atlas {
   require not features.is_empty()
+  claim is_permutation(result.features, old features)
 
   var bounds = features[0].bounds, drawn_to = 0
   for feature in features {

@@ -47,9 +47,52 @@ fn describe(problem: Problem) -> LogLine {
 
 const byte_order_mark = "\u{feff}"
 
+spec fn lines_of(contents: [u8]) -> [[u8]] {
+  (contents.strip_prefix(byte_order_mark) else contents).parts('\n')
+}
+
+// Every line but a blank one, a comment or the title is meant to be a feature.
+spec fn is_feature(line: [u8]) -> Bool {
+  not (line.is_empty() or line.starts_with("#") or line.starts_with("title:"))
+}
+
+// The feature has a point for each word after the line's last colon, in the same order.
+spec fn has_points_of(feature: Feature, line: [u8]) -> Bool {
+  (_, some(listed)) = line.cut_last(':') else return false
+  words = listed.word_list()
+  feature.points.size == words.size and every at, word in words { spells(word, feature.points[at]) }
+}
+
+spec fn spells(word: [u8], point: Point) -> Bool {
+  (x, some(y)) = word.cut(',') else return false
+  parsed_int(x) == point.x and parsed_int(y) == point.y
+}
+
 pub fn parse(contents: [u8]) -> Atlas {
+  // Unless the file is refused, no feature is left out or added, and none loses a point.
+  spec lines = lines_of(contents)
+  claim if succeeds {
+    result.features.size == lines.count(line => is_feature(line.trim()))
+  }
+
+  claim if succeeds {
+    every line in lines {
+      if is_feature(line.trim()) {
+        any feature in result.features { has_points_of(feature, line.trim()) }
+      }
+    }
+  }
+
   var title: Text? = none, features = List<Feature>(), number = 0
   for bytes in (contents.strip_prefix(byte_order_mark) else contents).split('\n') {
+    invariant 0 <= number <= lines.size and _rest.remaining() == lines[number..]
+    invariant features.size == lines[..number].count(line => is_feature(line.trim()))
+    invariant every line in lines[..number] {
+      if is_feature(line.trim()) {
+        any feature in features { has_points_of(feature, line.trim()) }
+      }
+    }
+
     number += 1
     line = bytes.trim().utf8() else fail Error.on_line(number, :not_utf8)
     if line.is_empty() { continue }
@@ -73,6 +116,8 @@ pub fn parse(contents: [u8]) -> Atlas {
 }
 
 fn parse_feature(line: Str) -> Feature {
+  claim if succeeds { has_points_of(result, line) }
+
   // A name may have colons, since the points have none.
   (heading, some(words)) = line.cut_last(':') else fail Problem.no_colon
   word = heading.words().first() else fail Problem.no_colon
@@ -80,7 +125,11 @@ fn parse_feature(line: Str) -> Feature {
   name = parse_name(heading.trim_prefix(word))
 
   var points = List<Point>()
+  spec pairs = words.bytes.word_list()
   for pair in words.words() {
+    invariant points.size <= pairs.size and _rest.remaining() == pairs[points.size..]
+    invariant every at, point in points { spells(pairs[at], point) }
+
     points.push(parse_point(pair) else fail Problem.bad_point(pair))
   }
 
@@ -102,6 +151,11 @@ fn parse_name(text: Str) -> Text {
 }
 
 fn parse_point(pair: Str) -> Point? {
+  claim if result is some(point) { spells(pair, point) }
+  claim every point: Point {
+    if spells(pair, point) { result == point }
+  }
+
   (x, y) = pair.cut(',')
   Point { x: try Coordinate.of(try x.to_int()), y: try Coordinate.of(try (try y).to_int()) }
 }
