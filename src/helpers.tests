@@ -23,6 +23,21 @@ pub fn scale_of(cell_width: Int) -> Scale {
   panic("there's no such scale")
 }
 
+// Returns whether a point is at most this many quarters of a metre from a line. It's exact, and
+// shares nothing with the code that simplifies.
+pub fn is_within(point: Point, line: [Point], quarters: Int) -> Bool {
+  for at, from in line {
+    (x, y) = (i128(point.x - from.x), i128(point.y - from.y))
+    if 16 * (x * x + y * y) <= quarters * quarters { return true }
+    to = line.get(at + 1) else break
+    (run, rise) = (i128(to.x - from.x), i128(to.y - from.y))
+    (along, aside, squared) = (x * run + y * rise, x * rise - y * run, run * run + rise * rise)
+    if 0 < along < squared and 16 * aside * aside <= squared * quarters * quarters { return true }
+  }
+
+  false
+}
+
 // What one cell shows. The further cells of a wide character have no text.
 pub data Tile { text: Text, style: Style }
 

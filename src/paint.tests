@@ -26,6 +26,20 @@ test "zooming out straightens a road and drops a street" {
   expect whole_map(text, 50) == ["╺━━━╸", "▀▀▀▀▀"]  // The paper ends halfway down.
 }
 
+test "zooming out straightens a shore, and the outline of an area that was searched for" {
+  straight = "water Mere: 0,0 800,0 800,-400 0,-400"
+  notched = "water Mere: 0,0 300,0 350,-58 450,-58 500,0 800,0 800,-400 0,-400"
+  found = each(none, some(0))
+  for (cell_width, is_straightened) in [(20, false), (80, true)] {
+    [a, b] = arrays.map([straight, notched], text => {
+      (atlas, scale) = (atlas_of(text), scale_of(cell_width))
+      Picture.new(atlas, Sheet.new(atlas, scale, found), scale.cells_of(atlas.bounds))
+    })
+
+    expect (a == b) == is_straightened
+  }
+}
+
 test "a map of nothing but streets doesn't go blank" {
   expect whole_map("street: 0,0 1000,0", 200) == ["╶────╴"]
 }

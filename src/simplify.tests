@@ -1,3 +1,5 @@
+import ./helpers { is_within }
+
 // Lines that are drawn from so few points often share some.
 type Small = Int where 0 <= it <= 6
 
@@ -39,19 +41,23 @@ test "a simplified line keeps its ends and its order, and stays near every point
     var matched = 0
     for point in line {
       if simple.get(matched) == point { matched += 1 }
-      is_near = simple.has(point) or range_of(1, simple.size).any(end => {
-        distance_to_segment(point, simple[end - 1], simple[end]) <= F64(tolerance)
-      })
-
-      expect is_near
+      expect is_within(point, simple, 4 * tolerance)
     }
 
     expect matched == simple.size
   }
 }
 
-fn range_of(from: Size, to: Size) -> List<Size> {
-  List.filled_by(max(to - from, 0), at => from + at)
+test "an outline loses its small bends too" {
+  shore = points_of([(0, 0), (50, 4), (100, 0), (97, 50), (100, 100), (0, 100)])
+  expect ring(shore, 5.0) == points_of([(0, 0), (100, 0), (100, 100), (0, 100)])
+  expect ring(shore, 2.0) == shore
+}
+
+test "a line that's cut in half to save time still stays near every point" {
+  wobbly = List.filled_by(400, at => Point { x: 10 * at, y: at / 2 % 2 * (900 - 2 * at) + at % 2 })
+  simple = network([wobbly], 12.0)[0]
+  expect simple.size < wobbly.size and wobbly.all(point => is_within(point, simple, 48))
 }
 
 test "a long zigzag is simplified quickly" {

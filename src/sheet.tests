@@ -1,0 +1,53 @@
+import ./county/county
+import ./helpers { Sketch, crowded_atlas, is_within }
+import ./kinds { Kind }
+
+// Returns the shape of a map's only feature.
+fn only_shape(kind: Kind, points: [Point], scale: Scale) -> List<Point> {
+  sheet = Sheet.new(Atlas.new("", [Feature.new(kind, "", points)]), scale)
+  (sheet.lines + sheet.areas)[0].points
+}
+
+test "a line or an outline loses a bend of under three quarters of a cell, and keeps a larger one" {
+  kind = each(Kind.all.filter(kind => kind.form is not :point))
+  for level in 0..=32 {
+    scale = Scale { level }
+    side = 8 * scale.cell_width()
+    corners = [(0, 0), (side, 0), (side, side), (0, side)].map(((x, y)) => Point { x, y })
+    just_under = (3 * scale.cell_width() - 1) / 4
+    just_over = 3 * scale.cell_width() / 4 + 1
+    small = corners[..1] + [Point { x: side / 2, y: just_under }] + corners[1..]
+    large = corners[..1] + [Point { x: side / 2, y: just_over }] + corners[1..]
+    expect only_shape(kind, small, scale) == corners
+    expect only_shape(kind, large, scale) == large
+  }
+}
+
+// Every point of the map is within three quarters of a cell of its feature's shape.
+fn expect_close_shapes(atlas: Atlas, sheet: Sheet) {
+  for shape in sheet.lines + sheet.areas {
+    points = atlas.features[shape.id].points
+    expect shape.points.all(point => points.has(point))
+    expect points.all(point => is_within(point, shape.points, 3 * sheet.scale.cell_width()))
+  }
+}
+
+test "no shape strays on a crowded map" (first: Sketch, rest: List<Sketch>, level: u8) {
+  atlas = crowded_atlas(first, rest)
+  expect_close_shapes(atlas, Sheet.new(atlas, Scale { level: level % 12 }))
+}
+
+test "the county's sea and its main river lose points as I zoom out, and don't stray" {
+  atlas = county.make_up(1)
+  kind: Kind = each(:water, :river)
+  id = atlas.features.find_where(feature => feature.kind == kind) else panic("it has every kind")
+  var before = atlas.features[id].points.size
+  for level in [7, 10, 13, 16] {
+    sheet = Sheet.new(atlas, Scale { level })
+    shape =
+      (sheet.lines + sheet.areas).first_where(shape => shape.id == id) else panic("it's drawn")
+    expect shape.points.size < before
+    expect_close_shapes(atlas, sheet)
+    before = shape.points.size
+  }
+}
