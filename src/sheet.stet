@@ -2,6 +2,7 @@
 // It's made without knowing where the screen is, so panning can't change it.
 import ./atlas { Atlas, Feature, FeatureId }
 import ./geometry { Point }
+import ./kinds { Form }
 import ./labels { Labels }
 import ./naming
 import ./scale { Scale }
@@ -39,16 +40,34 @@ pub fn Sheet.new(atlas: Atlas, scale: Scale, found: FeatureId? = none) -> Sheet 
     any area in result.areas { area.id == id }
   }
 
+  // It has the lines and areas that are drawn at this scale, and no others.
+  claim every id in 0..atlas.features.size {
+    (any line in result.lines { line.id == id }) == is_shown(atlas, id, :line, scale, found)
+  }
+
+  claim every id in 0..atlas.features.size {
+    (any area in result.areas { area.id == id }) == is_shown(atlas, id, :area, scale, found)
+  }
+
   claim keeps_junctions(atlas.features, result.lines)
+  claim keeps_ends(atlas.features, result.lines)
   claim naming.all_fit(result.labels, atlas.features, scale)
 
   tolerance = tolerance_in_cells * F64(scale.cell_width())
   var line_ids = List<FeatureId>(), areas = List<Shape>()
   for id, feature in atlas.features {
-    invariant if found is some(passed)
-        and passed < id
-        and atlas.features[passed].kind.form is :line {
-      line_ids.has(passed)
+    invariant every other: FeatureId {
+      line_ids.has(other) == (other < id and is_shown(atlas, other, :line, scale, found))
+    }
+
+    invariant every area in areas {
+      area.id < id and is_shown(atlas, area.id, :area, scale, found)
+    }
+
+    invariant every passed in 0..id {
+      if is_shown(atlas, passed, :area, scale, found) {
+        any area in areas { area.id == passed }
+      }
     }
 
     if found != id and not atlas.draws(feature, scale) { continue }
@@ -64,6 +83,15 @@ pub fn Sheet.new(atlas: Atlas, scale: Scale, found: FeatureId? = none) -> Sheet 
   Sheet { scale, found, areas, lines, labels: naming.lay_out(atlas, scale, lines, found) }
 }
 
+spec fn is_shown(atlas: Atlas, id: FeatureId, form: Form, scale: Scale, found: FeatureId?) -> Bool {
+  feature = atlas.features[id]
+  feature.kind.form == form and (found == id or atlas.draws(feature, scale))
+}
+
+spec fn keeps_ends(features: [Feature], lines: [Shape]) -> Bool {
+  every line in lines { simplify.has_ends_of(line.points, features[line.id].points) }
+}
+
 // If two of the lines share a point in the atlas, both still pass through it.
 spec fn keeps_junctions(features: [Feature], lines: [Shape]) -> Bool {
   every a in lines {
@@ -77,7 +105,7 @@ spec fn keeps_junctions(features: [Feature], lines: [Shape]) -> Bool {
 
 fn simplified_lines(features: [Feature], ids: [FeatureId], tolerance: F64) -> List<Shape> {
   claim result.size == ids.size and every at, line in result { line.id == ids[at] }
-  claim keeps_junctions(features, result)
+  claim keeps_junctions(features, result) and keeps_ends(features, result)
 
   simplified = simplify.network(ids.map(id => features[id].points[..]), tolerance)
   List.filled_by(ids.size, at => Shape { id: ids[at], points: simplified[at] })

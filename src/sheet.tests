@@ -51,3 +51,16 @@ test "the county's sea and its main river lose points as I zoom out, and don't s
     before = shape.points.size
   }
 }
+
+test "roads drop away from the most minor up, and none comes back further out" {
+  kinds: [Kind; 5] = [:city, :motorway, :highway, :road, :street]
+  points = [Point { x: 0, y: 0 }, Point { x: 9_000, y: 0 }]
+  atlas =
+    Atlas.new("", kinds.map(kind => Feature.new(kind, "", copy points[..kind.form.min_points])))
+  var stages = List.filled_by(33, level => {
+    Sheet.new(atlas, Scale { level }).lines.map(line => atlas.features[line.id].kind)
+  })
+
+  stages.dedup()
+  expect stages == [5, 4, 3, 2, 1].map(end => copy kinds[1..end])
+}

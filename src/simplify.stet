@@ -20,8 +20,14 @@ pub fn network(lines: [[Point]], tolerance: F64) -> List<List<Point>> {
     every point in result[a] { lines[a].has(point) }
   }
 
+  claim every at, line in lines { has_ends_of(result[at], line) }
+
   junctions = repeated_points(lines)
   lines.map(line => keeping(line, junctions, tolerance))
+}
+
+pub spec fn has_ends_of(simplified: [Point], line: [Point]) -> Bool {
+  simplified.first() == line.first() and simplified.last() == line.last()
 }
 
 // Simplifies the outline of an area.
@@ -65,9 +71,18 @@ fn keeping(line: [Point], junctions: Set<Point>, tolerance: F64) -> List<Point> 
   }
 
   claim every point in result { line.has(point) }
+  claim has_ends_of(result, line)
 
   var kept = List<Point>(), start = 0
   for at, point in line {
+    invariant if at == 0 {
+      kept.is_empty() and start == 0
+    } else {
+      kept.first() == line[0] and kept.last() == line[start]
+    }
+
+    invariant if at == line.size and at > 0 { start == at - 1 }
+
     if at == 0 or at == line.size - 1 or junctions.has(point) {
       for bend in bends(line, start, at, tolerance) { kept.push(line[bend]) }
       kept.push(point)
@@ -80,6 +95,8 @@ fn keeping(line: [Point], junctions: Set<Point>, tolerance: F64) -> List<Point> 
 
 // Returns the positions, in order, of the points to keep strictly between `start` and `end`.
 fn bends(line: [Point], start: Size, end: Size, tolerance: F64) -> List<Size> {
+  claim if start == end { result.is_empty() }
+
   var found = List<Size>()
   add_bends(edit found, line, start, end, tolerance, 0)
   found
@@ -98,6 +115,8 @@ fn add_bends(
   tolerance: F64,
   depth: Int,
 ) {
+  claim if start == end { found == old found }
+
   var furthest = start, furthest_distance = tolerance
   for at in start + 1..end {
     distance = distance_to_segment(line[at], line[start], line[end])
