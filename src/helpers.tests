@@ -38,6 +38,32 @@ pub fn is_within(point: Point, line: [Point], quarters: Int) -> Bool {
   false
 }
 
+pub table Side | east: Int | south: Int {
+  up           | 0         | -1
+  right        | 1         | 0
+  down         | 0         | 1
+  left         | -1        | 0
+}
+
+// The box characters with a light or a heavy arm on each side, going by their names in Unicode.
+table glyphs_with_arm(side: Side, is_heavy: Bool) -> Str {
+  :up    | false => "│┕┙├┝┟┢┤┥┧┪┴┵┶┷┼┽┾┿╁╅╆╈╎╯╰╵╽║╚╝╠╣╩╬"
+  :up    | true  => "┃┖┗┚┛┞┠┡┣┦┨┩┫┸┹┺┻╀╂╃╄╇╉╊╋╹╿"
+  :right | false => "─┎┖├┞┟┠┬┭┰┱┴┵┸┹┼┽╀╁╂╃╅╉╌╭╰╶╾═╔╚╠╦╩╬"
+  :right | true  => "━┍┏┕┗┝┡┢┣┮┯┲┳┶┷┺┻┾┿╄╆╇╈╊╋╺╼"
+  :down  | false => "│┍┑├┝┞┡┤┥┦┩┬┭┮┯┼┽┾┿╀╃╄╇╎╭╮╷╿║╔╗╠╣╦╬"
+  :down  | true  => "┃┎┏┒┓┟┠┢┣┧┨┪┫┰┱┲┳╁╂╅╆╈╉╊╋╻╽"
+  :left  | false => "─┒┚┤┦┧┨┬┮┰┲┴┶┸┺┼┾╀╁╂╄╆╊╌╮╯╴╼═╗╝╣╦╩╬"
+  :left  | true  => "━┑┓┙┛┥┩┪┫┭┯┱┳┵┷┹┻┽┿╃╅╇╈╉╋╸╾"
+}
+
+// Returns 0 if the glyph has no arm on that side, 1 for a light or double one and 2 for a heavy
+// one.
+pub fn arm_weight(glyph: Str, side: Side) -> Int {
+  if glyphs_with_arm(side, true).contains(glyph) { return 2 }
+  if glyphs_with_arm(side, false).contains(glyph) { 1 } else { 0 }
+}
+
 // What one cell shows. The further cells of a wide character have no text.
 pub data Tile { text: Text, style: Style }
 

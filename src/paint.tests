@@ -1,6 +1,8 @@
 import arrays
 import ./county/county
-import ./helpers { Letter, Picture, Position, Sketch, atlas_of, crowded_atlas, painted, scale_of }
+import ./helpers {
+  Letter, Picture, Position, Side, Sketch, arm_weight, atlas_of, crowded_atlas, painted, scale_of,
+}
 import ./kinds { Kind }
 
 fn whole_map(text: Str, cell_width: Int) -> List<Text> {
@@ -200,27 +202,15 @@ test "names are whole and panning is steady in the county, at every scale" {
   }
 }
 
-// Returns the cells that can be reached from `start` by arms that meet.
-fn reached_from(start: Cell, strokes: Strokes) -> Set<Cell> {
+// Returns the cells that can be reached from `start` by the arms of the characters that are shown.
+fn reached_from(start: Cell, picture: Picture) -> Set<Cell> {
   var reached = Set.of([start]), waiting: List<Cell> = [start]
   while waiting.pop() is some(cell) {
-    here = strokes.at(cell) else continue
-    for (east, south, arm) in [
-      (0, -1, here.up),
-      (1, 0, here.right),
-      (0, 1, here.down),
-      (-1, 0, here.left),
-    ] {
-      next = Cell { column: cell.column + east, row: cell.row + south }
-      if arm == 0 or reached.has(next) { continue }
-      there = strokes.at(next) else panic("an arm leads nowhere")
-      expect (if east == 0 {
-        if south < 0 { there.down } else { there.up }
-      } else if east < 0 {
-        there.right
-      } else {
-        there.left
-      }) > 0
+    for side in Side.all {
+      next = Cell { column: cell.column + side.east, row: cell.row + side.south }
+      if arm_weight(picture.at(cell).text, side) == 0 or reached.has(next) { continue }
+      facing = Side.all[(Int(side) + 2) % 4]
+      expect arm_weight(picture.at(next).text, facing) > 0
 
       reached.add(next)
       waiting.push(next)
@@ -241,7 +231,37 @@ test "a side road meets the main road on the screen, wherever it joins" (
   side: List<Point> = [through[junction % 7], Point { x: 180 + 40 * far_end.0, y: 150 + far_end.1 }]
   atlas = Atlas.new("", [Feature.new(:highway, "", through), Feature.new(:road, "", side)])
   sheet = Sheet.new(atlas, Scale { level: level % 11 })
-  strokes = drawn_strokes(atlas, sheet, sheet.scale.cells_of(atlas.bounds))
-  reached = reached_from(sheet.scale.cell_of(side[1]), strokes)
+  picture = Picture.new(atlas, sheet, sheet.scale.cells_of(atlas.bounds))
+  reached = reached_from(sheet.scale.cell_of(side[1]), picture)
   for point in [side[0], through[0], through[6]] { expect reached.has(sheet.scale.cell_of(point)) }
+}
+
+test "on a crowded map, each road leads to all its junctions, over rivers and railways" (
+  first: Sketch,
+  rest: List<Sketch>,
+  level: Near,
+) {
+  // Every feature is made a line, with no name to cover it.
+  kinds = Kind.all.filter(kind => kind.form is :line)
+  lines = ([first] + rest.first_items(12)).map(sketch => {
+    points = sketch.corners.map(((x, y)) => Point { x: 23 * x + y, y: 17 * y })
+    Feature.new(kinds[sketch.kind.rank() % kinds.size], "", points)
+  })
+
+  atlas = Atlas.new("", lines)
+  sheet = Sheet.new(atlas, Scale { level: level % 9 })
+  picture = Picture.new(atlas, sheet, sheet.scale.cells_of(atlas.bounds))
+  roads = atlas.features.filter(line => {
+    atlas.draws(line, sheet.scale) and line.kind is not :river | :stream | :railway
+  })
+
+  for at, road in roads {
+    reached = reached_from(sheet.scale.cell_of(road.points[0]), picture)
+    for other_at, other in roads {
+      if other_at == at { continue }
+      for junction in road.points.filter(point => other.points.has(point)) {
+        expect reached.has(sheet.scale.cell_of(junction))
+      }
+    }
+  }
 }

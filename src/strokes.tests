@@ -1,3 +1,5 @@
+import ./helpers { Side, arm_weight }
+
 type Near = Int where -9 <= it <= 9
 
 // Each segment is a pen, and the column and row of both ends.
@@ -29,6 +31,21 @@ test "a slanting line is a staircase" {
 test "roads join, and each arm keeps its weight" {
   expect picture([(:highway, 0, 1, 6, 1), (:street, 2, 0, 2, 2), (:path, 4, 1, 4, -5)])
     == ["  ╷ ╎  ", "╺━┿━┷━╸", "  ╵    "]
+}
+
+test "every glyph has just the arms of its stroke" {
+  pen = each(Pen.all)
+  heaviest = if pen is :railway { 1 } else { 2 }
+  (up, right, down, left) =
+    (each(0..=heaviest), each(0..=heaviest), each(0..=heaviest), each(0..=heaviest))
+  glyph = "{Stroke { pen, up, right, down, left }.glyph()}"
+  shown = Side.all.map(side => arm_weight(glyph, side))
+  if pen is :railway and up + right + down + left == 1 {
+    // Unicode has no half of a double line, so a railway ends in a whole one.
+    expect shown == [up + down, left + right, up + down, left + right]
+  } else {
+    expect shown == [up, right, down, left]
+  }
 }
 
 test "a road bridges a river or a railway, whichever is drawn first" {
