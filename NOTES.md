@@ -31,6 +31,8 @@
 - A name may cover a road or a junction, though it prefers not to. A mark's letter may cover a
   character of any label but the searched place's.
 - The longest-lasting kind in a map never drops away, so a map of just streets doesn't go blank.
+- Simplifying moves a line or an outline by at most three quarters of a column. So an area that's
+  only about a column across may not be filled at that scale.
 - Smaller areas are painted over larger ones. Roads bridge railways, and both bridge rivers. Roads
   that pass through the same cell are drawn joined, even if they have no junction.
 - Panning stops when the crosshair reaches the map's edge. The closest scale is 2 m to a column, and

@@ -50,6 +50,13 @@ test "a mistake in the file is reported with its line, and nothing is drawn" {
   expect Log.lines == ["streetmap: can't load the map: line 2: each road needs at least two points"]
 }
 
+test "a large file is read to its end" {
+  Fs.files["combe.map"] = concat(["# {"-".repeat(97)}\n".repeat(30_000), "peak: 1,1 2,2"])
+  expect main() == 1
+  expect Log.lines
+    == ["streetmap: can't load the map: line 30001: each peak needs exactly one point"]
+}
+
 test "a missing file is reported" {
   Env.arguments = ["other.map"]
   expect main() == 1 and Log.lines.any(line => line.contains("no such file"))
@@ -60,6 +67,13 @@ test "with no file, it makes up a county" {
   Env.arguments = ["--seed", "5"]
   Stdin.after(1s, "q")
   expect main() == 0 and Stdout.out.contains(county.make_up(5).title.cut(' ').0)
+}
+
+test "with no seed either, the county is that of seed 1" {
+  run_as_written()
+  Env.arguments = []
+  Stdin.after(1s, "q")
+  expect main() == 0 and Stdout.out.contains(county.make_up(1).title.cut(' ').0)
 }
 
 test "a file and a seed can't both be given" {

@@ -40,6 +40,23 @@ test "a mistake is refused with its line" {
   expect parse(each("", "# Nothing\ntitle: A\n")) fails :no_features
 }
 
+fn refusal(contents: [u8]) -> Text {
+  _ = parse(contents) catch e { return "{e}" }
+  panic("it wasn't refused")
+}
+
+test refusal {
+  [0xff]               => "line 1: it isn't UTF-8"
+  "\npeak"             => "line 2: expected a kind, a name, a colon and points, as in: town Ashby: 120,340"
+  "castle: 1,2"        => "line 1: there's no kind called castle"
+  "peak \u{200b}: 1,2" => "line 1: the name is invisible, or has a control character"
+  "peak: 12"           => `line 1: "12" isn't x,y in whole metres, each within 50000000 of 0`
+  "wood: 1,2"          => "line 1: each wood needs at least three points"
+  "title: A\ntitle: B" => "line 2: the map already has a title"
+  "#\rpeak: 1,2"       => "line 1: a comment has a carriage return with no line feed after it"
+  ""                   => "the file has no points, lines or areas"
+}
+
 test "a point is two whole numbers in range" {
   pair = each("1", "1,", "1.5,2", "1,2,3", "50000001,0", "0,-50000001", "99999999999999999999,0")
   expect parse("peak: {pair}") fails :on_line(1, :bad_point(_))

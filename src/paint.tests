@@ -1,5 +1,7 @@
 import arrays
 import ./county/county
+import ./geometry { Bounds }
+import ./ground { Cover }
 import ./helpers {
   Letter, Picture, Position, Side, Sketch, arm_weight, atlas_of, crowded_atlas, painted, scale_of,
 }
@@ -262,6 +264,49 @@ test "on a crowded map, each road leads to all its junctions, over rivers and ra
       for junction in road.points.filter(point => other.points.has(point)) {
         expect reached.has(sheet.scale.cell_of(junction))
       }
+    }
+  }
+}
+
+// Rule 6 says that a file is shown whole, and not just read whole.
+
+test "each of thousands of features is painted" {
+  (kind, shown) = each((Kind.peak, "▲"), (Kind.road, "─"), (Kind.water, "▀"))
+  spots = List.filled_by(5_000, at => Point { x: 8 * (at % 100), y: -8 * (at / 100) })
+  atlas = Atlas.new("", spots.map(spot => {
+    Point { x, y } = spot
+    points = match kind.form {
+      :point => copy [spot][..]
+      :line => [Point { x: x - 2, y }, Point { x: x + 2, y }]
+      :area => copy Bounds { west: x - 2, south: y - 2, east: x + 2, north: y }.corners()[..]
+    }
+
+    Feature.new(kind, "", points)
+  }))
+
+  sheet = Sheet.new(atlas, scale_of(2))
+  picture = Picture.new(atlas, sheet, sheet.scale.cells_of(atlas.bounds))
+  for spot in spots { expect picture.at(sheet.scale.cell_of(spot)).text == shown }
+}
+
+test "a line or an area of thousands of points is painted to its last bend" {
+  // This is a comb, with a tooth in every eight columns.
+  var points = List<Point>()
+  for tooth in 0..1_000 {
+    for (x, y) in [(0, -16), (0, 0), (8, 0), (8, -16)] {
+      points.push(Point { x: 16 * tooth + x, y })
+    }
+  }
+
+  kind: Kind = each(:road, :water)
+  atlas = Atlas.new("", [Feature.new(kind, "", points)])
+  window = Window { left: 0, top: 0, columns: 8 * 999, rows: 1 }
+  picture = Picture.new(atlas, Sheet.new(atlas, scale_of(2)), window)
+  for column, tile in picture.rows[0] {
+    if kind is :road {
+      expect tile.text == "{"╭───╮   ".char_list()[column % 8]}"
+    } else {
+      expect (tile.style.background == :numbered(Cover.water.color)) == (column % 8 < 4)
     }
   }
 }
