@@ -3,7 +3,8 @@ import ./county/county
 import ./geometry { Bounds }
 import ./ground { Cover }
 import ./helpers {
-  Letter, Picture, Position, Side, Sketch, arm_weight, atlas_of, crowded_atlas, painted, scale_of,
+  Letter, Picture, Position, Side, Sketch, Tile, arm_weight, atlas_of, crowded_atlas, painted,
+  scale_of,
 }
 import ./kinds { Kind }
 
@@ -106,6 +107,41 @@ test "a searched area is outlined" {
   scale = scale_of(20)
   expect painted(atlas, Sheet.new(atlas, scale, 0), scale.cells_of(atlas.bounds))
     == ["╭───────╮", "│ Docks │", "│   ◆ . │", "│  .    │", "╰───────╯"]
+}
+
+test "whatever is searched for stands out, with its symbol on it and not just near it" {
+  // The middle of this horseshoe's bounds is off the line, and outside the area.
+  horseshoe = [
+    (0, 0),
+    (900, 0),
+    (900, 800),
+    (700, 800),
+    (700, 100),
+    (200, 100),
+    (200, 800),
+    (0, 800),
+  ].map(((x, y)) => Point { x, y })
+  kind = each(Kind.all)
+  points = if kind.form is :point { copy horseshoe[..1] } else { horseshoe }
+  atlas = Atlas.new("", [Feature.new(kind, "U", points)])
+  scale = scale_of(20)
+  window = Window { left: -2, top: -22, columns: 50, rows: 25 }
+  picture = Picture.new(atlas, Sheet.new(atlas, scale, 0), window)
+  spot = scale.cell_of(atlas.features[0].anchor)
+  above = Cell { ..spot, row: spot.row - 1 }
+  expect picture.at(above) == Tile { text: "U", style: looks.found_lettering }
+  expect picture.at(spot).style == looks.found_lettering
+  for corner in points {
+    expect picture.at(scale.cell_of(corner)).style.color == :numbered(looks.found_color)
+  }
+
+  match looks.look(kind) {
+    :symbol(symbol) =>
+      expect spot == scale.cell_of(points[0]) and picture.at(spot).text == "{symbol}"
+    :line(_) => expect drawn_strokes(atlas, Sheet.new(atlas, scale), window).at(spot) is not none
+    :area(cover) =>
+      expect filled_ground(atlas, Sheet.new(atlas, scale), window).at(spot) == (cover, cover)
+  }
 }
 
 test "a searched landmark takes the room of a city, at every scale" {

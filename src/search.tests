@@ -33,3 +33,14 @@ test "an empty query lists all that has a name, and a wrong one nothing" {
   expect found("").size == 7 and found("")[0] == "Welbrook"
   expect found("castle").is_empty()
 }
+
+test "of two that match as well, the more important kind comes first, though it's further" {
+  atlas = atlas_of("hamlet Ash: 0,0\ntown Ash: 900,0")
+  expect find(atlas, "ash", Point { x: 0, y: 0 }).map(id => atlas.features[id].kind)
+    == [:town, :hamlet]
+}
+
+test "the last of thousands of matches is listed" {
+  atlas = atlas_of("town Mill: 0,0\n".repeat(3_000) + "path Old Mill Way: 0,0 9,9")
+  expect find(atlas, "mill", Point { x: 0, y: 0 }) == List.filled_by(3_001, id => id)
+}

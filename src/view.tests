@@ -67,6 +67,19 @@ test "+ and - zoom, and 0 goes back to the whole map" {
   expect screen_after("+++hj0") == screen_after("")
 }
 
+test "the scale bar gives the length of its ten columns, at every scale" {
+  var player = Player.new(atlas_of("road: -50000000,-50000000 50000000,50000000"))
+  _ = player.press("+".repeat(33))
+  for level in 0..=32 {
+    scale = player.screen.app.camera.scale
+    bar = player.frame().text().lines()[23].words().list()
+    metres = (bar[1].replace(",", "").to_int() else panic("it's a number"))
+      * if bar[2] == "km" { 1_000 } else { 1 }
+    expect scale.level == level and bar[0].char_count() == 11 and metres == 10 * scale.cell_width()
+    _ = player.press("-")
+  }
+}
+
 test "a search lists its matches, and Esc leaves the map as it was" {
   listed = screen_after("/mill")
   expect listed.contains("Mill Lane")
@@ -84,6 +97,10 @@ test "Enter flies to the selected match" {
   expect 3_500 < player.center().x < 6_100
   expect player.wait(700ms).contains("Mill Row") and player.center() == Point { x: 6_100, y: 500 }
   expect player.session.next_timeout() is none
+}
+
+test "typing more selects the best match again" {
+  expect screen_after("/m\x1b[Bill\r0").lines()[0].contains("Mill Lane")
 }
 
 test "a key during a flight acts on where it was going, and f flies back" {
