@@ -1,4 +1,5 @@
-import ./helpers { atlas_of, scale_of }
+import ./helpers { Sketch, atlas_of, crowded_atlas, is_within, scale_of }
+import ./kinds { Kind }
 import ./sheet { Sheet }
 
 // Returns each label as its name or *, its first column and its row, from the top left.
@@ -62,6 +63,81 @@ test "an area is named in its middle, once it's large enough" {
   wood = "{paper}wood Black Wood: 0,0 400,0 400,-400 0,-400"
   expect labels_of(wood, 20) == [("Black Wood", 5, 5)]
   expect labels_of(wood, 200).is_empty()
+}
+
+test "a line is named once it's as long as its name, and an area once it's half as wide" {
+  expect labels_of("{paper}road Long Way: 0,0 160,0", 20).size == 1
+  expect labels_of("{paper}road Long Way: 0,0 159,0", 20).is_empty()
+  expect labels_of("{paper}wood Long Way: 0,0 60,0 60,-400", 20).size == 1
+  expect labels_of("{paper}wood Long Way: 0,0 59,0 59,-400", 20).is_empty()
+}
+
+test "with room to spare, each kind is named up to its own scale and no further" {
+  kind = each(Kind.all)
+  for level in 0..=32 {
+    scale = Scale { level }
+    side = 9 * scale.cell_width()
+    corners = [Point { x: 0, y: 0 }, Point { x: side, y: 0 }, Point { x: side, y: side }]
+    far_city = Feature.new(:city, "", [Point { x: -side, y: -side }])
+    atlas = Atlas.new("", [far_city, Feature.new(kind, "N", copy corners[..kind.form.min_points])])
+    is_named = labels_on(Sheet.new(atlas, scale)).any(label => label.part is :name)
+    expect is_named == (scale.cell_width() <= kind.named_to)
+  }
+}
+
+test "a place whose name finds no room has no symbol either" {
+  // These symbols leave the hamlet's own cell free, and no three rows around it have room.
+  ring = [-40, 0, 40].map(y => "town: -60,{y}\ntown: 60,{y}\n").join("")
+  expect labels_of("{paper}{ring}hamlet: 0,0", 20).has(("*", 0, 0))
+  expect labels_of("{paper}{ring}hamlet Elmstead: 0,0", 20) == labels_of("{paper}{ring}", 20)
+}
+
+// Returns all the labels of a sheet whose map is near the middle of the grid.
+fn labels_on(sheet: Sheet) -> List<Label> {
+  var all = List<Label>()
+  for row in -30..30 { all.extend(sheet.labels.between(row, -1_000, 1_000)) }
+  all
+}
+
+test "on a crowded map, each name is by its own feature, and gives way only to a greater one" (
+  first: Sketch,
+  rest: List<Sketch>,
+  level: u8,
+  choice: u8,
+) {
+  atlas = crowded_atlas(first, rest)
+  scale = Scale { level: level % 8 }
+  found: FeatureId? = if choice < atlas.features.size { choice } else { none }
+  sheet = Sheet.new(atlas, scale, found)
+  all = labels_on(sheet)
+  for label in all {
+    spot = scale.cell_of(atlas.features[label.id].anchor)
+    is_by_anchor =
+      (label.row - spot.row).abs() <= 1 and label.start - 2 <= spot.column <= label.end + 1
+    if sheet.lines.first_where(line => line.id == label.id) is some(line) {
+      // The line passes through the name's middle cell, whose corners are under two widths from
+      // here.
+      width = scale.cell_width()
+      middle = Point {
+        x: (label.start + label.end).floor_div(2) * width,
+        y: -(2 * label.row + 1) * width,
+      }
+
+      expect is_within(middle, line.points, 8 * width) or (found == label.id and is_by_anchor)
+    } else {
+      expect is_by_anchor
+    }
+  }
+
+  for id, place in atlas.features {
+    if place.kind.form is not :point or not atlas.draws(place, scale) { continue }
+    if all.any(label => label.id == id and label.part is :name) { continue }
+
+    // Something more important is on its symbol, or in the first place that its name would go.
+    Cell { column, row } = scale.cell_of(place.anchor)
+    expect sheet.labels.between(row, column - 1, column + place.name_width + 4)
+      .any(label => label.id < id or found == label.id)
+  }
 }
 
 test "a wide character takes two columns, and an accent none" {

@@ -92,6 +92,18 @@ test "the road doesn't show through a wide character that an edge cuts in half" 
   expect over_a_road("東京都", -6) == "───東京 "
 }
 
+test "no texture touches a name, where it would read as a letter" {
+  atlas = atlas_of("water: -900,-900 900,-900 900,900 -900,900\ntown Ashby: {20 * each(0..6)},0")
+  [row] = painted(atlas, Sheet.new(atlas, scale_of(20)), Window {
+    left: -9,
+    top: 0,
+    columns: 30,
+    rows: 1,
+  }) else panic("there's one row")
+
+  expect row.contains(" ● Ashby ") and row.contains("~")
+}
+
 test "a searched street is drawn and named at a scale that has no streets" {
   atlas = atlas_of("highway: 0,0 2400,0\nstreet Cut: 1200,0 1200,-1600")
   scale = scale_of(200)

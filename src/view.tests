@@ -126,6 +126,8 @@ test "two marks give the distance between two places, at any scale" {
 
 test "marks are drawn with dots between them" {
   expect screen_after("jmlm l").contains("A·····B     +")
+  dots = screen_after("+++++jjmjjm").lines().filter_map(line => line.char_list().get(40))
+  expect dots.map(char => "{char}").join("").contains("A·····B")
 }
 
 test "a third mark starts again, and c clears them" {
