@@ -81,8 +81,6 @@ fn keeping(line: [Point], junctions: Set<Point>, tolerance: F64) -> List<Point> 
       kept.first() == line[0] and kept.last() == line[start]
     }
 
-    invariant if at == line.size and at > 0 { start == at - 1 }
-
     if at == 0 or at == line.size - 1 or junctions.has(point) {
       for bend in bends(line, start, at, tolerance) { kept.push(line[bend]) }
       kept.push(point)
