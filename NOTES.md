@@ -29,7 +29,7 @@
   once, in its middle, when it's at least half as wide as its name.
 - A name is cut by the screen's edge, and not moved. Half of a wide character shows as a blank.
 - A name may cover a road or a junction, though it prefers not to. A mark's letter may cover a
-  character of any label but the searched place's.
+  character of any label but the searched place's. If both marks are in one cell, B is shown.
 - The longest-lasting kind in a map never drops away, so a map of just streets doesn't go blank.
 - Simplifying moves a line or an outline by at most three quarters of a column. So an area that's
   only about a column across may not be filled at that scale.
