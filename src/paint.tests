@@ -1,4 +1,3 @@
-import arrays
 import ./county/county
 import ./geometry { Bounds }
 import ./ground { Cover }
@@ -36,12 +35,12 @@ test "zooming out straightens a shore, and the outline of an area that was searc
   notched = "water Mere: 0,0 300,0 350,-58 450,-58 500,0 800,0 800,-400 0,-400"
   found = each(none, some(0))
   for (cell_width, is_straightened) in [(20, false), (80, true)] {
-    [a, b] = arrays.map([straight, notched], text => {
+    pictures = [straight, notched].map(text => {
       (atlas, scale) = (atlas_of(text), scale_of(cell_width))
       Picture.new(atlas, Sheet.new(atlas, scale, found), scale.cells_of(atlas.bounds))
     })
 
-    expect (a == b) == is_straightened
+    expect (pictures[0] == pictures[1]) == is_straightened
   }
 }
 
@@ -220,7 +219,7 @@ test "marks and the crosshair change only their own cells, and slide with the pi
 ) {
   atlas = crowded_atlas(first, rest)
   sheet = Sheet.new(atlas, Scale { level: level / 2 }, atlas.features.size / 2)
-  [center, a, b] = arrays.map(spots, spot => spot.point())
+  (center, a, b) = (spots[0].point(), spots[1].point(), spots[2].point())
   window = Window.around(sheet.scale.cell_of(a), 30, 14)
   panned = Window { ..window, left: window.left + pan.0, top: window.top + pan.1 / 2 }
   plain = Picture.new(atlas, sheet, window, none, has_fills)
