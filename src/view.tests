@@ -56,6 +56,22 @@ test "with few colors, an area is shown by its texture alone" {
   expect player.press("").contains("~ ~ ~ ~") and not player.press("").contains("▀")
 }
 
+// Returns the runs that a terminal with this palette shows, since it's sent only colors that it
+// has.
+fn as_received(frame: Frame, palette: ColorSupport) -> List<tui.Run> {
+  var pane = tui.Pane.new(frame.columns, frame.rows, 0)
+  _ = pane.push(frame.runs().map(runs => tui.format_runs(runs, palette)).join("\r\n"))
+  pane.frame(0).runs().flat_map(runs => runs)
+}
+
+test "with 16 colors, a highway isn't the color of the land" {
+  var player = Player.new(atlas_of("highway: 0,0 900,0\npeak: 0,300\npeak: 0,-300"))
+  player.screen = Screen.new(player.screen.app, :ansi16)
+  highway = as_received(player.frame(), :ansi16).first_where(run => run.text.contains("━━━"))
+    else panic("it's drawn")
+  expect highway.style.color != highway.style.background
+}
+
 test "arrows and letters pan, by one cell with Shift" {
   expect screen_after("").contains("3500,1500")
   expect screen_after(each("l", "\x1b[C")).contains("4220,1500")
