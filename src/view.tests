@@ -72,6 +72,32 @@ test "with 16 colors, a highway isn't the color of the land" {
   expect highway.style.color != highway.style.background
 }
 
+test "nothing is drawn in the color of the ground behind it, with 16 colors or 256" {
+  palette: ColorSupport = each(:ansi16, :ansi256)
+  var unseen = List<(Kind, Char)>()
+  for ground in Kind.all.filter(kind => kind.form is :area) {
+    for kind in Kind.all {
+      points = ["10,10", "70,10", "70,30"][..kind.form.min_points].join(" ")
+      atlas = atlas_of("{ground.name}: 0,0 150,0 150,80 0,80\n{kind.name} N: {points}")
+      var player = Player.new(atlas)
+      player.screen = Screen.new(player.screen.app, palette)
+      for keys in ["mlml", "/n\r0"] {
+        _ = player.press(keys)
+        for run in as_received(player.frame(), palette) {
+          if run.style.color != run.style.background { continue }
+
+          // A town's dots are only meant to show with no colors, since its fill is like no other.
+          for char in run.text.chars {
+            if char is not ' ' | '.' { unseen.push_unique((ground, char)) }
+          }
+        }
+      }
+    }
+  }
+
+  expect unseen == []
+}
+
 test "arrows and letters pan, by one cell with Shift" {
   expect screen_after("").contains("3500,1500")
   expect screen_after(each("l", "\x1b[C")).contains("4220,1500")
