@@ -7,12 +7,12 @@ import ./scale { Cell, Scale, Window }
 pub table Cover | color: u8 | texture: Char | texture_color: u8 {
   off_map       | 254       | ' '           | 254
   land          | 230       | ' '           | 230
-  water         | 153       | '~'           | 75
+  water         | 153       | '~'           | 67
   wood          | 151       | '♣'           | 71
   marsh         | 195       | '≡'           | 73
   park          | 157       | ','           | 71
   urban         | 224       | '.'           | 224
-  field         | 229       | '"'           | 179
+  field         | 229       | '"'           | 143
 }
 
 // What covers the cells in a window. What a cell gets doesn't depend on where the window is.

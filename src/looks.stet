@@ -1,4 +1,5 @@
-// How each kind of feature is drawn. Colors are from the terminal's palette of 256.
+// How each kind of feature is drawn. Colors are from the terminal's palette of 256. On a terminal
+// with 16, every fill becomes a bright color, so what's drawn over one has to become a dark one.
 import extra/tui { Style }
 import ./ground { Cover }
 import ./kinds { Kind }
@@ -60,7 +61,7 @@ pub const found_lettering = Style {
 pub const found_symbol = '◆'
 
 // The crosshair, and the dots between the marks.
-pub const pointer_color: u8 = 21
+pub const pointer_color: u8 = 19
 
 pub const mark_lettering = Style {
   color: :numbered(pointer_color),

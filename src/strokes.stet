@@ -5,14 +5,14 @@ import ./scale { Cell, Window }
 pub type Layer = waterways | railways | roads
 
 pub table Pen | layer: Layer | weight: Weight | color: u8 {
-  stream      | :waterways   | 1              | 32
-  river       | :waterways   | 2              | 32
+  stream      | :waterways   | 1              | 31
+  river       | :waterways   | 2              | 31
   railway     | :railways    | 1              | 240
   path        | :roads       | 1              | 130
   street      | :roads       | 1              | 244
   road        | :roads       | 1              | 236
-  highway     | :roads       | 2              | 172
-  motorway    | :roads       | 2              | 160
+  highway     | :roads       | 2              | 136
+  motorway    | :roads       | 2              | 124
 }
 
 // 0 is no line, 1 a light one and 2 a heavy one.
