@@ -256,6 +256,16 @@ test "a mark doesn't hide the place that was searched for" {
   expect screen_after("/pump\rKm").contains("Old PumpA")
 }
 
+test "a mark doesn't turn the A39 into another road" {
+  var player = Player.new(atlas_of("highway A39: 0,0 600,0"))
+  expect player.press("HmLm").contains("A39")
+}
+
+test "two marks under the searched name are both shown" {
+  shown = map_area(screen_after("/pump\rKHHmLLLm")).replace("A30", "")
+  expect shown.contains("A") and shown.contains("B")
+}
+
 test "the top line names the found place when it's off the screen" {
   screen = screen_after("/pump\r{"h".repeat(20)}")
   expect screen.lines()[0].contains("Old Pump (landmark, 960 m E)") and not screen.contains("✦")
