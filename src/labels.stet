@@ -60,6 +60,12 @@ pub spec fn Labels.has_all(self, other: Labels) -> Bool {
   every label: Label { not other.has(label) or @has(label) }
 }
 
+pub spec fn Labels.covers(self, row: Int, column: Int) -> Bool {
+  any label: Label {
+    @has(label) and label.row == row and label.start <= column < label.end
+  }
+}
+
 pub proof fn labels_never_overlap(labels: Labels, a: Label, b: Label) {
   require labels.has(a), labels.has(b), a != b
   claim are_apart(a, b)

@@ -72,6 +72,11 @@ pub fn map(
 
 // A mark steps aside for the symbol and the name of what was searched for.
 fn put_mark(edit frame: Frame, letter: Char, point: Point, sheet: Sheet, window: Window) {
+  // The letter is never written over a name or a symbol.
+  claim before Frame.put(_, at_column, at_row, _, _) {
+    not sheet.labels.covers(at_row + window.top, at_column + window.left)
+  }
+
   Cell { column, row } = sheet.scale.cell_of(point)
   under =
     sheet.labels.between(row, column, column + 1).first_where(label => sheet.found == label.id)
