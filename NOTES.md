@@ -11,7 +11,7 @@
   the top line goes on naming it.
 
 ## Rules that must always hold
-1. No name is ever written over another name, or over a place's symbol.
+1. No name or mark is ever written over a name, or over a place's symbol.
 2. While I pan at one scale, every name stays where it is on the map.
 3. Roads that share a junction still meet there, however far I zoom out.
 4. The place that I searched for is drawn and named at every scale, however minor it is.
@@ -28,8 +28,9 @@
 - A line is named once it's as long as its name, and again about every 64 columns. An area is named
   once, in its middle, when it's at least half as wide as its name.
 - A name is cut by the screen's edge, and not moved. Half of a wide character shows as a blank.
-- A name may cover a road or a junction, though it prefers not to. A mark's letter may cover a
-  character of any label but the searched place's. If both marks are in one cell, B is shown.
+- A name may cover a road or a junction, though it prefers not to.
+- A mark's letter steps to a cell beside its own to keep off a label or the other letter, and not to
+  touch a name. If none is clear, it takes the first free cell to the east. The distance is unchanged.
 - The longest-lasting kind in a map never drops away, so a map of just streets doesn't go blank.
 - Simplifying moves a line or an outline by at most three quarters of a column. So an area that's
   only about a column across may not be filled at that scale.

@@ -162,7 +162,9 @@ pub fn Picture.expect_same_ground(self, other: Picture) {
   }
 }
 
-// Returns the letter in each cell that should have one. It steps past the searched place's labels.
+// Returns the letter in each cell that should have one. Each is expected to be in its mark's
+// cell if that's clear, or else in a clear one beside it, or else in the first free one to the
+// east.
 fn mark_letters(marks: Marks, sheet: Sheet) -> Map<Cell, Text> {
   points: List<Point> = match marks {
     :unset => []
@@ -170,12 +172,27 @@ fn mark_letters(marks: Marks, sheet: Sheet) -> Map<Cell, Text> {
     :two(a, b) => [a, b]
   }
 
+  placed = marks.lettered(sheet.scale, sheet.labels)
   var letters = Map<Cell, Text>()
   for at, point in points {
-    var cell = sheet.scale.cell_of(point)
-    while sheet.labels.between(cell.row, cell.column, cell.column + 1)
-        .any(label => sheet.found == label.id) {
-      cell.column += 1
+    (own, cell) = (sheet.scale.cell_of(point), placed[at].1)
+    clear = List
+      .filled_by(9, n => Cell { column: own.column - 1 + n % 3, row: own.row - 1 + n / 3 })
+      .filter(near => {
+        not letters.has(near)
+          and sheet.labels.between(near.row, near.column - 1, near.column + 2)
+            .all(label => label.part is :symbol and label.start != near.column)
+      })
+
+    if clear.is_empty() {
+      expect cell.row == own.row and cell.column >= own.column
+      for column in own.column..=cell.column {
+        is_free = not letters.has(Cell { ..own, column })
+          and sheet.labels.between(own.row, column, column + 1).is_empty()
+        expect is_free == (column == cell.column)
+      }
+    } else {
+      expect if clear.has(own) { cell == own } else { clear.has(cell) }
     }
 
     letters[cell] = if at == 0 { "A" } else { "B" }
@@ -197,7 +214,7 @@ fn is_on_the_way(cell: Cell, from: Cell, to: Cell) -> Bool {
 fn Tile.is_line(self) -> Bool { @text.chars.any(char => char is '─'..='╿' | '·') }
 
 // This picture is `plain` with the marks' letters, the crosshair and the dots between the marks.
-// Nothing else differs, and only a letter covers any of a label or a road.
+// Nothing else differs, nothing covers a label, and only a letter covers a road.
 pub fn Picture.expect_only_pointers_over(self, plain: Picture, sheet: Sheet, pointers: Pointers) {
   letters = mark_letters(pointers.marks, sheet)
   crosshair = sheet.scale.cell_of(pointers.center)
@@ -212,11 +229,8 @@ pub fn Picture.expect_only_pointers_over(self, plain: Picture, sheet: Sheet, poi
       cell = Cell { column, row }
       (shown, under) = (@at(cell), plain.at(cell))
       is_label = not sheet.labels.between(row, column, column + 1).is_empty()
-      other_half = Cell { column: if under.text.is_empty() { column - 1 } else { column + 1 }, row }
       if letters.get(cell) is some(letter) {
-        expect (cell, shown.text) == (cell, letter)
-      } else if tui.display_width(under.text) != 1 and letters.has(other_half) {
-        expect (cell, shown.text) == (cell, " ")
+        expect (cell, shown.text) == (cell, letter) and not is_label
       } else if cell == crosshair and not is_label {
         expect shown.style.reverse and shown.style.color == :numbered(looks.pointer_color)
         if under.style.color != :numbered(looks.found_color) {

@@ -63,29 +63,18 @@ pub fn map(
     }
   }
 
-  if pointers is some(given) {
-    for (letter, point) in given.marks.lettered() {
-      put_mark(edit frame, letter, point, sheet, window)
-    }
-  }
+  if pointers is some(given) { put_marks(edit frame, given.marks, sheet, window) }
 }
 
-// A mark steps aside for the symbol and the name of what was searched for.
-fn put_mark(edit frame: Frame, letter: Char, point: Point, sheet: Sheet, window: Window) {
-  // The letter is never written over a name or a symbol.
+fn put_marks(edit frame: Frame, marks: Marks, sheet: Sheet, window: Window) {
+  // A letter is never written over a name or a symbol.
   claim before Frame.put(_, at_column, at_row, _, _) {
     not sheet.labels.covers(at_row + window.top, at_column + window.left)
   }
 
-  Cell { column, row } = sheet.scale.cell_of(point)
-  under =
-    sheet.labels.between(row, column, column + 1).first_where(label => sheet.found == label.id)
-  frame.put(
-    (under?.end else column) - window.left,
-    row - window.top,
-    "{letter}",
-    looks.mark_lettering,
-  )
+  for (letter, cell) in marks.lettered(sheet.scale, sheet.labels) {
+    frame.put(cell.column - window.left, cell.row - window.top, "{letter}", looks.mark_lettering)
+  }
 }
 
 fn filled_ground(atlas: Atlas, sheet: Sheet, window: Window) -> Ground {

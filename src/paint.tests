@@ -232,7 +232,7 @@ test "marks and the crosshair change only their own cells, and slide with the pi
   }
 }
 
-test "a mark covers one character of a name, and the crosshair none" {
+test "neither a mark nor the crosshair covers any of a name" {
   atlas = atlas_of("town a東京b: 0,0\npeak: 400,0")
   sheet = Sheet.new(atlas, scale_of(20))
   window = Window { left: 0, top: 0, columns: 9, rows: 1 }
@@ -240,6 +240,17 @@ test "a mark covers one character of a name, and the crosshair none" {
   pointers = Pointers { center: point, marks: each(Marks.unset, :one(point)) }
   Picture.new(atlas, sheet, window, pointers)
     .expect_only_pointers_over(Picture.new(atlas, sheet, window), sheet, pointers)
+}
+
+test "among names with no clear cell, the marks take the first free ones to the east" {
+  atlas = atlas_of([-40, 0, 40].map(y => "road Long Way: 0,{y} 160,{y}").join("\n"))
+  sheet = Sheet.new(atlas, scale_of(20))
+  window = Window { left: -4, top: -1, columns: 20, rows: 3 }
+  point = Point { x: 80, y: 0 }
+  pointers = Pointers { center: point, marks: :two(point, point) }
+  picture = Picture.new(atlas, sheet, window, pointers)
+  picture.expect_only_pointers_over(Picture.new(atlas, sheet, window), sheet, pointers)
+  expect picture.rows[1].map(tile => tile.text[..]).join("").contains("Long WayAB")
 }
 
 test "names are whole and panning is steady in the county, at every scale" {

@@ -253,7 +253,8 @@ test "the marks and their distance agree with a plain list of where m was presse
 
 test "a mark doesn't hide the place that was searched for" {
   expect screen_after("/pump\rm").contains("✦A")
-  expect screen_after("/pump\rKm").contains("Old PumpA")
+  shown = map_area(screen_after("/pump\rKm"))
+  expect shown.contains("Old Pump") and shown.lines()[10].char_list()[40] == 'A'
 }
 
 test "a mark doesn't turn the A39 into another road" {
