@@ -54,6 +54,12 @@ test "an island is painted over its lake, whichever is given first" {
     == ["~    ▀▀▀     ", "   ~     ~   ", "~     ~      ", "             "]
 }
 
+test "a lake or a wide river is painted over a larger wood, though it spans as far" {
+  water = each("0,0 1000,0 1000,500", "-50,-25 50,-25 1050,525 950,525")
+  rows = whole_map("wood: 0,0 1000,0 1000,500 0,500\nwater: {water}", 12)
+  expect rows[4..rows.size - 4].any(row => row.contains("~"))
+}
+
 test "the paper ends where the map does, so no land shows past a sea at its edge" {
   atlas = atlas_of("water: 0,0 40,0 40,-40 0,-40\npeak: 0,40")
   ground = filled_ground(
