@@ -60,6 +60,36 @@ test "a lake or a wide river is painted over a larger wood, though it spans as f
   expect rows[4..rows.size - 4].any(row => row.contains("~"))
 }
 
+// Returns how many half cells have this cover, at the closest scale.
+fn count_covered(take features: List<Feature>, cover: Cover) -> Int {
+  atlas = Atlas.new("", features)
+  window = scale_of(2).cells_of(atlas.bounds)
+  ground = filled_ground(atlas, Sheet.new(atlas, scale_of(2)), window)
+  var count = 0
+  for row in window.top..window.bottom() {
+    for column in window.left..window.right() {
+      (upper, lower) = ground.at(Cell { column, row })
+      count += [upper, lower].count(half => half == cover)
+    }
+  }
+
+  count
+}
+
+test "of two areas of any shape, the one that's clearly smaller is painted whole" (
+  lake_corners: [(Position, Position); 4],
+  wood_corners: [(Position, Position); 5],
+) {
+  lake = Feature.new(:water, "", lake_corners.map(((x, y)) => Point { x: 32 * x, y: 32 * y }))
+  wood = Feature.new(:wood, "", wood_corners.map(((x, y)) => Point { x: 32 * x, y: 32 * y }))
+  (of_lake, of_wood) = (count_covered([lake], :water), count_covered([wood], :wood))
+
+  // Counting cells only comes close to an area's size.
+  if (of_lake - of_wood).abs() < 200 { return }
+  smaller: Cover = if of_lake < of_wood { :water } else { :wood }
+  expect count_covered([lake, wood], smaller) == min(of_lake, of_wood)
+}
+
 test "the paper ends where the map does, so no land shows past a sea at its edge" {
   atlas = atlas_of("water: 0,0 40,0 40,-40 0,-40\npeak: 0,40")
   ground = filled_ground(
