@@ -34,8 +34,9 @@
 - The longest-lasting kind in a map never drops away, so a map of just streets doesn't go blank.
 - Simplifying moves a line or an outline by at most three quarters of a column. So an area that's
   only about a column across may not be filled at that scale.
-- Smaller areas are painted over larger ones. Roads bridge railways, and both bridge rivers. Roads
-  that pass through the same cell are drawn joined, even if they have no junction.
+- Areas that fill less ground are painted over those that fill more.
+- Roads bridge railways, and both bridge rivers. Roads that pass through the same cell are drawn
+  joined, even if they have no junction.
 - Panning stops when the crosshair reaches the map's edge. The closest scale is 2 m to a column, and
   zooming out stops once the map fits in 24 columns and 8 rows.
 - Search ignores case, accents and extra spaces. Whole names come first, then starts of names, then

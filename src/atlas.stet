@@ -14,6 +14,7 @@ pub type Feature {
   pub readonly search_key: Text,
   pub readonly points: List<Point>,
   pub readonly bounds: Bounds,
+  pub readonly size: F64,  // in square metres, and 0 unless it's an area
   // The one point that stands for it: halfway along a line, or well inside an area.
   pub readonly anchor: Point,
 }
@@ -37,8 +38,9 @@ pub fn Feature.new(kind: Kind, name: Str, take points: List<Point>) -> Feature {
     :area => course.inside(points, bounds)
   }
 
+  size = if kind.form is :area { course.filled_size(points) } else { 0.0 }
   name_width = painted_width(name)
-  Feature { kind, name, name_width, search_key: search.key(name), points, bounds, anchor }
+  Feature { kind, name, name_width, search_key: search.key(name), points, bounds, size, anchor }
 }
 
 // A feature's position in `Atlas.features`.

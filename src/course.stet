@@ -1,4 +1,4 @@
-// Finds places on a line or in an area, where a name can go.
+// Measures lines and areas, and finds places on them where a name can go.
 import ./geometry { Bounds, Point }
 
 // A line, with how far along it each point is.
@@ -36,7 +36,7 @@ pub fn inside(outline: [Point], bounds: Bounds) -> Point {
     y = bounds.south + (bounds.north - bounds.south) * eighths / 8
     crossings = crossings_at(outline, y)
     for pair in 0..crossings.size / 2 {
-      (west, east) = (crossings[2 * pair], crossings[2 * pair + 1])
+      (west, east) = (crossings[2 * pair].x, crossings[2 * pair + 1].x)
       score = (east - west) * weight
       if score > best_score {
         (best, best_score) = (Point { x: (west + east) / 2, y }, score)
@@ -47,14 +47,50 @@ pub fn inside(outline: [Point], bounds: Bounds) -> Point {
   best
 }
 
-fn crossings_at(outline: [Point], y: Int) -> List<Int> {
-  var crossings = List<Int>()
+// Where an outline crosses itself, it's measured along this many rows.
+const bands = 32
+
+// Returns the square metres that an outline fills. That's an estimate if it crosses itself.
+pub fn filled_size(outline: [Point]) -> F64 {
+  var doubled: i128 = 0
+  for at, from in outline {
+    to = outline[(at + 1) % outline.size]
+    doubled += (from.x + to.x) * (to.y - from.y)
+  }
+
+  // That sum takes away a loop that winds the other way, and counts twice what's circled twice. So
+  // each band adds the difference between what's filled there and what was counted.
+  var size = F64(doubled).abs() / 2.0
+  winding = if doubled < 0 { -1 } else { 1 }
+  Bounds { south, north, .. } = Bounds.of_points(outline)
+  for band in 0..bands {
+    y = south + (north - south) * (2 * band + 1) / (2 * bands)
+    var missed = 0
+    for at, crossing in crossings_at(outline, y) {
+      side = if at % 2 == 0 { -1 } else { 1 }
+      missed += crossing.x * (side - winding * crossing.heading)
+    }
+
+    size += F64(missed) * F64(north - south) / F64(bands)
+  }
+
+  max(size, 0.0)
+}
+
+// `heading` is 1 if the outline goes north there, and -1 if it goes south.
+data Crossing { x: Int, heading: Int }
+
+// Returns them from west to east.
+fn crossings_at(outline: [Point], y: Int) -> List<Crossing> {
+  var crossings = List<Crossing>()
   for at, from in outline {
     to = outline[(at + 1) % outline.size]
     if (from.y <= y) != (to.y <= y) {
-      crossings.push(from.x + (to.x - from.x) * (y - from.y) / (to.y - from.y))
+      x = from.x + (to.x - from.x) * (y - from.y) / (to.y - from.y)
+      crossings.push(Crossing { x, heading: (to.y - from.y).sign() })
     }
   }
 
-  crossings.sorted()
+  crossings.sort_by(crossing => crossing.x)
+  crossings
 }

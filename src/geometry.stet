@@ -73,8 +73,6 @@ pub fn Bounds.joined(self, other: Bounds) -> Bounds {
 
 pub fn Bounds.longer_side(self) -> Int { max(@east - @west, @north - @south) }
 
-pub fn Bounds.area(self) -> Int { (@east - @west) * (@north - @south) }
-
 pub fn Bounds.corners(self) -> [Point; 4] {
   [
     Point { x: @west, y: @south },

@@ -78,7 +78,7 @@ pub fn Sheet.new(atlas: Atlas, scale: Scale, found: FeatureId? = none) -> Sheet 
     }
   }
 
-  areas.sort_by(area => -atlas.features[area.id].bounds.area())
+  areas.sort_by(area => -atlas.features[area.id].size)
   lines = simplified_lines(atlas.features, line_ids, tolerance)
   Sheet { scale, found, areas, lines, labels: naming.lay_out(atlas, scale, lines, found) }
 }
