@@ -47,9 +47,6 @@ pub fn inside(outline: [Point], bounds: Bounds) -> Point {
   best
 }
 
-// Where an outline crosses itself, it's measured along this many rows.
-const bands = 32
-
 // Returns the square metres that an outline fills. That's an estimate if it crosses itself.
 pub fn filled_size(outline: [Point]) -> F64 {
   var doubled: i128 = 0
@@ -62,19 +59,37 @@ pub fn filled_size(outline: [Point]) -> F64 {
   // each band adds the difference between what's filled there and what was counted.
   var size = F64(doubled).abs() / 2.0
   winding = if doubled < 0 { -1 } else { 1 }
-  Bounds { south, north, .. } = Bounds.of_points(outline)
-  for band in 0..bands {
-    y = south + (north - south) * (2 * band + 1) / (2 * bands)
+  edges = band_edges(outline)
+  for band in 1..edges.size {
+    (south, north) = (edges[band - 1], edges[band])
     var missed = 0
-    for at, crossing in crossings_at(outline, y) {
+    for at, crossing in crossings_at(outline, (south + north).floor_div(2)) {
       side = if at % 2 == 0 { -1 } else { 1 }
       missed += crossing.x * (side - winding * crossing.heading)
     }
 
-    size += F64(missed) * F64(north - south) / F64(bands)
+    size += F64(missed) * F64(north - south)
   }
 
   max(size, 0.0)
+}
+
+const bands = 32
+
+// Returns where to cut an outline into bands, from south to north. That's at even steps, and at up
+// to as many of its corners, since its width can jump there.
+fn band_edges(outline: [Point]) -> List<Int> {
+  corners = outline.map(point => Int(point.y)).sorted()
+  (south, north) = (corners[0], corners[corners.size - 1])
+  var edges = List<Int>()
+  for step in 0..=bands {
+    edges.push(south + (north - south) * step / bands)
+    edges.push(corners[(corners.size - 1) * step / bands])
+  }
+
+  edges.sort()
+  edges.dedup()
+  edges
 }
 
 // `heading` is 1 if the outline goes north there, and -1 if it goes south.

@@ -76,9 +76,9 @@ fn count_covered(take features: List<Feature>, cover: Cover) -> Int {
   count
 }
 
-test "of two areas of any shape, the one that's clearly smaller is painted whole" (
-  lake_corners: [(Position, Position); 4],
-  wood_corners: [(Position, Position); 5],
+fn expect_smaller_whole(
+  lake_corners: [(Position, Position)],
+  wood_corners: [(Position, Position)],
 ) {
   lake = Feature.new(:water, "", lake_corners.map(((x, y)) => Point { x: 32 * x, y: 32 * y }))
   wood = Feature.new(:wood, "", wood_corners.map(((x, y)) => Point { x: 32 * x, y: 32 * y }))
@@ -88,6 +88,20 @@ test "of two areas of any shape, the one that's clearly smaller is painted whole
   if (of_lake - of_wood).abs() < 200 { return }
   smaller: Cover = if of_lake < of_wood { :water } else { :wood }
   expect count_covered([lake, wood], smaller) == min(of_lake, of_wood)
+}
+
+test "of two areas of any shape, the one that's clearly smaller is painted whole" (
+  lake_corners: [(Position, Position); 4],
+  wood_corners: [(Position, Position); 5],
+) {
+  expect_smaller_whole(lake_corners, wood_corners)
+}
+
+test "an outline that crosses itself isn't mismeasured at a level edge" {
+  expect_smaller_whole(
+    [(-4, 0), (0, 4), (2, 0), (0, 1)],
+    [(2, 3), (-4, 2), (3, 2), (1, -4), (1, 0)],
+  )
 }
 
 test "the paper ends where the map does, so no land shows past a sea at its edge" {
