@@ -44,6 +44,11 @@ test "zooming out straightens a shore, and the outline of an area that was searc
   }
 }
 
+test "a long, narrow lake isn't simplified away" {
+  lake = "water: 0,0 100,36 2900,36 3000,0 2900,-36 100,-36 0,0\npeak: 0,200\npeak: 0,-200"
+  expect whole_map(lake, 50).any(row => row.contains("▀".repeat(55)))
+}
+
 test "a map of nothing but streets doesn't go blank" {
   expect whole_map("street: 0,0 1000,0", 200) == ["╶────╴"]
 }
