@@ -32,8 +32,10 @@
 - A mark's letter steps to a cell beside its own to keep off a label or the other letter, and not to
   touch a name. If none is clear, it takes the first free cell to the east. The distance is unchanged.
 - The longest-lasting kind in a map never drops away, so a map of just streets doesn't go blank.
-- Simplifying moves a line or an outline by at most three quarters of a column. So an area that's
-  only about a column across may not be filled at that scale.
+- Simplifying moves a line or an outline by at most three quarters of a column. It takes at most a
+  quarter of an area's size, and may leave alone an outline that crosses itself.
+- A half cell is filled if its middle is in the area, so an area that's under a column across may not
+  show at that scale.
 - Areas that fill less ground are painted over those that fill more.
 - Roads bridge railways, and both bridge rivers. Roads that pass through the same cell are drawn
   joined, even if they have no junction.

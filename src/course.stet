@@ -47,18 +47,25 @@ pub fn inside(outline: [Point], bounds: Bounds) -> Point {
   best
 }
 
-// Returns the square metres that an outline fills. That's an estimate if it crosses itself.
-pub fn filled_size(outline: [Point]) -> F64 {
+// Returns the square metres that an outline goes around, which are negative if it goes clockwise.
+pub fn signed_size(outline: [Point]) -> F64 {
   var doubled: i128 = 0
   for at, from in outline {
     to = outline[(at + 1) % outline.size]
     doubled += (from.x + to.x) * (to.y - from.y)
   }
 
-  // That sum takes away a loop that winds the other way, and counts twice what's circled twice. So
-  // each band adds the difference between what's filled there and what was counted.
-  var size = F64(doubled).abs() / 2.0
-  winding = if doubled < 0 { -1 } else { 1 }
+  F64(doubled) / 2.0
+}
+
+// Returns the square metres that an outline fills. That's an estimate if it crosses itself.
+pub fn filled_size(outline: [Point]) -> F64 {
+  signed = signed_size(outline)
+
+  // That takes away a loop that winds the other way, and counts twice what's circled twice. So each
+  // band adds the difference between what's filled there and what was counted.
+  var size = signed.abs()
+  winding = if signed < 0.0 { -1 } else { 1 }
   edges = band_edges(outline)
   for band in 1..edges.size {
     (south, north) = (edges[band - 1], edges[band])
@@ -95,13 +102,13 @@ fn band_edges(outline: [Point]) -> List<Int> {
 // `heading` is 1 if the outline goes north there, and -1 if it goes south.
 data Crossing { x: Int, heading: Int }
 
-// Returns them from west to east.
+// Returns them from west to east. All are rounded the same way, so that none passes another.
 fn crossings_at(outline: [Point], y: Int) -> List<Crossing> {
   var crossings = List<Crossing>()
   for at, from in outline {
     to = outline[(at + 1) % outline.size]
     if (from.y <= y) != (to.y <= y) {
-      x = from.x + (to.x - from.x) * (y - from.y) / (to.y - from.y)
+      x = from.x + ((to.x - from.x) * (y - from.y)).floor_div(to.y - from.y)
       crossings.push(Crossing { x, heading: (to.y - from.y).sign() })
     }
   }

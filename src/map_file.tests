@@ -159,6 +159,11 @@ test "a comment can't hide a feature behind a carriage return" {
   expect parse("peak: 1,1\n# Towns\rtown Ashby: 1,2\n") fails :on_line(2, :return_in_comment)
 }
 
+test "two features on one line aren't read as one" {
+  line = each("town Ashby: 0,0town Elm: 100,0", "town Oak: 50,50 # was: 0,40")
+  expect parse(line) fails :on_line(1, _)
+}
+
 test "no file makes the reader panic" (kind: Kind, name: Text, rest: List<u8>) {
   _ = parse(concat(["{kind.name} {name}: 1,2 ", rest])) catch _ { return }
 }

@@ -1,6 +1,7 @@
 // The whole map at one scale: which features are shown, in what shape, and where their names go.
 // It's made without knowing where the screen is, so panning can't change it.
 import ./atlas { Atlas, Feature, FeatureId }
+import ./course
 import ./geometry { Point }
 import ./kinds { Form }
 import ./labels { Labels }
@@ -74,7 +75,7 @@ pub fn Sheet.new(atlas: Atlas, scale: Scale, found: FeatureId? = none) -> Sheet 
     match feature.kind.form {
       :point => {}
       :line => line_ids.push(id)
-      :area => areas.push(Shape { id, points: simplify.ring(feature.points, tolerance) })
+      :area => areas.push(Shape { id, points: simplified_outline(feature, tolerance) })
     }
   }
 
@@ -109,4 +110,20 @@ fn simplified_lines(features: [Feature], ids: [FeatureId], tolerance: F64) -> Li
 
   simplified = simplify.network(ids.map(id => features[id].points[..]), tolerance)
   List.filled_by(ids.size, at => Shape { id: ids[at], points: simplified[at] })
+}
+
+// An area keeps at least this share of its size.
+const min_kept = 0.75
+
+// A narrow area keeps smaller bends, since its whole width may be less than the tolerance. Going by
+// the signed size also turns down an outline that's been twisted over itself.
+fn simplified_outline(area: Feature, tolerance: F64) -> List<Point> {
+  var allowed = min(tolerance, F64(area.bounds.longer_side()))
+  while allowed >= 1.0 {
+    outline = simplify.ring(area.points, allowed)
+    if course.signed_size(outline).abs() >= min_kept * area.size { return outline }
+    allowed /= 2.0
+  }
+
+  area.points
 }

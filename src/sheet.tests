@@ -37,6 +37,32 @@ test "no shape strays on a crowded map" (first: Sketch, rest: List<Sketch>, leve
   expect_close_shapes(atlas, Sheet.new(atlas, Scale { level: level % 12 }))
 }
 
+// Returns twice the size of an outline that doesn't cross itself.
+fn doubled_size(outline: [Point]) -> Int {
+  var sum = 0
+  for at, from in outline {
+    to = outline[(at + 1) % outline.size]
+    sum += from.x * to.y - to.x * from.y
+  }
+
+  sum.abs()
+}
+
+test "an area keeps three quarters of its size at every scale, however narrow it is" (
+  widths: [(u8, u8); 6],
+  step: u8,
+  start: u8,
+) {
+  north = List.filled_by(6, at => Point { x: at * (Int(step) + 1), y: widths[at].0 })
+  south = List.filled_by(6, at => Point { x: at * (Int(step) + 1), y: -Int(widths[at].1) })
+  shore = north + south.reversed()
+  outline = shore[start % 12..] + shore[..start % 12]
+  for level in 0..=16 {
+    expect 4 * doubled_size(only_shape(:water, outline, Scale { level }))
+      >= 3 * doubled_size(outline)
+  }
+}
+
 test "the county's sea and its main river lose points as I zoom out, and don't stray" {
   atlas = county.make_up(1)
   kind: Kind = each(:water, :river)
