@@ -164,6 +164,34 @@ test "two features on one line aren't read as one" {
   expect parse(line) fails :on_line(1, _)
 }
 
+// A feature's line, in any of the ways that it can be written.
+data Written { kind: Kind, points: [Point; 3], name: u8, has_space: Bool }
+
+fn Written.line(self) -> Text {
+  name = ["", " A39", " Gate 1", " Combe: St Mary"][@name % 4]
+  space = if @has_space { " " } else { "" }
+  "{@kind.name}{name}:{space}{written(@points[..@kind.form.min_points])}"
+}
+
+// An editor may start a new line at any of these.
+const other_line_ends: List<Text> = ["\r", "\x0b", "\x0c", "\u{85}", "\u{2028}", "\u{2029}"]
+
+test "a feature that doesn't start its line is refused, whatever comes before it" (
+  first: Written,
+  second: Written,
+) {
+  expect parse("{first.line()}\n{second.line()}").features.size == 2
+  for start in [first.line(), "title: Combe", "title:"] {
+    for joint in other_line_ends + ["", " ", "\t", "; ", " # "] {
+      expect parse("peak: 1,1\n{start}{joint}{second.line()}") fails :on_line(2, _)
+    }
+  }
+
+  for joint in other_line_ends {
+    expect parse("peak: 1,1\n# Towns{joint}{second.line()}") fails :on_line(2, _)
+  }
+}
+
 test "no file makes the reader panic" (kind: Kind, name: Text, rest: List<u8>) {
   _ = parse(concat(["{kind.name} {name}: 1,2 ", rest])) catch _ { return }
 }
