@@ -20,8 +20,10 @@
 
 ## Other rules
 - With no file and no seed, the county is that of seed 1.
-- A map file's lines end with a line feed, or a carriage return and a line feed. A comment with a
-  carriage return inside it is refused, since it could hide a feature.
+- A map file's lines end with a line feed, or a carriage return and a line feed. A comment with any
+  other line break inside it is refused, since it could hide a feature.
+- A name or a title with a colon and then `x,y` in it is refused, as two lines that have run
+  together. But a title may give a scale, such as 1:25,000.
 - Within a kind, the longer feature is more important, and then the one that's earlier in the file.
 - A place whose name finds no room isn't drawn at that scale. If it's the searched place that covers
   its symbol, it keeps its name where there's room.

@@ -19,7 +19,8 @@ pub type Problem =
   | bad_point(Text)
   | wrong_point_count(Kind)
   | second_title
-  | return_in_comment
+  | break_in_comment
+  | points_in_name
 
 pub type Error = on_line(Int, Problem) | no_features
 
@@ -41,7 +42,8 @@ fn describe(problem: Problem) -> LogLine {
     :bad_point(word) => "{word} isn't x,y in whole metres, each within {max_coordinate} of 0"
     :wrong_point_count(kind) => "each {kind} needs {kind.form.needs}"
     :second_title => "the map already has a title"
-    :return_in_comment => "a comment has a carriage return with no line feed after it"
+    :break_in_comment => "a comment has a line break that isn't a line feed"
+    :points_in_name => "the name has a colon and a point in it, as if two lines had run together"
   }
 }
 
@@ -99,10 +101,10 @@ pub fn parse(contents: [u8]) -> Atlas {
     {
       if line.starts_with("#") {
         // An editor may show what follows as a line of its own, which would be silently left out.
-        if line.has('\r') { fail Problem.return_in_comment }
+        if line.chars.any(is_line_break) { fail Problem.break_in_comment }
       } else if line.strip_prefix("title:") is some(rest) {
         if title is not none { fail Problem.second_title }
-        title = parse_name(rest)
+        title = parse_title(rest)
       } else {
         features.push(parse_feature(line))
       }
@@ -115,6 +117,32 @@ pub fn parse(contents: [u8]) -> Atlas {
   Atlas.new(title else "Untitled map", features)
 }
 
+fn is_line_break(char: Char) -> Bool { char is '\n'..='\r' | '\u{85}' | '\u{2028}' | '\u{2029}' }
+
+fn parse_title(text: Str) -> Text {
+  if lists_points(text.words().filter(word => not is_ratio(word)).join(" ")) {
+    fail Problem.points_in_name
+  }
+
+  parse_name(text)
+}
+
+const around_ratio = ascii_set("()[],.;")
+
+// A title may give the map's scale, as in 1:25,000.
+fn is_ratio(word: Str) -> Bool {
+  number = word.trim_chars(around_ratio).strip_prefix("1:") else return false
+  number.replace(",", "").to_int() is some(value) and value > 0 and value.with_commas() == number
+}
+
+// Returns whether a colon is followed by x,y, as it is where a feature's points begin.
+fn lists_points(text: Str) -> Bool {
+  text.split(':').list()[1..].any(after => {
+    (x, some(y)) = after.trim().cut(',') else return false
+    x.to_int() is not none and y.trim_prefix("-").trim_prefix("+").get(0) is some('0'..='9')
+  })
+}
+
 fn parse_feature(line: Str) -> Feature {
   claim if succeeds { has_points_of(result, line) }
 
@@ -123,6 +151,7 @@ fn parse_feature(line: Str) -> Feature {
   word = heading.words().first() else fail Problem.no_colon
   kind = Kind.from_name(word) else fail Problem.unknown_kind(word)
   name = parse_name(heading.trim_prefix(word))
+  if lists_points(name) { fail Problem.points_in_name }
 
   var points = List<Point>()
   spec pairs = words.bytes.word_list()

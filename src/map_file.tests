@@ -53,7 +53,8 @@ test refusal {
   "peak: 12"           => `line 1: "12" isn't x,y in whole metres, each within 50000000 of 0`
   "wood: 1,2"          => "line 1: each wood needs at least three points"
   "title: A\ntitle: B" => "line 2: the map already has a title"
-  "#\rpeak: 1,2"       => "line 1: a comment has a carriage return with no line feed after it"
+  "#\rpeak: 1,2"       => "line 1: a comment has a line break that isn't a line feed"
+  "peak A: 1,2 B: 3,4" => "line 1: the name has a colon and a point in it, as if two lines had run together"
   ""                   => "the file has no points, lines or areas"
 }
 
@@ -156,7 +157,7 @@ test "a file is read whole, or refused at its first wrong line" (
 }
 
 test "a comment can't hide a feature behind a carriage return" {
-  expect parse("peak: 1,1\n# Towns\rtown Ashby: 1,2\n") fails :on_line(2, :return_in_comment)
+  expect parse("peak: 1,1\n# Towns\rtown Ashby: 1,2\n") fails :on_line(2, :break_in_comment)
 }
 
 test "two features on one line aren't read as one" {
@@ -182,6 +183,10 @@ test "a feature that doesn't start its line is refused, whatever comes before it
 ) {
   expect parse("{first.line()}\n{second.line()}").features.size == 2
   for start in [first.line(), "title: Combe", "title:"] {
+    // In a title, nothing can tell Gate 1:2,500 from a scale.
+    Point { x, y } = second.points[0]
+    is_like_scale = second.line().contains(" 1:{x},") and 1 <= x <= 999 and 100 <= y <= 999
+    if is_like_scale and start.starts_with("title:") { continue }
     for joint in other_line_ends + ["", " ", "\t", "; ", " # "] {
       expect parse("peak: 1,1\n{start}{joint}{second.line()}") fails :on_line(2, _)
     }
@@ -190,6 +195,13 @@ test "a feature that doesn't start its line is refused, whatever comes before it
   for joint in other_line_ends {
     expect parse("peak: 1,1\n# Towns{joint}{second.line()}") fails :on_line(2, _)
   }
+}
+
+test "a title may give a scale, and a name may have colons, commas and numbers" {
+  title = each("Combe 1:25,000", "Combe (1:1,250)", "Sheets 4,5: Combe")
+  name = each("Inn: 12, High Street", "Plots 1,2", "Gate: 3")
+  atlas = parse("title: {title}\nlandmark {name}: 1,2")
+  expect (atlas.title, atlas.features[0].name) == (title, name)
 }
 
 test "no file makes the reader panic" (kind: Kind, name: Text, rest: List<u8>) {
