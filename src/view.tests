@@ -49,6 +49,12 @@ fn screen_after(keys: Str) -> Text {
 
 test "the map is drawn" { expect screen_after("").contains("Combe┏●━━━━━━┛") }
 
+test "a map of streets doesn't open blank because it has a pond" {
+  streets = "street: 0,0 3000,0 3000,2000\nstreet: 0,0 0,2000 3000,2000"
+  var player = Player.new(atlas_of("{streets}\nwater Pond: 100,100 120,100 120,120"))
+  expect map_area(player.press("")).contains("───")
+}
+
 test "with few colors, an area is shown by its texture alone" {
   var player = Player.new(atlas_of("water: 0,0 900,0 0,700"))
   expect player.press("").contains("▀")
