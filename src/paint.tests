@@ -53,6 +53,18 @@ test "a map of nothing but streets doesn't go blank" {
   expect whole_map("street: 0,0 1000,0", 200) == ["╶────╴"]
 }
 
+test "a map with a place or a line shows one at every scale, whatever else it has" {
+  kinds = [each(Kind.all.filter(kind => kind.form is not :area)), each(Kind.all)]
+  points = [Point { x: 0, y: 0 }, Point { x: 9, y: 0 }, Point { x: 9, y: 9 }]
+  atlas =
+    Atlas.new("", kinds.map(kind => Feature.new(kind, "", copy points[..kind.form.min_points])))
+  for level in 0..=32 {
+    sheet = Sheet.new(atlas, Scale { level })
+    shown = painted(atlas, sheet, sheet.scale.cells_of(atlas.bounds)).join("")
+    expect shown.chars.any(char => char != '▀' and Cover.all.all(cover => cover.texture != char))
+  }
+}
+
 test "an island is painted over its lake, whichever is given first" {
   (lake, island) = ("water: 0,0 24,0 24,-12 0,-12", "island: 10,-2 16,-2 16,-8 10,-8")
   expect whole_map(each("{lake}\n{island}", "{island}\n{lake}"), 2)
