@@ -33,7 +33,8 @@
 - A name may cover a road or a junction, though it prefers not to.
 - A mark's letter steps to a cell beside its own to keep off a label or the other letter, and not to
   touch a name. If none is clear, it takes the first free cell to the east. The distance is unchanged.
-- The longest-lasting kind in a map never drops away, so a map of just streets doesn't go blank.
+- Once a map's longest-lasting kind of place or line would drop away, nothing more does. So a map of
+  just streets and areas doesn't go blank, and one of just areas keeps them all.
 - Simplifying moves a line or an outline by at most three quarters of a column. It takes at most a
   quarter of an area's size, and may leave alone an outline that crosses itself.
 - A half cell is filled if its middle is in the area, so an area that's under a column across may not

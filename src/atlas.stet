@@ -51,7 +51,8 @@ pub type Atlas {
   // The most important come first: by kind, then the longer, and then as they were given.
   pub readonly features: List<Feature>,
   pub readonly bounds: Bounds,
-  // The widest cell at which any of its kinds would be drawn.
+  // The widest cell at which any of its places or lines would be drawn. Areas don't count, since
+  // one that's drawn may be too small to see.
   drawn_to: Int,
 }
 
@@ -62,7 +63,7 @@ pub fn Atlas.new(title: Str, take features: List<Feature>) -> Atlas {
   var bounds = features[0].bounds, drawn_to = 0
   for feature in features {
     bounds = bounds.joined(feature.bounds)
-    drawn_to = max(drawn_to, feature.kind.drawn_to)
+    if feature.kind.form is not :area { drawn_to = max(drawn_to, feature.kind.drawn_to) }
   }
 
   features.sort_by(feature => (feature.kind.rank(), -feature.bounds.longer_side()))

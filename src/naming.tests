@@ -44,8 +44,9 @@ test "the more important place gets the room, whichever is given first" {
 }
 
 test "a minor place drops away even if there's room" {
-  expect labels_of("{paper}hamlet Elm: 0,0", 120).size == 2
-  expect labels_of("{paper}hamlet Elm: 0,0", 200).is_empty()
+  text = "{paper}city Far: 0,50000\nhamlet Elm: 0,0"
+  expect labels_of(text, 120).size == 2
+  expect labels_of(text, 200).is_empty()
 }
 
 test "a long road's name is repeated, and a short one has none" {
