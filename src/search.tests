@@ -29,6 +29,10 @@ test "case, accents and spacing don't matter" {
   expect found(each("cafe unter", " CAFÉ  ün", "e\u{301} u")) == ["Café Ünter"]
 }
 
+test "a name with a zero-width space is found by what's shown" {
+  expect find(atlas_of("town Ash\u{200b}by: 0,0"), "Ashby", Point { x: 0, y: 0 }) == [0]
+}
+
 test "an empty query lists all that has a name, and a wrong one nothing" {
   expect found("").size == 7 and found("")[0] == "Welbrook"
   expect found("castle").is_empty()
