@@ -33,6 +33,17 @@ test "a name with a zero-width space is found by what's shown" {
   expect find(atlas_of("town Ash\u{200b}by: 0,0"), "Ashby", Point { x: 0, y: 0 }) == [0]
 }
 
+test "no invisible character matters, anywhere in a name or a query" {
+  name = "Mill Lane"
+  for code in u32(0)..=0x10ffff {
+    char = Char.of(code) else continue
+    if not unicode.is_default_ignorable(char) { continue }
+    for at in 0..=name.size {
+      expect (code, key("{name[..at]}{char}{name[at..]}")) == (code, key(name))
+    }
+  }
+}
+
 test "an empty query lists all that has a name, and a wrong one nothing" {
   expect found("").size == 7 and found("")[0] == "Welbrook"
   expect found("castle").is_empty()
