@@ -48,4 +48,7 @@ spec fn is_match(feature: Feature, wanted: Str) -> Bool {
 }
 
 // Returns a name or a query in the form in which they're compared.
-pub fn key(text: Str) -> Text { unicode.words(text_search.fold(text)).join(" ") }
+pub fn key(text: Str) -> Text {
+  visible = unicode.split_where(text, unicode.is_default_ignorable).join("")
+  unicode.words(text_search.fold(visible)).join(" ")
+}
