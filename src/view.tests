@@ -166,6 +166,13 @@ test "the found place stays on the whole map until Esc" {
   expect screen_after("/pump\r0\x1b") == screen_after("")
 }
 
+test "the whole map names a found place that's at its edge" {
+  name = each("Old Pump", "West Gate")
+  text = "road: 0,0 3900,2001\nlandmark Old Pump: 2000,2001\nlandmark West Gate: 0,1000"
+  var player = Player.new(atlas_of(text))
+  expect map_area(player.press("/{name}\r0")).contains(name)
+}
+
 test "two marks give the distance between two places, at any scale" {
   expect screen_after("/mill lane\rm/mill row\r ").contains("A to here: 5,220 m E")
   expect screen_after("/mill lane\rm/mill row\rm{each("", "+++", "0", "hhj")}")
