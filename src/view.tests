@@ -173,6 +173,23 @@ test "the whole map names a found place that's at its edge" {
   expect map_area(player.press("/{name}\r0")).contains(name)
 }
 
+test "each key that picks a view shows the found name whole, wherever the place is" (
+  size: (u8, u8),
+  screen: (u8, u8),
+) {
+  (east, north) = (Int(size.0), Int(size.1))
+  for x in [0, east / 2, east] {
+    for y in [0, north / 2, north] {
+      atlas = atlas_of("road: 0,0 {east},{north}\nlandmark Old Pump: {x},{y}")
+      var player = Player.new(atlas, 20 + screen.0 % 30, 7 + screen.1 % 12)
+      for keys in ["/pump\r", "0", "f"] {
+        _ = player.press(keys)
+        expect player.wait(2s).lines()[1..].any(line => line.contains("Old Pump"))
+      }
+    }
+  }
+}
+
 test "two marks give the distance between two places, at any scale" {
   expect screen_after("/mill lane\rm/mill row\r ").contains("A to here: 5,220 m E")
   expect screen_after("/mill lane\rm/mill row\rm{each("", "+++", "0", "hhj")}")
