@@ -44,6 +44,7 @@
   joined, even if they have no junction.
 - Panning stops when the crosshair reaches the map's edge. The closest scale is 2 m to a column, and
   zooming out stops once the map fits in 24 columns and 8 rows.
+- `0` zooms out further if that brings all of the searched name onto the screen.
 - Search ignores case, accents, invisible characters and extra spaces. Whole names come first, then
   starts of names, then starts of words. Ties go to the more important kind, and then the nearer.
 - A flight goes to the middle of a line or an area. A key during a flight ends it at its destination.

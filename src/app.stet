@@ -52,10 +52,16 @@ pub fn App.zoom(edit self, levels: Int) {
   @show(@camera.zoomed(levels, @atlas.bounds), @found)
 }
 
+// The name of what was found may stand out past the map's edge, and is shown too.
 pub fn App.show_whole_map(edit self, columns: Size, rows: Size) {
   claim @found == old @found
 
-  @show(Camera.showing(@atlas.bounds, columns, rows), @found)
+  var camera = Camera.showing(@atlas.bounds, columns, rows)
+  if @found is some(id) {
+    camera = camera.widened_to_name(@atlas.features[id], columns, rows)
+  }
+
+  @show(camera, @found)
 }
 
 // Makes this the found feature, and starts a flight to it on a screen of this size.

@@ -1,6 +1,8 @@
 // Which part of the ground is on the screen, and how closely.
+import ./atlas { Feature }
 import ./geometry { Bounds, Point }
-import ./scale { Scale, Window, max_level }
+import ./naming
+import ./scale { Cell, Scale, Window, max_level }
 
 pub data Camera { center: Point, scale: Scale }
 
@@ -20,6 +22,19 @@ pub fn Camera.widened_to_show(self, bounds: Bounds, columns: Size, rows: Size) -
   }
 
   camera
+}
+
+// Zooms out until the name of what was searched for is shown whole, or stays if it never would be.
+pub fn Camera.widened_to_name(self, found: Feature, columns: Size, rows: Size) -> Camera {
+  for level in @scale.level..=max_level {
+    camera = Camera { center: @center, scale: Scale { level } }
+    window = camera.window(columns, rows)
+    first = naming.pinned_start(found, camera.scale)
+    last = Cell { ..first, column: first.column + found.name_width - 1 }
+    if window.has(first) and window.has(last) { return camera }
+  }
+
+  self
 }
 
 fn Camera.shows(self, bounds: Bounds, columns: Size, rows: Size) -> Bool {

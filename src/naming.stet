@@ -78,14 +78,20 @@ pub spec fn is_pinned(labels: Labels, id: FeatureId, feature: Feature, scale: Sc
     }))
 }
 
-// This goes first, so there's always room. A centered name fits the narrowest screen that it could.
+// This goes first, so there's always room.
 fn pin(edit labels: Labels, id: FeatureId, feature: Feature, scale: Scale) {
   Cell { column, row } = scale.cell_of(feature.anchor)
   _ = labels.add(Label { id, part: :symbol, row, start: column, end: column + 1 })
   if feature.name_width > 0 {
-    start = column - feature.name_width / 2
-    _ = labels.add(Label { id, part: :name, row: row - 1, start, end: start + feature.name_width })
+    Cell { column: start, row: above } = pinned_start(feature, scale)
+    _ = labels.add(Label { id, part: :name, row: above, start, end: start + feature.name_width })
   }
+}
+
+// Returns where the searched name starts. A centered name fits the narrowest screen that it could.
+pub fn pinned_start(feature: Feature, scale: Scale) -> Cell {
+  Cell { column, row } = scale.cell_of(feature.anchor)
+  Cell { column: column - feature.name_width / 2, row: row - 1 }
 }
 
 // What's known about the sheet before any name is on it.
