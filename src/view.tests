@@ -302,6 +302,16 @@ test "the top line names the found place when it's off the screen" {
   expect screen.lines()[0].contains("Old Pump (landmark, 960 m E)") and not screen.contains("✦")
 }
 
+test "a screen of 40 columns gives the distance between the marks" {
+  var player = Player.new(atlas_of(district), 40, 14)
+  expect player.press("/mill lane\rm/mill row\rm").contains("A to B: 5,220 m E")
+}
+
+test "a screen of 30 columns lists matches by name" {
+  var player = Player.new(atlas_of(district), 30, 14)
+  expect player.press("/mill").contains("Mill Lane")
+}
+
 test "the help fits an ordinary screen, and any key closes it" {
   shown = screen_after("?")
   expect shown.contains("clear the marks") and not shown.contains("…")
