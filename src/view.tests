@@ -312,6 +312,19 @@ test "a screen of 30 columns lists matches by name" {
   expect player.press("/mill").contains("Mill Lane")
 }
 
+test "at any size with room for them, the selected match, its name and the distance are whole" {
+  atlas = atlas_of(List.filled_by(9, n => "landmark Old Pump {n}: {12_345 * n},0").join("\n"))
+  for columns in 24..=80 {
+    var player = Player.new(atlas, columns, 5 + columns % 9)
+    _ = player.press("/pump 0\rm/pump")
+    for n in 1..9 { expect player.press("\x1b[B").contains("│ Old Pump {n}") }
+
+    lines = player.press("\r ").lines().map(line => "{line}")
+    expect lines[0].contains("Old Pump 8")
+    expect lines[lines.size - 1].contains("A to here: 98,760 m E")
+  }
+}
+
 test "the help fits an ordinary screen, and any key closes it" {
   shown = screen_after("?")
   expect shown.contains("clear the marks") and not shown.contains("…")
