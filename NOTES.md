@@ -49,5 +49,7 @@
   starts of names, then starts of words. Ties go to the more important kind, and then the nearer.
 - A flight goes to the middle of a line or an area. A key during a flight ends it at its destination.
 - With one mark, the distance is to the crosshair. A third mark starts again as A.
+- Where a line is too narrow, the help hint and then the scale give way to the marks' distance, and the
+  position to the searched name. In the search list, the kind and then the distance give way to a name.
 - On a terminal with under 256 colors, areas are told apart by a closer texture. An urban area shows
   its texture only where there are no colors. Nothing else is drawn in the color of its ground.

@@ -11,39 +11,62 @@ pub const rows = 2
 
 const bar_style = Style { color: :numbered(255), background: :numbered(237) }
 
-// Names what was searched for, even if it's off the screen, or else the map.
+const gap = 2
+
+// `children` is given the bar's width.
+fn bar(children: fn(Size)) {
+  ui.with_size(height: :fixed(1), (columns, _) => {
+    ui.row(gap: gap, style: bar_style, () => children(columns))
+  })
+}
+
+fn fit_together(texts: [Str], columns: Size) -> Bool {
+  texts.sum(text => tui.display_width(text) + gap) - gap <= columns
+}
+
+// Names what was searched for, even if it's off the screen, or else the map. On a narrow screen the
+// position gives way to that name.
 pub fn top(app: App) {
   center = app.camera.center
-  ui.row(gap: 2, style: bar_style, () => {
+  position = "{center.x},{center.y} "
+  bar(columns => {
     if app.found is some(id) {
       feature = app.atlas.features[id]
+      name = " {looks.found_symbol} {feature.name} "
       way = if feature.anchor == center { "" } else { ", {wording.way(center, feature.anchor)}" }
-      text = " {looks.found_symbol} {feature.name} ({feature.kind.name}{way})"
-      ui.label(text, style: Style { bold: true }, width: :fill)
+      ui.label("{name}({feature.kind.name}{way})", style: Style { bold: true }, width: :fill)
+      if not fit_together([name, position], columns) { return }
     } else {
       ui.label(" {app.atlas.title}", style: Style { bold: true }, width: :fill)
     }
 
-    ui.label("{center.x},{center.y} ")
+    ui.label(position)
   })
 }
 
+const help_hint = "? help "
+
+// On a narrow screen, the hint and then the scale give way to the distance.
 pub fn bottom(app: App) {
   // The distance is from A to B, or to the crosshair until there's a B.
   claim before wording.way(from, to) {
     app.marks == :two(from, to) or (app.marks == :one(from) and to == app.camera.center)
   }
 
-  ui.row(gap: 2, style: bar_style, () => {
-    ui.label(" {scale_bar(app.camera.scale)}")
+  scale = " {scale_bar(app.camera.scale)}"
+  bar(columns => {
     if app.marks.ends(app.camera.center) is some((from, to)) {
       end = if app.marks is :one(_) { "here" } else { "B" }
-      ui.label("A to {end}: {wording.way(from, to)}", style: Style { bold: true }, width: :fill)
+      distance = "A to {end}: {wording.way(from, to)}"
+      if fit_together([scale, distance], columns) { ui.label(scale) }
+      ui.label(distance, style: Style { bold: true }, width: :fill)
+      if not fit_together([scale, distance, help_hint], columns) { return }
     } else {
+      ui.label(scale)
       ui.label("←↑↓→ pan  +- zoom  / search  m mark  q quit", align: :right, width: :fill)
     }
 
-    ui.label("? help ")
+    ui.label(help_hint)
   })
 }
 

@@ -16,15 +16,23 @@ pub type SearchBox {
 pub type Outcome = still_open | canceled | chosen(FeatureId)
 
 const visible_matches = 8
+const box_width = 60
+const kind_width = 8
+const way_width = 16
+
+// What the box takes besides its matches: its border, its padding, the scroll bar and the input.
+const frame_columns = 5
+const frame_rows = 4
 
 // Matches are ranked and measured from `near`.
 pub fn SearchBox.new(atlas: Atlas, near: Point) -> SearchBox {
   SearchBox { near, matches: Frozen.of(search.find(atlas, "", near)) }
 }
 
-pub fn SearchBox.show(edit self, atlas: Atlas) -> Outcome {
+// `columns` and `rows` are the size of the screen.
+pub fn SearchBox.show(edit self, atlas: Atlas, columns: Size, rows: Size) -> Outcome {
   var outcome: Outcome = :still_open
-  ui.dialog("search", "Search", width: :fixed(60), () => {
+  ui.dialog("search", "Search", width: :fixed(box_width), () => {
     var typed = @query
     is_entered = ui.text_input("query", edit typed, placeholder: "A name, or part of one")
     if typed != @query {
@@ -33,7 +41,8 @@ pub fn SearchBox.show(edit self, atlas: Atlas) -> Outcome {
     }
 
     ui.separator()
-    @selected = @match_list(atlas)
+    height = (rows - frame_rows).clamp(1, visible_matches)
+    @selected = @match_list(atlas, min(columns, box_width) - frame_columns, height)
     if is_entered and @matches.value.get(@selected) is some(id) { outcome = :chosen(id) }
     if ui.is_pressed(:escape) { outcome = :canceled }
   })
@@ -41,27 +50,26 @@ pub fn SearchBox.show(edit self, atlas: Atlas) -> Outcome {
   outcome
 }
 
-// Returns the position of the selected match.
-fn SearchBox.match_list(self, atlas: Atlas) -> Size {
+// Returns the position of the selected match. A kind and then a distance give way to a long name.
+fn SearchBox.match_list(self, atlas: Atlas, width: Int, height: Size) -> Size {
   matches = @matches.value
   if matches.is_empty() {
-    ui.column(height: :fixed(visible_matches), () => ui.label("Nothing has that name."))
+    ui.column(height: :fixed(height), () => ui.label("Nothing has that name."))
     return 0
   }
 
-  ui.list(
-    "matches",
-    matches.size,
-    @selected,
-    takes_focus: false,
-    height: :fixed(visible_matches),
-    at => {
-      feature = atlas.features[matches[at]]
-      ui.row(gap: 1, () => {
-        ui.label(feature.name, width: :fill)
-        ui.label(feature.kind.name, style: Style { dim: true }, width: :fixed(8))
-        ui.label(wording.way(@near, feature.anchor), align: :right, width: :fixed(16))
-      })
-    },
-  )
+  ui.list("matches", matches.size, @selected, takes_focus: false, height: :fixed(height), at => {
+    feature = atlas.features[matches[at]]
+    ui.row(gap: 1, () => {
+      ui.label(feature.name, width: :fill)
+      spare = width - feature.name_width
+      if spare >= kind_width + way_width + 2 {
+        ui.label(feature.kind.name, style: Style { dim: true }, width: :fixed(kind_width))
+      }
+
+      if spare >= way_width + 1 {
+        ui.label(wording.way(@near, feature.anchor), align: :right, width: :fixed(way_width))
+      }
+    })
+  })
 }

@@ -49,7 +49,7 @@ pub fn Screen.show(edit self) {
 fn Screen.show_dialog(edit self, columns: Size, rows: Size) {
   if @dialog is :help and help.show() { @dialog = :closed }
   if edit @dialog is :search(box) {
-    match box.show(@app.atlas.value) {
+    match box.show(@app.atlas.value, columns, rows + bars.rows) {
       :still_open => {}
       :canceled => @dialog = :closed
       :chosen(id) => {

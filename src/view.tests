@@ -322,6 +322,8 @@ test "at any size with room for them, the selected match, its name and the dista
     lines = player.press("\r ").lines().map(line => "{line}")
     expect lines[0].contains("Old Pump 8")
     expect lines[lines.size - 1].contains("A to here: 98,760 m E")
+    expect lines[lines.size - 1].contains("┤ 80 m") == (columns >= 40)
+    expect lines[lines.size - 1].contains("? help") == (columns >= 49)
   }
 }
 
