@@ -33,6 +33,15 @@ def one_row():
         yield f"city C{n}", [(-40 * n, 0)]
 
 
+def eastward():
+    """One road, whose name is repeated 200,000 times in a row at the closest scales."""
+    yield "motorway M", [(-FAR, 0), (FAR, 0)]
+
+
+def westward():
+    yield "motorway M", [(FAR, 0), (-FAR, 0)]
+
+
 def explore(features):
     with open("large.map", "w") as file:
         for heading, points in features():
@@ -70,5 +79,16 @@ def explore(features):
         program.kill()
 
 
+def expect_same_work(*maps):
+    """These are one map written in several ways, so none should take much longer than another."""
+    seconds = []
+    for features in maps:
+        before = os.times().children_user
+        explore(features)
+        seconds.append(os.times().children_user - before)
+    assert max(seconds) < 3 * min(seconds) + 2, f"they took {seconds} s"
+
+
 for features in [district, vast, one_row]:
     explore(features)
+expect_same_work(eastward, westward)
