@@ -42,6 +42,21 @@ def westward():
     yield "motorway M", [(FAR, 0), (-FAR, 0)]
 
 
+def in_order():
+    """150,000 places in one row, which choose where their names go in this order."""
+    return [(f"city C{n}", [(200 * n, 0)]) for n in range(150_000)]
+
+
+def backward():
+    return reversed(in_order())
+
+
+def shuffled():
+    places = in_order()
+    random.Random(1).shuffle(places)
+    return places
+
+
 def explore(features):
     with open("large.map", "w") as file:
         for heading, points in features():
@@ -91,4 +106,5 @@ def expect_same_work(*maps):
 
 for features in [district, vast, one_row]:
     explore(features)
+expect_same_work(in_order, backward, shuffled)
 expect_same_work(eastward, westward)
