@@ -1,4 +1,5 @@
 // The labels on a sheet. This is the only module that can add one, and it never lets two overlap.
+import sorted { SortedMap }
 import ./atlas { FeatureId }
 
 pub type Part = symbol | name
@@ -11,39 +12,71 @@ pub spec fn are_apart(a: Label, b: Label) -> Bool {
   a.row != b.row or a.end < b.start or b.end < a.start
 }
 
-// One row's labels, from west to east.
-type Row { labels: List<Label> = [] }
-  claim every later in 0..@labels.size {
-    every earlier in 0..later { @labels[earlier].end < @labels[later].start }
+// One row's labels, by where they end. They come in any order, and a row may have very many.
+type Row { labels: SortedMap<Int, Label> = SortedMap.new() }
+  claim @labels.is_valid()
+  claim every entry in @labels.entries() { entry.key == entry.value.end }
+  claim every a in @labels.entries() {
+    every b in @labels.entries() { a.key >= b.key or a.value.end < b.value.start }
   }
 
-// Returns the position of the first label that doesn't end before `column`.
-fn Row.first_reaching(self, column: Int) -> Size {
-  claim result <= @labels.size
-  claim every at, label in @labels { (label.end < column) == (at < result) }
+spec fn Row.has(self, label: Label) -> Bool {
+  any entry in @labels.entries() { entry.value == label }
+}
 
-  @labels.partition_point(label => label.end < column)
+// Returns the labels that take any of the columns from `start` up to `end`, from west to east.
+fn Row.between(self, start: Int, end: Int) -> List<Label> {
+  claim every label: Label {
+    result.has(label) == (@has(label) and start < label.end and label.start < end)
+  }
+
+  var found = List<Label>(), column = start + 1
+  while @first_reaching(column) is some(next) and next.start < end {
+    invariant column > start
+    invariant every label: Label {
+      found.has(label) == (@has(label) and start < label.end < column and label.start < end)
+    }
+
+    found.push(next)
+    column = next.end + 1
+  }
+
+  found
+}
+
+// Returns the first label that doesn't end before `column`.
+fn Row.first_reaching(self, column: Int) -> Label? {
+  claim if result is some(first) { @has(first) and first.end >= column }
+  claim every label: Label {
+    if @has(label) and label.end >= column {
+      result is some(first) and (first == label or first.end < label.start)
+    }
+  }
+
+  var reaching = @labels.iter().at_least(column)
+  reaching.next()?.value
 }
 
 fn Row.has_room(self, start: Int, end: Int) -> Bool {
-  claim result == every label in @labels { label.end < start or end < label.start }
+  claim result == every label: Label { not @has(label) or label.end < start or end < label.start }
 
-  at = @first_reaching(start)
-  at == @labels.size or end < @labels[at].start
+  first = @first_reaching(start) else return true
+  end < first.start
 }
 
 fn Row.insert(edit self, label: Label) {
-  proved require every other in @labels { other.end < label.start or label.end < other.start }
-  claim every other: Label {
-    @labels.has(other) == (other == label or (old @labels).has(other))
+  proved require every other: Label {
+    not @has(other) or other.end < label.start or label.end < other.start
   }
 
-  @labels.insert(@first_reaching(label.start), label)
+  claim every other: Label { @has(other) == (other == label or (old self).has(other)) }
+
+  _ = @labels.put(label.end, label)
 }
 
 pub type Labels { rows: Map<Int, Row> = Map() }
   claim every number, row in @rows {
-    every label in row.labels { label.row == number }
+    every label: Label { not row.has(label) or label.row == number }
   }
 
 pub fn Labels.new() -> Labels {
@@ -53,7 +86,7 @@ pub fn Labels.new() -> Labels {
 }
 
 pub spec fn Labels.has(self, label: Label) -> Bool {
-  @rows.get(label.row) is some(row) and row.labels.has(label)
+  @rows.get(label.row) is some(row) and row.has(label)
 }
 
 pub spec fn Labels.has_all(self, other: Labels) -> Bool {
@@ -89,13 +122,12 @@ pub fn Labels.add(edit self, label: Label) -> Bool {
 }
 
 // Returns the labels in a row that take any of the columns from `start` up to `end`.
-pub fn Labels.between(self, row: Int, start: Int, end: Int) -> [Label] {
+pub fn Labels.between(self, row: Int, start: Int, end: Int) -> List<Label> {
   claim every label: Label {
     result.has(label)
       == (@has(label) and label.row == row and start < label.end and label.start < end)
   }
 
   found = @rows.get(row) else return []
-  from_start = found.labels[found.first_reaching(start + 1)..]
-  from_start[..from_start.partition_point(label => label.start < end)]
+  found.between(start, end)
 }

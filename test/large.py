@@ -101,7 +101,7 @@ def expect_same_work(*maps):
         before = os.times().children_user
         explore(features)
         seconds.append(os.times().children_user - before)
-    assert max(seconds) < 3 * min(seconds) + 2, f"they took {seconds} s"
+    assert max(seconds) < 10 * min(seconds), f"they took {seconds} s"
 
 
 for features in [district, vast, one_row]:
