@@ -4,11 +4,24 @@
 - **What do map files look like?** The spec gives no format. This one has a feature on each line, in
   whole metres on a flat grid, such as UTM or a national grid. It doesn't read latitude and longitude.
 - **What is a junction?** Here it's a point that two lines both list, as in OpenStreetMap. A road
-  that only crosses or touches another between its points isn't joined to it, and may be a bridge.
+  that only crosses or touches another between its points isn't joined to it, and may be a bridge. So a
+  side road that ends between two points of a main road can show a gap once that's simplified. Such
+  ends could be joined as the file is read.
 - **Which distance do two marks give?** Here it's the straight line, and not the way by road.
 - **What if the searched place is panned off the screen?** "Always drawn and named" could mean that
   its name follows the screen's edge, but labels mustn't jump. So the label stays with the place, and
   the top line goes on naming it.
+- **Should a bridge look different from a junction?** Roads that cross are drawn joined, even over a
+  motorway. The greater road could be drawn unbroken where they share no point.
+- **May a name cover a junction?** It does if every other spot hides more. It could be left out instead.
+- **Should a lake's name keep off its islands?** An area's name, and its symbol when it's searched for,
+  go in its middle even if a smaller area is painted there. They could go where it shows.
+- **What if two places are within about 4 m?** The lesser is never drawn, even at the closest scale,
+  until it's searched for. It could have its name beside the other's symbol.
+- **Should an area that's too small to fill a half cell be a dot?** It isn't drawn, so a map of nothing
+  but scattered ponds can open blank. Dots would crowd a wide view.
+- **Do terminals with no colors matter?** There a river looks like a highway, and a stream like a road.
+  Water could have characters of its own.
 
 ## Rules that must always hold
 1. No name or mark is ever written over a name, or over a place's symbol.
@@ -24,7 +37,8 @@
   other line break inside it is refused, since it could hide a feature.
 - A name or a title with a colon and then `x,y` in it is refused, as two lines that have run
   together. But a title may give a scale, such as 1:25,000.
-- Within a kind, the longer feature is more important, and then the one that's earlier in the file.
+- Within a kind, the feature that spans further from west to east or from south to north is more
+  important, and then the one that's earlier in the file.
 - A place whose name finds no room isn't drawn at that scale. If it's the searched place that covers
   its symbol, it keeps its name where there's room.
 - A line is named once it's as long as its name, and again about every 64 columns. An area is named

@@ -48,7 +48,7 @@ pub type FeatureId = Size
 
 pub type Atlas {
   pub readonly title: Text,
-  // The most important come first: by kind, then the longer, and then as they were given.
+  // The most important come first: by kind, then by span, and then as they were given.
   pub readonly features: List<Feature>,
   pub readonly bounds: Bounds,
   // The widest cell at which any of its places or lines would be drawn. Areas don't count, since
