@@ -13,10 +13,10 @@
   the top line goes on naming it.
 - **Should a bridge look different from a junction?** Roads that cross are drawn joined, even over a
   motorway. The greater road could be drawn unbroken where they share no point.
-- **May a name cover a junction?** It does if every other spot hides more. It could be left out instead.
+- **May a name cover a junction?** It does if no other spot hides less. It could be left out instead.
 - **Should a lake's name keep off its islands?** An area's name, and its symbol when it's searched for,
   go in its middle even if a smaller area is painted there. They could go where it shows.
-- **What if two places are within about 4 m?** The lesser is never drawn, even at the closest scale,
+- **What if two places are within about 4 m?** The lesser may not be drawn, even at the closest scale,
   until it's searched for. It could have its name beside the other's symbol.
 - **Should an area that's too small to fill a half cell be a dot?** It isn't drawn, so a map of nothing
   but scattered ponds can open blank. Dots would crowd a wide view.
