@@ -55,6 +55,25 @@ test "a map of streets doesn't open blank because it has a pond" {
   expect map_area(player.press("")).contains("───")
 }
 
+test "a line that ends on another, between its points, meets it in the opening view and after -" {
+  (text, junction) = each(
+    ("road: 0,0 1000,40 3000,40 4000,0\nroad: 2400,40 2400,1500", "┴"),
+    ("road: 2400,1500 2400,45\nroad: 0,0 1000,40 3000,47 4000,0", "┴"),
+    ("river: 0,0 1000,40 3000,40 4000,0\nstream: 2400,1500 2400,40", "┷"),
+  )
+  var player = Player.new(atlas_of(text))
+  for keys in ["", "-"] { expect player.press(keys).contains(junction) }
+}
+
+test "a side road that ends 1 m short meets the main road, and one that's 2 m short doesn't" {
+  (y, expected) = each((1, "╷│││││││┴"), (2, "╷││││││╵─"))
+  var player = Player.new(atlas_of("road: 0,0 100,0\nroad: 50,{y} 50,30"))
+  shown = map_area(player.press(""))
+  middle = shown.lines().filter_map(line => line.char_list().get(40)).map(char => "{char}")
+  expect middle.join("").trim() == expected
+  expect shown.lines().count(line => line.contains("─")) == 1
+}
+
 test "with few colors, an area is shown by its texture alone" {
   var player = Player.new(atlas_of("water: 0,0 900,0 0,700"))
   expect player.press("").contains("▀")
