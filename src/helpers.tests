@@ -271,3 +271,17 @@ pub fn crowded_atlas(first: Sketch, rest: [Sketch]) -> Atlas {
 
   Atlas.new("Crowded", features)
 }
+
+// A line on so small a patch of ground that it often ends on another, or just off it.
+pub data Scribble { kind: u8, corners: [(Position, Position); 3], is_long: Bool }
+
+pub fn tangled_atlas(first: Scribble, rest: [Scribble]) -> Atlas {
+  kinds = Kind.all.filter(kind => kind.form is :line)
+  Atlas.new("Tangled", ([first] + rest.first_items(16)).map(scribble => {
+    points = scribble.corners.map(((x, y)) => {
+      if scribble.is_long { Point { x: 5 * x + y, y: 3 * y } } else { Point { x, y } }
+    })
+
+    Feature.new(kinds[scribble.kind % kinds.size], "", points)
+  }))
+}

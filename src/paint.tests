@@ -2,8 +2,8 @@ import ./county/county
 import ./geometry { Bounds }
 import ./ground { Cover }
 import ./helpers {
-  Letter, Picture, Position, Side, Sketch, Tile, arm_weight, atlas_of, crowded_atlas, painted,
-  scale_of,
+  Letter, Picture, Position, Side, Sketch, Tile, arm_weight, atlas_of, crowded_atlas, is_within,
+  painted, scale_of,
 }
 import ./kinds { Kind }
 
@@ -361,6 +361,32 @@ test "a side road meets the main road on the screen, wherever it joins" (
   picture = Picture.new(atlas, sheet, sheet.scale.cells_of(atlas.bounds))
   reached = reached_from(sheet.scale.cell_of(side[1]), picture)
   for point in [side[0], through[0], through[6]] { expect reached.has(sheet.scale.cell_of(point)) }
+}
+
+test "a road that ends within a metre of another meets it on the screen, at every scale" (
+  main_road: [(Position, Position); 7],
+  far_end: (Position, Position),
+  share: u8,
+  is_reversed: Bool,
+  is_greater: Bool,
+) {
+  through = List.filled_by(7, at => Point { x: 30 * at + main_road[at].0, y: 5 * main_road[at].1 })
+  spot = through[share % 6].toward(through[share % 6 + 1], share, 255)
+  ends = List
+    .filled_by(9, n => Point { x: spot.x - 1 + n % 3, y: spot.y - 1 + n / 3 })
+    .filter(end => is_within(end, through, 4))
+  far = Point { x: 90 + 20 * far_end.0, y: 70 + far_end.1 }
+  for end in ends {
+    side: List<Point> = if is_reversed { [far, end] } else { [end, far] }
+    kind: Kind = if is_greater { :highway } else { :road }
+    atlas = Atlas.new("", [Feature.new(:road, "", through), Feature.new(kind, "", side)])
+    for level in 0..=10 {
+      sheet = Sheet.new(atlas, Scale { level })
+      picture = Picture.new(atlas, sheet, sheet.scale.cells_of(atlas.bounds))
+      reached = reached_from(sheet.scale.cell_of(far), picture)
+      for point in [end, through[0], through[6]] { expect reached.has(sheet.scale.cell_of(point)) }
+    }
+  }
 }
 
 test "on a crowded map, each road leads to all its junctions, over rivers and railways" (

@@ -1,5 +1,5 @@
 import ./county/county
-import ./helpers { Sketch, crowded_atlas, is_within }
+import ./helpers { Scribble, Sketch, crowded_atlas, is_within, tangled_atlas }
 import ./kinds { Kind }
 
 // Returns the shape of a map's only feature.
@@ -35,6 +35,24 @@ fn expect_close_shapes(atlas: Atlas, sheet: Sheet) {
 test "no shape strays on a crowded map" (first: Sketch, rest: List<Sketch>, level: u8) {
   atlas = crowded_atlas(first, rest)
   expect_close_shapes(atlas, Sheet.new(atlas, Scale { level: level % 12 }))
+}
+
+test "a line of any kind meets every line that's within a metre of its end, at any scale" (
+  first: Scribble,
+  rest: List<Scribble>,
+  level: u8,
+) {
+  atlas = tangled_atlas(first, rest)
+  lines = Sheet.new(atlas, Scale { level: level % 12 }).lines
+  for line in lines {
+    points = atlas.features[line.id].points
+    for end in [points[0], points[points.size - 1]] {
+      for other in lines {
+        if not is_within(end, atlas.features[other.id].points, 4) { continue }
+        expect line.points.any(point => is_within(point, [end], 4) and other.points.has(point))
+      }
+    }
+  }
 }
 
 // Returns twice the size of an outline that doesn't cross itself.
