@@ -3,10 +3,6 @@
 ## Open questions
 - **What do map files look like?** The spec gives no format. This one has a feature on each line, in
   whole metres on a flat grid, such as UTM or a national grid. It doesn't read latitude and longitude.
-- **What is a junction?** Here it's a point that two lines both list, as in OpenStreetMap. A road
-  that only crosses or touches another between its points isn't joined to it, and may be a bridge. So a
-  side road that ends between two points of a main road can show a gap once that's simplified. Such
-  ends could be joined as the file is read.
 - **Which distance do two marks give?** Here it's the straight line, and not the way by road.
 - **What if the searched place is panned off the screen?** "Always drawn and named" could mean that
   its name follows the screen's edge, but labels mustn't jump. So the label stays with the place, and
@@ -26,7 +22,8 @@
 ## Rules that must always hold
 1. No name or mark is ever written over a name, or over a place's symbol.
 2. While I pan at one scale, every name stays where it is on the map.
-3. Roads that share a junction still meet there, however far I zoom out.
+3. Roads that share a junction still meet there, however far I zoom out. A road that ends on another
+   still meets it at every scale that draws both.
 4. The place that I searched for is drawn and named at every scale, however minor it is.
 5. The distance between my two marks is right to the nearest metre, whatever the scale.
 6. A map file is shown whole, or refused with the line that's wrong. Nothing is silently left out.
@@ -49,6 +46,8 @@
   touch a name. If none is clear, it takes the first free cell to the east. The distance is unchanged.
 - Once a map's longest-lasting kind of place or line would drop away, nothing more does. So a map of
   just streets and areas doesn't go blank, and one of just areas keeps them all.
+- A join moves no line by more than 1 m. An end is lengthened if 1 m to the north, south, east or
+  west puts it exactly on the other line, and otherwise that line bends to it.
 - Simplifying moves a line or an outline by at most three quarters of a column. It takes at most a
   quarter of an area's size, and may leave alone an outline that crosses itself.
 - A half cell is filled if its middle is in the area, so an area that's under a column across may not

@@ -1,5 +1,6 @@
 # Each line is a kind, a name if it has one, a colon, and points as x,y in metres.
-# x grows to the east and y to the north. Lines that list the same point have a junction there.
+# x grows to the east and y to the north. Lines have a junction where they list the same point, or
+# where one ends within a metre of another.
 title: Combe Parish
 
 village Combe: 1500,1000

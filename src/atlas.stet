@@ -3,6 +3,7 @@ import unicode
 import extra/tui
 import ./course { Course }
 import ./geometry { Bounds, Point }
+import ./junctions
 import ./kinds { Kind }
 import ./scale { Scale }
 import ./search
@@ -43,6 +44,11 @@ pub fn Feature.new(kind: Kind, name: Str, take points: List<Point>) -> Feature {
   Feature { kind, name, name_width, search_key: search.key(name), points, bounds, size, anchor }
 }
 
+// Returns its points if it's a line, and otherwise none.
+fn Feature.line(self) -> [Point] {
+  if @kind.form is :line { @points[..] } else { @points[..0] }
+}
+
 // A feature's position in `Atlas.features`.
 pub type FeatureId = Size
 
@@ -50,6 +56,8 @@ pub type Atlas {
   pub readonly title: Text,
   // The most important come first: by kind, then by span, and then as they were given.
   pub readonly features: List<Feature>,
+  // For each feature that's a line, its points with its junctions added. The rest have none.
+  pub readonly routes: List<List<Point>>,
   pub readonly bounds: Bounds,
   // The widest cell at which any of its places or lines would be drawn. Areas don't count, since
   // one that's drawn may be too small to see.
@@ -67,7 +75,8 @@ pub fn Atlas.new(title: Str, take features: List<Feature>) -> Atlas {
   }
 
   features.sort_by(feature => (feature.kind.rank(), -feature.bounds.longer_side()))
-  Atlas { title, features, bounds, drawn_to }
+  routes = junctions.joined(features.map(feature => feature.line()))
+  Atlas { title, features, routes, bounds, drawn_to }
 }
 
 // Returns the cell width to compare with a kind's `drawn_to` and `named_to`. It stops growing

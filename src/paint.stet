@@ -92,9 +92,10 @@ fn filled_ground(atlas: Atlas, sheet: Sheet, window: Window) -> Ground {
 
 fn drawn_strokes(atlas: Atlas, sheet: Sheet, window: Window) -> Strokes {
   var strokes = Strokes.new(window)
+  nearby = window.widened()  // A junction may take a line a metre past its bounds.
   for line in sheet.lines {
     feature = atlas.features[line.id]
-    if not window.overlaps(sheet.scale.cells_of(feature.bounds)) { continue }
+    if not nearby.overlaps(sheet.scale.cells_of(feature.bounds)) { continue }
     :line(pen) = looks.look(feature.kind) else panic("a line's kind has a pen")
     add_line(edit strokes, line.points, sheet.scale, pen)
   }

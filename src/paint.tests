@@ -271,6 +271,14 @@ test "on a crowded map, every name is painted whole, and panning only slides the
   expect_steady_pan(atlas, sheet, window, pan.0, pan.1)
 }
 
+test "a road that steps past its bounds to a junction is painted the same in every window" {
+  atlas = atlas_of("road: -50,0 50,0\nroad: 0,1 0,30")
+  sheet = Sheet.new(atlas, scale_of(2))
+  for top in -4..4 {
+    expect_steady_pan(atlas, sheet, Window { left: -2, top, columns: 9, rows: 3 }, 0, 1)
+  }
+}
+
 // A spot on a crowded map, or just off it.
 data Spot { x: Position, y: Position, nudge: Near }
 

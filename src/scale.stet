@@ -55,6 +55,11 @@ pub fn Window.around(center: Cell, columns: Size, rows: Size) -> Window {
   Window { left: center.column - columns / 2, top: center.row - rows / 2, columns, rows }
 }
 
+// Returns it with one more cell on each side.
+pub fn Window.widened(self) -> Window {
+  Window { left: @left - 1, top: @top - 1, columns: @columns + 2, rows: @rows + 2 }
+}
+
 // The first column past the window.
 pub fn Window.right(self) -> Int { @left + @columns }
 

@@ -36,7 +36,11 @@ pub fn Segment.may_be_near(self, bounds: Bounds) -> Bool {
   // A long, slanting segment misses most of the ground that it spans.
   (run, rise) = (@to.x - @from.x, @to.y - @from.y)
   leftmost = Point { x: if rise > 0 { west } else { east }, y: if run > 0 { north } else { south } }
-  rightmost = Point { x: if rise > 0 { east } else { west }, y: if run > 0 { south } else { north } }
+  rightmost = Point {
+    x: if rise > 0 { east } else { west },
+    y: if run > 0 { south } else { north },
+  }
+
   margin = run.abs() + rise.abs()  // This is at least its length.
   @aside(leftmost) <= margin and @aside(rightmost) >= -margin
 }

@@ -80,7 +80,7 @@ pub fn Sheet.new(atlas: Atlas, scale: Scale, found: FeatureId? = none) -> Sheet 
   }
 
   areas.sort_by(area => -atlas.features[area.id].size)
-  lines = simplified_lines(atlas.features, line_ids, tolerance)
+  lines = simplified_lines(atlas, line_ids, tolerance)
   Sheet { scale, found, areas, lines, labels: naming.lay_out(atlas, scale, lines, found) }
 }
 
@@ -104,11 +104,11 @@ spec fn keeps_junctions(features: [Feature], lines: [Shape]) -> Bool {
   }
 }
 
-fn simplified_lines(features: [Feature], ids: [FeatureId], tolerance: F64) -> List<Shape> {
+fn simplified_lines(atlas: Atlas, ids: [FeatureId], tolerance: F64) -> List<Shape> {
   claim result.size == ids.size and every at, line in result { line.id == ids[at] }
-  claim keeps_junctions(features, result) and keeps_ends(features, result)
+  claim keeps_junctions(atlas.features, result) and keeps_ends(atlas.features, result)
 
-  simplified = simplify.network(ids.map(id => features[id].points[..]), tolerance)
+  simplified = simplify.network(ids.map(id => atlas.routes[id][..]), tolerance)
   List.filled_by(ids.size, at => Shape { id: ids[at], points: simplified[at] })
 }
 

@@ -27,7 +27,7 @@ test "a line or an outline loses a bend of under three quarters of a cell, and k
 fn expect_close_shapes(atlas: Atlas, sheet: Sheet) {
   for shape in sheet.lines + sheet.areas {
     points = atlas.features[shape.id].points
-    expect shape.points.all(point => points.has(point))
+    expect shape.points.all(point => points.has(point) or atlas.routes[shape.id].has(point))
     expect points.all(point => is_within(point, shape.points, 3 * sheet.scale.cell_width()))
   }
 }
