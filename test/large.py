@@ -20,6 +20,22 @@ def district():
             yield f"wood Wood {n}", [(x, y), (x + 300, y + 20), (x + 200, y + 250)]
 
 
+def short_streets(gap):
+    """125,000 streets, half of which end `gap` metres from the middle of another."""
+    for n in range(62_500):
+        x, y = n % 250 * 120, n // 250 * 120
+        yield "street", [(x, y), (x + 100, y)]
+        yield "street", [(x + 50, y + gap), (x + 50, y + 90)]
+
+
+def joined():
+    return short_streets(1)
+
+
+def apart():
+    return short_streets(2)
+
+
 def vast():
     """Lines that cross the whole grid, and a shore that's one long zigzag."""
     for n in range(2_000):
@@ -58,6 +74,7 @@ def shuffled():
 
 
 def explore(features):
+    """Returns how many seconds the map took to open."""
     with open("large.map", "w") as file:
         for heading, points in features():
             print(f"{heading}:", *(f"{x},{y}" for x, y in points), file=file)
@@ -76,10 +93,12 @@ def explore(features):
             assert select.select([terminal], [], [], 30)[0], f"{keys!r} didn't show {expected}"
             shown += os.read(terminal, 1 << 16)
         assert b"panic" not in shown
-        print(f"{features.__name__}: {keys!r} took {time.monotonic() - started:.2f} s")
+        seconds = time.monotonic() - started
+        print(f"{features.__name__}: {keys!r} took {seconds:.2f} s")
+        return seconds
 
     try:
-        press("", "help")
+        opening = press("", "help")
         press("/needle", "landmark")
         press("\r", "┤80m")
         press("+++", "┤20m")
@@ -90,6 +109,7 @@ def explore(features):
             if select.select([terminal], [], [], 0.1)[0]:
                 os.read(terminal, 1 << 16)
         assert program.returncode == 0
+        return opening
     finally:
         program.kill()
 
@@ -106,5 +126,7 @@ def expect_same_work(*maps):
 
 for features in [district, vast, one_row]:
     explore(features)
+for features in [joined, apart]:
+    assert explore(features) < 5  # It should be under 1 s, but the machine may be slow or busy.
 expect_same_work(in_order, backward, shuffled)
 expect_same_work(eastward, westward)
