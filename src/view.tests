@@ -74,6 +74,23 @@ test "a side road that ends 1 m short meets the main road, and one that's 2 m sh
   expect shown.lines().count(line => line.contains("─")) == 1
 }
 
+test "a place that's 3 m from another is named beside it, and stays there as I pan" {
+  var player = Player.new(atlas_of("landmark Gate: 0,0\nlandmark Valve: 3,0"))
+  shown = player.press("")
+  expect shown.lines()[11..13] == ["{" ".repeat(39)}Valve", "{" ".repeat(40)}✦ Gate"]
+  expect shown.count("✦") == 1
+  for key in PanKey.all { player.expect_steady_pan(key) }
+}
+
+test "a place on the same spot as a greater one is named at the closest scale, and no other" {
+  text = "village Combe: 0,0\nlandmark Old Pump: 0,0\nroad: -70,-30 70,-30"
+  var player = Player.new(atlas_of(text))
+  closest = player.press("")
+  expect closest.contains("○ Combe") and closest.contains("Old Pump") and not closest.contains("✦")
+  next = player.press("-")
+  expect next.contains("○ Combe") and not next.contains("Old Pump")
+}
+
 test "with few colors, an area is shown by its texture alone" {
   var player = Player.new(atlas_of("water: 0,0 900,0 0,700"))
   expect player.press("").contains("▀")
