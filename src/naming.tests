@@ -1,4 +1,4 @@
-import ./helpers { Sketch, atlas_of, crowded_atlas, is_within, scale_of }
+import ./helpers { Position, Sketch, atlas_of, crowded_atlas, is_within, scale_of }
 import ./kinds { Kind }
 import ./sheet { Sheet }
 
@@ -138,6 +138,59 @@ test "on a crowded map, each name is by its own feature, and gives way only to a
     Cell { column, row } = scale.cell_of(place.anchor)
     expect sheet.labels.between(row, column - 1, column + place.name_width + 4)
       .any(label => label.id < id or found == label.id)
+  }
+}
+
+// A place or a line among others that are all within a few cells, at the closest scale.
+data Piled { kind: Kind, x: Position, y: Position, letters: u8 }
+
+fn piled_atlas(pile: [Piled]) -> Atlas {
+  Atlas.new("", pile.map(each => {
+    spot = Point { x: 3 * each.x, y: 2 * each.y }
+    name = "n".repeat(each.letters % 9)
+    if each.kind is :river | :street {
+      Feature.new(each.kind, name, [spot, Point { ..spot, x: spot.x + 20 }])
+    } else {
+      Feature.new(if each.kind.form is :point { each.kind } else { :landmark }, name, [spot])
+    }
+  }))
+}
+
+test "zoomed right in, a place has no name only if greater ones took all the room next to it" (
+  pile: [Piled; 16],
+  choice: u8,
+) {
+  atlas = piled_atlas(pile)
+  found: FeatureId? = if choice < 16 { choice } else { none }
+  all = labels_on(Sheet.new(atlas, scale_of(2), found))
+  for id, place in atlas.features {
+    if place.kind.form is not :point or place.name.is_empty() { continue }
+    spot = scale_of(2).cell_of(place.anchor)
+    if all.first_where(label => label.id == id and label.part is :name) is some(name) {
+      expect (name.row - spot.row).abs() <= 1 and name.start - 2 <= spot.column <= name.end + 1
+      continue
+    }
+
+    greater = all.filter(label => label.id < id or found == label.id)
+    for row in spot.row - 1..=spot.row + 1 {
+      for start in -30..30 {
+        end = start + place.name.size
+        columns_between = max(start - spot.column - 1, spot.column - end)
+        if (if row == spot.row { columns_between != 1 } else { columns_between > 0 }) { continue }
+        expect greater.any(label => {
+          blanks = max(start - label.end, label.start - end)
+          label.row == row and blanks < if label.part is :name { 2 } else { 1 }
+        })
+      }
+    }
+  }
+}
+
+test "further out, a place that's named has its symbol too" (pile: [Piled; 16], level: u8) {
+  atlas = piled_atlas(pile)
+  all = labels_on(Sheet.new(atlas, Scale { level: 1 + level % 5 }))
+  for label in all.filter(label => atlas.features[label.id].kind.form is :point) {
+    expect all.any(other => other.id == label.id and other.part is :symbol)
   }
 }
 
