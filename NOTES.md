@@ -12,8 +12,6 @@
 - **May a name cover a junction?** It does if no other spot hides less. It could be left out instead.
 - **Should a lake's name keep off its islands?** An area's name, and its symbol when it's searched for,
   go in its middle even if a smaller area is painted there. They could go where it shows.
-- **What if two places are within about 4 m?** The lesser may not be drawn, even at the closest scale,
-  until it's searched for. It could have its name beside the other's symbol.
 - **Should an area that's too small to fill a half cell be a dot?** It isn't drawn, so a map of nothing
   but scattered ponds can open blank. Dots would crowd a wide view.
 - **Do terminals with no colors matter?** There a river looks like a highway, and a stream like a road.
@@ -27,6 +25,7 @@
 4. The place that I searched for is drawn and named at every scale, however minor it is.
 5. The distance between my two marks is right to the nearest metre, whatever the scale.
 6. A map file is shown whole, or refused with the line that's wrong. Nothing is silently left out.
+7. Zoomed right in, I see the name of every place that has room for its name.
 
 ## Other rules
 - With no file and no seed, the county is that of seed 1.
@@ -38,6 +37,9 @@
   important, and then the one that's earlier in the file.
 - A place whose name finds no room isn't drawn at that scale. If it's the searched place that covers
   its symbol, it keeps its name where there's room.
+- A place's name goes one blank to the left or right of its spot, or touches it from the row above or
+  below. It has room if it's two blanks from more important labels in its row. At the closest scale,
+  if there's no such room, one blank from a symbol will do.
 - A line is named once it's as long as its name, and again about every 64 columns. An area is named
   once, in its middle, when it's at least half as wide as its name.
 - A name is cut by the screen's edge, and not moved. Half of a wide character shows as a blank.

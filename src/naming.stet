@@ -147,13 +147,14 @@ fn add_busy(edit busy_columns: Map<Int, List<Int>>, cell: Cell, weight: Size) {
 
 // A place with a name gets both its symbol and its name, or neither. But if what was searched for
 // is in the way of its symbol, it can have just its name, so that finding a shop doesn't lose its
-// town.
+// town. At the closest scale it can whatever is in the way, since zooming in won't make room.
 fn Site.name_place(self, edit labels: Labels, id: FeatureId, place: Feature) {
   claim only_adds(old labels, labels, id, place, @scale)
 
   Cell { column, row } = @scale.cell_of(place.anchor)
   in_the_way = labels.between(row, column - 1, column + 2)
-  if in_the_way.any(label => @found != label.id) { return }
+  is_closest = @scale.level == 0
+  if not is_closest and in_the_way.any(label => @found != label.id) { return }
   has_symbol = in_the_way.is_empty()
   width = place.name_width
   if width > 0 {
@@ -167,12 +168,37 @@ fn Site.name_place(self, edit labels: Labels, id: FeatureId, place: Feature) {
       Cell { column: column - width, row: row - 1 },
       Cell { column: column - width, row: row + 1 },
     ]
-    if not @add_name(edit labels, id, place, starts) { return }
+    is_named = @add_name(edit labels, id, place, starts)
+      or (is_closest and @squeeze_in_name(edit labels, id, place))
+    if not is_named { return }
   }
 
   if not has_symbol { return }
   was_added = labels.add(Label { id, part: :symbol, row, start: column, end: column + 1 })
   if not was_added { panic("a name leaves room for its own symbol") }
+}
+
+// Tries every start next to the place's spot, and lets the name be just one blank from a symbol.
+fn Site.squeeze_in_name(self, edit labels: Labels, id: FeatureId, place: Feature) -> Bool {
+  claim only_adds(old labels, labels, id, place, @scale)
+
+  Cell { column, row } = @scale.cell_of(place.anchor)
+  width = place.name_width
+  var starts: List<Cell> = [
+    Cell { column: column + 2, row },
+    Cell { column: column - 1 - width, row },
+  ]
+  for start in column - width..=column + 1 {
+    starts.extend([Cell { column: start, row: row - 1 }, Cell { column: start, row: row + 1 }])
+  }
+
+  starts.retain(start => {
+    end = start.column + width
+    labels.has_room(start.row, start.column, end)
+      and labels.between(start.row, start.column - 2, end + 2).all(label => label.part is :symbol)
+  })
+
+  @add_best(edit labels, id, place, starts)
 }
 
 // An area is named once it's at least half as wide as its name.
@@ -210,8 +236,8 @@ fn Site.name_line(self, edit labels: Labels, id: FeatureId, feature: Feature, po
   }
 }
 
-// Adds a name at whichever start has room and hides least, or the first of those that tie. It asks
-// for two blank columns on each side, so that neighbors don't read as one name.
+// Adds a name at the best start that has two blank columns on each side, so that neighbors don't
+// read as one name.
 fn Site.add_name(
   self,
   edit labels: Labels,
@@ -222,10 +248,23 @@ fn Site.add_name(
   claim only_adds(old labels, labels, id, feature, @scale)
 
   width = feature.name_width
-  best = starts
-      .filter(start => labels.has_room(start.row, start.column - 1, start.column + width + 1))
-      .min_by(start => @cost(start, width))
-    else return false
+  roomy =
+    starts.filter(start => labels.has_room(start.row, start.column - 1, start.column + width + 1))
+  @add_best(edit labels, id, feature, roomy)
+}
+
+// Adds a name at whichever start hides least, or the first of those that tie.
+fn Site.add_best(
+  self,
+  edit labels: Labels,
+  id: FeatureId,
+  feature: Feature,
+  starts: [Cell],
+) -> Bool {
+  claim only_adds(old labels, labels, id, feature, @scale)
+
+  width = feature.name_width
+  best = starts.min_by(start => @cost(start, width)) else return false
   labels.add(Label { id, part: :name, row: best.row, start: best.column, end: best.column + width })
 }
 

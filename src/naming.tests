@@ -141,6 +141,12 @@ test "on a crowded map, each name is by its own feature, and gives way only to a
   }
 }
 
+test "of places on one spot, the four most important are named" {
+  pile = ["landmark Pump", "peak Tor", "station Halt", "town Ashby", "hamlet Elm", "village Combe"]
+  expect labels_of(paper + pile.map(place => "{place}: 0,0\n").join(""), 2)
+    == [("Combe", -2, -1), ("Elm", -4, 0), ("*", 0, 0), ("Ashby", 2, 0), ("Tor", -1, 1)]
+}
+
 // A place or a line among others that are all within a few cells, at the closest scale.
 data Piled { kind: Kind, x: Position, y: Position, letters: u8 }
 

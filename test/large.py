@@ -49,6 +49,12 @@ def one_row():
         yield f"city C{n}", [(-40 * n, 0)]
 
 
+def piled():
+    """Far more places than can be named, all within 40 m."""
+    for n in range(100_000):
+        yield f"landmark Stopcock {n}", [(n % 40, n // 40 % 40)]
+
+
 def eastward():
     """One road, whose name is repeated 200,000 times in a row at the closest scales."""
     yield "motorway M", [(-FAR, 0), (FAR, 0)]
@@ -124,7 +130,7 @@ def expect_same_work(*maps):
     assert max(seconds) < 10 * min(seconds), f"they took {seconds} s"
 
 
-for features in [district, vast, one_row]:
+for features in [district, vast, one_row, piled]:
     explore(features)
 for features in [joined, apart]:
     assert explore(features) < 5  # It should be under 1 s, but the machine may be slow or busy.
