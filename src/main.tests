@@ -2,6 +2,7 @@
 import sockets { FakeSignals }
 import system { FakeDisk, FakeEnv, FakeLog, FakeStdin, FakeStdout }
 import unix { FakeTerminal }
+import extra/tui
 
 fn disk_with_map() -> FakeDisk {
   var disk = FakeDisk.new()
@@ -79,4 +80,43 @@ test "with no seed either, the county is that of seed 1" {
 test "a file and a seed can't both be given" {
   Env.arguments = ["combe.map", "--seed", "5"]
   expect main() == 2
+}
+
+const four_lines = """
+  river: 0,600 2000,600
+  highway: 0,400 2000,400
+  stream: 0,200 2000,200
+  road: 0,0 2000,0
+  """
+
+// Returns the last screen that's shown of `four_lines`. `variables` is written as in a shell.
+fn screen_with(variables: Str, keys: Str) -> Text {
+  run_as_written()
+  for variable in variables.words() {
+    (name, value) = variable.cut('=')
+    Env.vars[name] = value else ""
+  }
+
+  Fs.files["combe.map"] = copy four_lines.bytes
+  Stdin.after(1s, keys)
+  Stdin.after(2s, "\x03")
+  _ = main()
+  var pane = tui.Pane.new(80, 24, 0)
+  _ = pane.push(Stdout.out.cut_bytes("\x1b[?1049l").0)  // That code puts the old screen back.
+  pane.frame(0).text()
+}
+
+// Returns the character that each of the four lines is drawn in.
+fn glyphs_with(variables: Str) -> List<Char> {
+  rows = screen_with(variables, "0").lines()[1..23].map(row => row.char_list())
+  rows.filter_map(row => row.get(20)).filter(glyph => glyph is not ' ' | '▀')
+}
+
+test "with no colors, no two of a river, a highway, a stream and a road look alike" {
+  glyphs = glyphs_with(each("TERM=xterm-256color NO_COLOR=1", "TERM=vt100"))
+  expect Set.of(glyphs).size == 4 and glyphs is [_, '━', _, '─']
+}
+
+test "with colors, a river and a stream are lines" {
+  expect glyphs_with("TERM={each("xterm-256color", "xterm", "linux", "vte")}") == "━━──".char_list()
 }
