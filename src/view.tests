@@ -3,7 +3,7 @@ import extra/tui { Frame }
 import ./atlas { Atlas }
 import ./geometry { Point }
 import ./county/county
-import ./helpers { Picture, Sketch, atlas_of, crowded_atlas }
+import ./helpers { Picture, Position, Sketch, atlas_of, crowded_atlas }
 import ./kinds { Kind }
 import ./marks { Marks }
 import ./scale { Window }
@@ -96,6 +96,33 @@ test "with few colors, an area is shown by its texture alone" {
   expect player.press("").contains("▀")
   player.screen = Screen.new(player.screen.app, each(:no_color, :ansi16))
   expect player.press("").contains("~ ~ ~ ~") and not player.press("").contains("▀")
+}
+
+// Returns what two features of one kind are drawn in with no colors, from close up until they're
+// in one cell, under the crosshair, and when one is searched for.
+fn plain_glyphs(kind: Kind, corners: [(Position, Position)]) -> Set<Char> {
+  points = corners.map(((x, y)) => "{20 + 3 * x},{20 + 3 * y}")
+  text = "{kind.name} N: {points[..3].join(" ")}\n{kind.name}: {points[3..].join(" ")}"
+  var player = Player.new(atlas_of("{text}\nisland: -600,0 640,0 640,40"), 20, 12)
+  player.screen = Screen.new(player.screen.app, :no_color)
+  var glyphs = Set<Char>()
+  for keys in ["", "++++++++", "/n\r++++", "L", "0"] {
+    shown = player.press(keys).lines()[1..11].join("")
+    glyphs.extend(shown.char_list().filter(char => char is not ' ' | '+' | 'N' | '◆'))
+  }
+
+  glyphs
+}
+
+test "with no colors, water of any shape has no character of a road, a path or a railway" (
+  corners: [(Position, Position); 6],
+) {
+  (river, stream) = (plain_glyphs(:river, corners), plain_glyphs(:stream, corners))
+  expect not river.is_empty() and not stream.is_empty() and not river.has_any(stream)
+  water = river.union(stream).union(plain_glyphs(:water, corners))
+  for kind in Kind.all.filter(kind => kind.form is :line and kind is not :river | :stream) {
+    expect (kind, water.intersection(plain_glyphs(kind, corners)).keys()) == (kind, [])
+  }
 }
 
 // Returns the runs that a terminal with this palette shows, since it's sent only colors that it
