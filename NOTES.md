@@ -14,8 +14,6 @@
   go in its middle even if a smaller area is painted there. They could go where it shows.
 - **Should an area that's too small to fill a half cell be a dot?** It isn't drawn, so a map of nothing
   but scattered ponds can open blank. Dots would crowd a wide view.
-- **Do terminals with no colors matter?** There a river looks like a highway, and a stream like a road.
-  Water could have characters of its own.
 
 ## Rules that must always hold
 1. No name or mark is ever written over a name, or over a place's symbol.
@@ -26,6 +24,7 @@
 5. The distance between my two marks is right to the nearest metre, whatever the scale.
 6. A map file is shown whole, or refused with the line that's wrong. Nothing is silently left out.
 7. Zoomed right in, I see the name of every place that has room for its name.
+8. With no colors, I can always tell water from a road.
 
 ## Other rules
 - With no file and no seed, the county is that of seed 1.
@@ -68,3 +67,4 @@
   position to the searched name. In the search list, the kind and then the distance give way to a name.
 - On a terminal with under 256 colors, areas are told apart by a closer texture. An urban area shows
   its texture only where there are no colors. Nothing else is drawn in the color of its ground.
+- With no colors, a lake or a sea that was searched for is outlined like a stream, and not like a road.

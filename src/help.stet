@@ -21,7 +21,7 @@ const keys = """
 const legend_rows = 11
 
 // Returns true when a key closes it.
-pub fn show() -> Bool {
+pub fn show(has_colors: Bool) -> Bool {
   var is_closed = false
   ui.dialog("help", "Keys and symbols", width: :fit, () => {
     ui.row(gap: 2, () => {
@@ -34,7 +34,7 @@ pub fn show() -> Bool {
       for kinds in Kind.all.sorted_by(kind => Int(kind.form)).chunks(legend_rows) {
         ui.column(
           () => for kind in kinds {
-            ui.styled_text([sample(kind), Run { text: " {kind.name}" }], wraps: false)
+            ui.styled_text([sample(kind, has_colors), Run { text: " {kind.name}" }], wraps: false)
           }
         )
       }
@@ -50,7 +50,7 @@ pub fn show() -> Bool {
 }
 
 // Returns three columns of a kind as it looks on the map.
-fn sample(kind: Kind) -> Run {
+fn sample(kind: Kind, has_colors: Bool) -> Run {
   paper = Cover.land.color
   match looks.look(kind) {
     :symbol(symbol) => Run {
@@ -58,7 +58,7 @@ fn sample(kind: Kind) -> Run {
       style: Style { ..looks.lettering(kind), background: :numbered(paper) },
     }
     :line(pen) => {
-      glyph = Stroke { pen, left: pen.weight, right: pen.weight }.glyph()
+      glyph = Stroke { pen, left: pen.weight, right: pen.weight }.glyph(has_colors)
       Run { text: "{glyph}".repeat(3), style: looks.colored(pen.color, paper) }
     }
     :area(cover) => Run {

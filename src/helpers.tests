@@ -1,4 +1,5 @@
 // Shared by the tests that look at a painted map.
+import colors { ColorSupport }
 import unicode
 import extra/tui { Frame, Style }
 import ./atlas { Atlas, Feature }
@@ -10,6 +11,7 @@ import ./marks { Marks }
 import ./paint { Pointers }
 import ./scale { Cell, Scale, Window }
 import ./sheet { Sheet }
+import ./strokes { Pen }
 
 pub fn atlas_of(text: Str) -> Atlas {
   map_file.parse(text) catch e { panic("{e}") }
@@ -93,10 +95,10 @@ pub fn Picture.new(
   sheet: Sheet,
   window: Window,
   pointers: Pointers? = none,
-  has_fills: Bool = true,
+  palette: ColorSupport = :ansi256,
 ) -> Picture {
   var frame = Frame.new((window.columns, window.rows))
-  paint.map(edit frame, atlas, sheet, window, pointers, has_fills)
+  paint.map(edit frame, atlas, sheet, window, pointers, palette)
   Picture.read(frame, window)
 }
 
@@ -210,8 +212,11 @@ fn is_on_the_way(cell: Cell, from: Cell, to: Cell) -> Bool {
     and 2 * aside.abs() <= run.abs() + rise.abs()
 }
 
-// A line that's all in one cell is drawn as a dot.
-fn Tile.is_line(self) -> Bool { @text.chars.any(char => char is '─'..='╿' | '·') }
+// A line that's all in one cell is drawn as a dot. Its style tells a stream's waves from a lake's.
+fn Tile.is_line(self) -> Bool {
+  @text.chars.any(char => char is '─'..='╿' | '·' | '≈')
+    or (@text == "~" and @style.color == :numbered(Pen.stream.color))
+}
 
 // This picture is `plain` with the marks' letters, the crosshair and the dots between the marks.
 // Nothing else differs, nothing covers a label, and only a letter covers a road.

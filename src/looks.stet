@@ -1,5 +1,6 @@
 // How each kind of feature is drawn. Colors are from the terminal's palette of 256. On a terminal
 // with 16, every fill becomes a bright color, so what's drawn over one has to become a dark one.
+import colors { ColorSupport }
 import extra/tui { Style }
 import ./ground { Cover }
 import ./kinds { Kind }
@@ -69,6 +70,11 @@ pub const mark_lettering = Style {
   bold: true,
   reverse: true,
 }
+
+pub fn has_colors(palette: ColorSupport) -> Bool { palette is not :plain | :no_color }
+
+// Returns whether there are enough colors to tell areas apart.
+pub fn has_fills(palette: ColorSupport) -> Bool { palette is :ansi256 | :true_color }
 
 pub fn colored(color: u8, background: u8) -> Style {
   Style { color: :numbered(color), background: :numbered(background) }

@@ -2,6 +2,7 @@
 //
 // Shows a map on the terminal until the user quits.
 import cli
+import colors { ColorSupport }
 import io
 import screen_io { ScreenIo }
 import terminal
@@ -28,12 +29,26 @@ claim never uses App.clear_marks except [view.Screen.press]
 // How long the program has to finish after a signal such as SIGTERM.
 const time_to_stop = 5s
 
+// The library counts on 16 colors from a terminal that has none, such as a VT100.
+fn palette() -> ColorSupport {
+  if Env.get("TERM") is some(name) and is_monochrome(name) { return :no_color }
+  terminal.palette(:output)
+}
+
+// Goes by terminfo's names, which are a model and then its options, as in vt220-w or xterm-mono.
+fn is_monochrome(name: Str) -> Bool {
+  parts = name.split('-').list()
+  if parts.any(part => part.ends_with("color")) { return false }
+  is_dec = parts[0].strip_prefix("vt")?.get(0) is some('0'..='9')
+  is_dec or parts.any(part => part is "dumb" | "m" | "mono")
+}
+
 // Takes over the terminal, runs the view until it ends, and then puts the terminal back.
 fn run_on_screen(atlas: Frozen<Atlas>) -> ui.Ending {
   (ending, received) = terminal.full_screen(time_to_stop, screen => with ScreenIo = screen.io() {
     (columns, rows) = screen.size()
     app = App.new(atlas, columns, max(rows - bars.rows, 0))
-    var state = view.Screen.new(app, terminal.palette(:output))
+    var state = view.Screen.new(app, palette())
     options = ui.Options { uses_mouse: false, uses_alt: false }
     ui.run(edit state, options, (edit draft, edit provider) => with ui.View = edit provider {
       draft.show()

@@ -112,11 +112,20 @@ fn glyphs_with(variables: Str) -> List<Char> {
   rows.filter_map(row => row.get(20)).filter(glyph => glyph is not ' ' | '▀')
 }
 
+const colorless = ["xterm-256color NO_COLOR=1", "vt100", "vt220-w", "xterm-mono", "linux-m", "dumb"]
+
 test "with no colors, no two of a river, a highway, a stream and a road look alike" {
-  glyphs = glyphs_with(each("TERM=xterm-256color NO_COLOR=1", "TERM=vt100"))
-  expect Set.of(glyphs).size == 4 and glyphs is [_, '━', _, '─']
+  expect glyphs_with("TERM={each(colorless)}") == "≈━~─".char_list()
+}
+
+test "the legend shows a river and a stream as the map does" {
+  name = each("xterm-256color NO_COLOR=1", "vt100", "xterm")
+  (river, stream) = if name == "xterm" { ("━━━", "───") } else { ("≈≈≈", "~~~") }
+  shown = screen_with("TERM={name}", "?")
+  expect shown.contains("{river} river") and shown.contains("{stream} stream")
 }
 
 test "with colors, a river and a stream are lines" {
-  expect glyphs_with("TERM={each("xterm-256color", "xterm", "linux", "vte")}") == "━━──".char_list()
+  name = each("xterm-256color", "xterm", "linux", "vte", "vt100-color")
+  expect glyphs_with("TERM={name}") == "━━──".char_list()
 }

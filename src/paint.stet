@@ -1,4 +1,5 @@
 // Paints the part of a sheet that's in a window.
+import colors { ColorSupport }
 import extra/tui { Frame, Style }
 import ./atlas { Atlas, Feature, characters }
 import ./geometry { Point }
@@ -19,21 +20,21 @@ type Layers {
   highlight: Strokes,
   ruler: Strokes,
   crosshair: Cell?,
+  has_colors: Bool,
   has_fills: Bool,
 }
 
 // What the user has put on the map.
 pub data Pointers { center: Point, marks: Marks }
 
-// `frame` is the same size as `window`. `has_fills` is false if the terminal has too few colors
-// to tell areas apart.
+// `frame` is the same size as `window`.
 pub fn map(
   edit frame: Frame,
   atlas: Atlas,
   sheet: Sheet,
   window: Window,
   pointers: Pointers? = none,
-  has_fills: Bool = true,
+  palette: ColorSupport = :ansi256,
 ) {
   proved require naming.all_fit(sheet.labels, atlas.features, sheet.scale)
 
@@ -46,10 +47,11 @@ pub fn map(
     window,
     ground: filled_ground(atlas, sheet, window),
     strokes: drawn_strokes(atlas, sheet, window),
-    highlight: traced_find(sheet, window),
+    highlight: traced_find(atlas, sheet, window),
     ruler,
     crosshair: pointers.map(given => sheet.scale.cell_of(given.center)),
-    has_fills,
+    has_colors: looks.has_colors(palette),
+    has_fills: looks.has_fills(palette),
   }
 
   for row in window.top..window.bottom() {
@@ -104,14 +106,16 @@ fn drawn_strokes(atlas: Atlas, sheet: Sheet, window: Window) -> Strokes {
 }
 
 // Traces the line that was searched for, or the area's outline.
-fn traced_find(sheet: Sheet, window: Window) -> Strokes {
+fn traced_find(atlas: Atlas, sheet: Sheet, window: Window) -> Strokes {
   var strokes = Strokes.new(window)
   if sheet.lines.first_where(shape => sheet.found == shape.id) is some(line) {
     add_line(edit strokes, line.points, sheet.scale, :road)
   }
 
   if sheet.areas.first_where(shape => sheet.found == shape.id) is some(area) {
-    add_line(edit strokes, area.points + area.points[..1], sheet.scale, :road)
+    // With no colors, a lake's shore mustn't look like a road around it.
+    pen: Pen = if atlas.features[area.id].kind is :water { :stream } else { :road }
+    add_line(edit strokes, area.points + area.points[..1], sheet.scale, pen)
   }
 
   strokes
@@ -127,13 +131,16 @@ fn Layers.look_at(self, cell: Cell, labels: Labels) -> (Char, Style) {
   (upper, lower) = @ground.at(cell)
   pointer = Style { ..looks.colored(looks.pointer_color, lower.color), bold: true }
   if @crosshair == cell {
-    (@strokes.at(cell)?.glyph() else '+', Style { ..pointer, reverse: true })
+    (@strokes.at(cell)?.glyph(@has_colors) else '+', Style { ..pointer, reverse: true })
   } else if @highlight.at(cell) is some(traced) {
     // The glyph still shows the roads that join here.
     stroke = @strokes.at(cell) else traced
-    (stroke.glyph(), Style { ..looks.colored(looks.found_color, lower.color), bold: true })
+    (
+      stroke.glyph(@has_colors),
+      Style { ..looks.colored(looks.found_color, lower.color), bold: true },
+    )
   } else if @strokes.at(cell) is some(stroke) {
-    (stroke.glyph(), looks.colored(stroke.pen.color, lower.color))
+    (stroke.glyph(@has_colors), looks.colored(stroke.pen.color, lower.color))
   } else if @ruler.at(cell) is not none {
     ('·', pointer)
   } else if upper != lower and @has_fills {

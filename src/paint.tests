@@ -290,20 +290,20 @@ test "marks and the crosshair change only their own cells, and slide with the pi
   level: Near,
   pan: (Near, Near),
   spots: [Spot; 3],
-  has_fills: Bool,
+  palette: ColorSupport,
 ) {
   atlas = crowded_atlas(first, rest)
   sheet = Sheet.new(atlas, Scale { level: level / 2 }, atlas.features.size / 2)
   (center, a, b) = (spots[0].point(), spots[1].point(), spots[2].point())
   window = Window.around(sheet.scale.cell_of(a), 30, 14)
   panned = Window { ..window, left: window.left + pan.0, top: window.top + pan.1 / 2 }
-  plain = Picture.new(atlas, sheet, window, none, has_fills)
+  plain = Picture.new(atlas, sheet, window, none, palette)
   plain.expect_whole_names(atlas, sheet)
   for marks in [Marks.unset, :one(a), :two(a, b)] {
     pointers = Pointers { center, marks }
-    picture = Picture.new(atlas, sheet, window, pointers, has_fills)
+    picture = Picture.new(atlas, sheet, window, pointers, palette)
     picture.expect_only_pointers_over(plain, sheet, pointers)
-    picture.expect_same_ground(Picture.new(atlas, sheet, panned, pointers, has_fills))
+    picture.expect_same_ground(Picture.new(atlas, sheet, panned, pointers, palette))
   }
 }
 

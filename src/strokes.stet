@@ -27,7 +27,12 @@ const single_lines =
 
 const double_lines = "·═║╗══╔╦║╝║╣╚╩╠╬".char_list()
 
-pub fn Stroke.glyph(self) -> Char {
+// Only color tells a waterway's lines from a road's, so without that it's drawn in waves.
+pub fn Stroke.glyph(self, has_colors: Bool) -> Char {
+  if @pen.layer is :waterways and not has_colors {
+    return if @pen is :river { '≈' } else { '~' }
+  }
+
   if @pen is :railway {
     return double_lines[@up * 8 + @right * 4 + @down * 2 + @left]
   }

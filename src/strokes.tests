@@ -17,7 +17,7 @@ fn picture(segments: [(Pen, Int, Int, Int, Int)]) -> List<Text> {
   List.filled_by(3, row => {
     var line = ""
     for column in 0..7 {
-      line.push_char(strokes.at(Cell { column, row })?.glyph() else ' ')
+      line.push_char(strokes.at(Cell { column, row })?.glyph(has_colors: true) else ' ')
     }
 
     line
@@ -38,7 +38,7 @@ test "every glyph has just the arms of its stroke" {
   heaviest = if pen is :railway { 1 } else { 2 }
   (up, right, down, left) =
     (each(0..=heaviest), each(0..=heaviest), each(0..=heaviest), each(0..=heaviest))
-  glyph = "{Stroke { pen, up, right, down, left }.glyph()}"
+  glyph = "{Stroke { pen, up, right, down, left }.glyph(has_colors: true)}"
   shown = Side.all.map(side => arm_weight(glyph, side))
   if pen is :railway and up + right + down + left == 1 {
     // Unicode has no half of a double line, so a railway ends in a whole one.

@@ -5,6 +5,7 @@ import extra/tui { Key, Mods }
 import ./app { App }
 import ./bars
 import ./help
+import ./looks
 import ./paint
 import ./search_box { SearchBox }
 
@@ -16,11 +17,9 @@ const frame_time = 33ms
 // What's open over the map.
 type Dialog = closed | help | search(SearchBox)
 
-pub type Screen { pub readonly app: App, has_fills: Bool, dialog: Dialog = :closed }
+pub type Screen { pub readonly app: App, palette: ColorSupport, dialog: Dialog = :closed }
 
-pub fn Screen.new(take app: App, palette: ColorSupport) -> Screen {
-  Screen { app, has_fills: palette is :ansi256 | :true_color }
-}
+pub fn Screen.new(take app: App, palette: ColorSupport) -> Screen { Screen { app, palette } }
 
 // This runs again after every key or timer, so change the state only inside a handler.
 pub fn Screen.show(edit self) {
@@ -32,7 +31,7 @@ pub fn Screen.show(edit self) {
     ui.canvas((edit frame) => {
       window = @app.camera.window(frame.columns, frame.rows)
       pointers = paint.Pointers { center: @app.camera.center, marks: @app.marks }
-      paint.map(edit frame, @app.atlas.value, @app.sheet.value, window, pointers, @has_fills)
+      paint.map(edit frame, @app.atlas.value, @app.sheet.value, window, pointers, @palette)
 
       // The crosshair never hides a name, so there only the terminal's cursor shows where it is.
       if @dialog is :closed { frame.cursor = (frame.columns / 2, frame.rows / 2) }
@@ -47,7 +46,7 @@ pub fn Screen.show(edit self) {
 }
 
 fn Screen.show_dialog(edit self, columns: Size, rows: Size) {
-  if @dialog is :help and help.show() { @dialog = :closed }
+  if @dialog is :help and help.show(looks.has_colors(@palette)) { @dialog = :closed }
   if edit @dialog is :search(box) {
     match box.show(@app.atlas.value, columns, rows + bars.rows) {
       :still_open => {}

@@ -125,6 +125,13 @@ test "with no colors, water of any shape has no character of a road, a path or a
   }
 }
 
+test "with no colors, a stream joins a river, and a road bridges it" {
+  text = "river: 0,0 16,0\nstream: 4,0 4,8\nroad: 12,-8 12,8"
+  var player = Player.new(atlas_of(text), 9, 7)
+  player.screen = Screen.new(player.screen.app, :no_color)
+  expect player.press("").lines()[1..6] == ["  ~   ╷", "  ~   │", "≈≈≈≈≈≈│≈≈", "      │", "      ╵"]
+}
+
 // Returns the runs that a terminal with this palette shows, since it's sent only colors that it
 // has.
 fn as_received(frame: Frame, palette: ColorSupport) -> List<tui.Run> {
