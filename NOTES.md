@@ -1,20 +1,5 @@
 # Notes
 
-## Open questions
-- **What do map files look like?** The spec gives no format. This one has a feature on each line, in
-  whole metres on a flat grid, such as UTM or a national grid. It doesn't read latitude and longitude.
-- **Which distance do two marks give?** Here it's the straight line, and not the way by road.
-- **What if the searched place is panned off the screen?** "Always drawn and named" could mean that
-  its name follows the screen's edge, but labels mustn't jump. So the label stays with the place, and
-  the top line goes on naming it.
-- **Should a bridge look different from a junction?** Roads that cross are drawn joined, even over a
-  motorway. The greater road could be drawn unbroken where they share no point.
-- **May a name cover a junction?** It does if no other spot hides less. It could be left out instead.
-- **Should a lake's name keep off its islands?** An area's name, and its symbol when it's searched for,
-  go in its middle even if a smaller area is painted there. They could go where it shows.
-- **Should an area that's too small to fill a half cell be a dot?** It isn't drawn, so a map of nothing
-  but scattered ponds can open blank. Dots would crowd a wide view.
-
 ## Rules that must always hold
 1. No name or mark is ever written over a name, or over a place's symbol.
 2. While I pan at one scale, every name stays where it is on the map.
@@ -28,6 +13,8 @@
 
 ## Other rules
 - With no file and no seed, the county is that of seed 1.
+- A map is on a flat grid in metres. Latitude and longitude aren't read.
+- All that follows a comment's start on its line is comment, even if it reads like a feature.
 - A map file's lines end with a line feed, or a carriage return and a line feed. A comment with any
   other line break inside it is refused, since it could hide a feature.
 - A name or a title with a colon and then `x,y` in it is refused, as two lines that have run
@@ -40,9 +27,12 @@
   below. It has room if it's two blanks from more important labels in its row. At the closest scale,
   if there's no such room, one blank from a symbol will do.
 - A line is named once it's as long as its name, and again about every 64 columns. An area is named
-  once, in its middle, when it's at least half as wide as its name.
+  once, in its middle, when it's at least half as wide as its name. That's so even if a smaller area
+  is painted there, so a lake's name, or its symbol when it's searched for, may be on its island.
 - A name is cut by the screen's edge, and not moved. Half of a wide character shows as a blank.
-- A name may cover a road or a junction, though it prefers not to.
+- A name may cover a road or a junction, if no other position hides less.
+- The searched place's label stays with it when it's panned off the screen, and the top line goes on
+  naming it. A searched line's symbol may be a cell off the line.
 - A mark's letter steps to a cell beside its own to keep off a label or the other letter, and not to
   touch a name. If none is clear, it takes the first free cell to the east. The distance is unchanged.
 - Once a map's longest-lasting kind of place or line would drop away, nothing more does. So a map of
@@ -52,7 +42,7 @@
 - Simplifying moves a line or an outline by at most three quarters of a column. It takes at most a
   quarter of an area's size, and may leave alone an outline that crosses itself.
 - A half cell is filled if its middle is in the area, so an area that's under a column across may not
-  show at that scale.
+  show at that scale, and a map of nothing but scattered ponds can open blank.
 - Areas that fill less ground are painted over those that fill more.
 - Roads bridge railways, and both bridge rivers. Roads that pass through the same cell are drawn
   joined, even if they have no junction.
@@ -62,7 +52,8 @@
 - Search ignores case, accents, invisible characters and extra spaces. Whole names come first, then
   starts of names, then starts of words. Ties go to the more important kind, and then the nearer.
 - A flight goes to the middle of a line or an area. A key during a flight ends it at its destination.
-- With one mark, the distance is to the crosshair. A third mark starts again as A.
+- The distance is the straight line between the marks, and not the way by road. With one mark, it's
+  to the crosshair. A third mark starts again as A.
 - Where a line is too narrow, the help hint and then the scale give way to the marks' distance, and the
   position to the searched name. In the search list, the kind and then the distance give way to a name.
 - On a terminal with under 256 colors, areas are told apart by a closer texture. An urban area shows
