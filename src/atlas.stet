@@ -63,6 +63,17 @@ pub type Atlas {
   // one that's drawn may be too small to see.
   drawn_to: Int,
 }
+  claim @routes.size == @features.size
+  claim every id, feature in @features { junctions.follows(@routes[id], feature.line()) }
+  claim every a, one in @features {
+    every b, other in @features {
+      every end: Point {
+        if junctions.ends_on(one.line(), other.line(), end) {
+          junctions.meet_at(@routes[a], @routes[b], end)
+        }
+      }
+    }
+  }
 
 pub fn Atlas.new(title: Str, take features: List<Feature>) -> Atlas {
   require not features.is_empty()

@@ -52,6 +52,7 @@ pub fn Bounds.nearest(self, x: Int, y: Int) -> Point {
 // Returns the smallest bounds that hold all the points.
 pub fn Bounds.of_points(points: [Point]) -> Bounds {
   require not points.is_empty()
+  claim every point in points { result.has(point) }
 
   var bounds = Bounds.of_point(points[0])
   for point in points { bounds = bounds.joined(Bounds.of_point(point)) }

@@ -3,6 +3,7 @@
 import ./atlas { Atlas, Feature, FeatureId }
 import ./course
 import ./geometry { Point }
+import ./junctions
 import ./kinds { Form }
 import ./labels { Labels }
 import ./naming
@@ -51,6 +52,7 @@ pub fn Sheet.new(atlas: Atlas, scale: Scale, found: FeatureId? = none) -> Sheet 
   }
 
   claim keeps_junctions(atlas.features, result.lines)
+  claim joins_ends(atlas.features, result.lines)
   claim keeps_ends(atlas.features, result.lines)
   claim naming.all_fit(result.labels, atlas.features, scale)
 
@@ -104,9 +106,27 @@ spec fn keeps_junctions(features: [Feature], lines: [Shape]) -> Bool {
   }
 }
 
+// If one of the lines ends within a metre of another in the atlas, they meet there.
+spec fn joins_ends(features: [Feature], lines: [Shape]) -> Bool {
+  every a in lines {
+    every b in lines {
+      every end: Point {
+        if a.id != b.id and junctions.ends_on(features[a.id].points, features[b.id].points, end) {
+          junctions.meet_at(a.points, b.points, end)
+        }
+      }
+    }
+  }
+}
+
 fn simplified_lines(atlas: Atlas, ids: [FeatureId], tolerance: F64) -> List<Shape> {
+  proved require every id in ids {
+    id < atlas.features.size and atlas.features[id].kind.form is :line
+  }
+
   claim result.size == ids.size and every at, line in result { line.id == ids[at] }
   claim keeps_junctions(atlas.features, result) and keeps_ends(atlas.features, result)
+  claim joins_ends(atlas.features, result)
 
   simplified = simplify.network(ids.map(id => atlas.routes[id][..]), tolerance)
   List.filled_by(ids.size, at => Shape { id: ids[at], points: simplified[at] })
