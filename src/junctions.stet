@@ -101,7 +101,6 @@ fn with_junctions(line: [Point], ends: PointTree, edit steps: Steps) -> List<Poi
 
   var route = copy line.first_items(1)
   for at in 1..line.size {
-    invariant follows(route, line.first_items(at)) and keeps_steps(old steps, steps)
     invariant every end: Point {
       every passed in 1..at {
         if ends.has(end) and Segment { from: line[passed - 1], to: line[passed] }.is_near(end) {

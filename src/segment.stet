@@ -93,6 +93,8 @@ proof fn alongside(x: Int, y: Int, run: Int, rise: Int) {
 
   prove (run.abs() + rise.abs()) * (run.abs() + rise.abs()) >= squared
   root_is_smaller(aside, run.abs() + rise.abs())
+
+  // x is a share of the run, and at most a metre more.
   prove x * squared == along * run + aside * rise
   prove -squared <= aside * rise <= squared
   prove min(0, run) * squared <= along * run <= max(0, run) * squared
