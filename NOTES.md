@@ -1,5 +1,9 @@
 # Notes
 
+## Open questions
+- **Should a line that ends on itself be joined?** An end joins *another* line. So a road that ends in
+  a loop is only sure to stay closed if it lists the point where it comes back.
+
 ## Rules that must always hold
 1. No name or mark is ever written over a name, or over a place's symbol.
 2. While I pan at one scale, every name stays where it is on the map.
