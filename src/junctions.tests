@@ -1,4 +1,3 @@
-import arrays
 import ./helpers { Scribble, is_within, tangled_atlas }
 
 fn routes_of(lines: [List<(Int, Int)>]) -> List<List<(Int, Int)>> {
@@ -39,12 +38,13 @@ fn ends_near(line: [Point], other: [Point]) -> List<Point> {
   [line[0], line[line.size - 1]].filter(end => is_within(end, other, 4))
 }
 
+fn in_eighths(points: [Point]) -> List<Point> {
+  points.map(point => Point { x: 8 * point.x, y: 8 * point.y })
+}
+
 // Returns whether every eighth of every segment is within a metre of the other line.
 fn stays_by(line: [Point], other: [Point]) -> Bool {
-  [large, other_large] = arrays.map([line, other], points => {
-    points.map(point => Point { x: 8 * point.x, y: 8 * point.y })
-  })
-
+  (large, other_large) = (in_eighths(line), in_eighths(other))
   List
     .filled_by(9 * (line.size - 1), n => large[n / 9].toward(large[n / 9 + 1], n % 9, 8))
     .all(point => is_within(point, other_large, 32))
