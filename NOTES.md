@@ -1,8 +1,8 @@
 # Notes
 
 ## Open questions
-- **Should a line that ends on itself be joined?** An end joins *another* line. So a road that ends in
-  a loop is only sure to stay closed if it lists the point where it comes back.
+- **Should the stretch off the road be drawn?** The way "replaces the dots between the marks", so
+  nothing is drawn between a mark and its spot on the road. The bottom line and the directions give it.
 
 ## Rules that must always hold
 1. No name or mark is ever written over a name, or over a place's symbol.
@@ -14,6 +14,9 @@
 6. A map file is shown whole, or refused with the line that's wrong. Nothing is silently left out.
 7. Zoomed right in, I see the name of every place that has room for its name.
 8. With no colors, I can always tell water from a road.
+9. The way is one that I can really travel: only lines that I may use, joined at real junctions.
+10. No such way is shorter, and if there is one, it's found.
+11. The way and its length are the same at every scale, whatever I've searched for.
 
 ## Other rules
 - With no file and no seed, the county is that of seed 1.
@@ -43,6 +46,7 @@
   just streets and areas doesn't go blank, and one of just areas keeps them all.
 - A join moves no line by more than 1 m. An end is lengthened if 1 m to the north, south, east or
   west puts it exactly on the other line, and otherwise that line bends to it.
+- A line ends on another part of itself only if it goes over 1 m from that end in between.
 - Simplifying moves a line or an outline by at most three quarters of a column. It takes at most a
   quarter of an area's size, and may leave alone an outline that crosses itself.
 - A half cell is filled if its middle is in the area, so an area that's under a column across may not
@@ -56,10 +60,18 @@
 - Search ignores case, accents, invisible characters and extra spaces. Whole names come first, then
   starts of names, then starts of words. Ties go to the more important kind, and then the nearer.
 - A flight goes to the middle of a line or an area. A key during a flight ends it at its destination.
-- The distance is the straight line between the marks, and not the way by road. With one mark, it's
+- The first distance on the bottom line is the straight line between the marks. With one mark, it's
   to the crosshair. A third mark starts again as A.
-- Where a line is too narrow, the help hint and then the scale give way to the marks' distance, and the
-  position to the searched name. In the search list, the kind and then the distance give way to a name.
+- The choice of driving or walking outlasts the marks, even when they're cleared.
+- Two lines that cross where a third ends are joined through that one, if the way may use it.
+- The way crosses a junction's gap straight to the nearest spot on the other line. The gap counts
+  toward its length, and toward the leg before it, or the first leg.
+- Legs of one name are run together if only a leg of 0 m was between them.
+- The way is drawn over every line. Where that's the searched line, its color shows through, and it
+  keeps its symbol and its name. The crosshair shows the way that's under it.
+- Where a line is too narrow, the help hint, then the scale and then the way's length give way to the
+  marks' distance, and the position to the searched name. In the search list, the kind and then the
+  distance give way to a name. In the directions, a name gives way to its length.
 - On a terminal with under 256 colors, areas are told apart by a closer texture. An urban area shows
   its texture only where there are no colors. Nothing else is drawn in the color of its ground.
 - With no colors, a lake or a sea that was searched for is outlined like a stream, and not like a road.
