@@ -1,5 +1,6 @@
 // Joins each line to those that it ends on, or within a metre of, by giving both the same point.
-// Simplifying then keeps that like any other point that two lines share.
+// Simplifying then keeps that like any other point that two lines share. A line that ends on
+// another part of itself gets the point twice, which is kept too.
 import ./geometry { Bounds, Point }
 import ./point_tree { PointTree }
 import ./segment { Segment }
@@ -110,11 +111,23 @@ fn with_junctions(line: [Point], ends: PointTree, edit steps: Steps) -> List<Poi
     }
 
     segment = Segment { from: line[at - 1], to: line[at] }
-    others = ends.near(segment).filter(end => end != line.first() and end != line.last())
-    add_segment(edit route, segment, others, edit steps)
+    joining = ends.near(segment).filter(end => {
+      (end != line.first() and end != line.last()) or is_another_part(line, at, end)
+    })
+
+    add_segment(edit route, segment, joining, edit steps)
   }
 
   route
+}
+
+// Returns whether an end that's near the segment before `line[at]` needs a junction with it. It
+// doesn't if the line lists that point, and gets from there to the segment within a metre of it.
+fn is_another_part(line: [Point], at: Size, end: Point) -> Bool {
+  if at > 1 and line[at - 1] == line[at] { return false }  // The segment before has this point.
+  behind = line[..at].last_where(point => point.squared_distance(end) != 1)
+  ahead = line[at..].first_where(point => point.squared_distance(end) != 1)
+  behind != end and ahead != end
 }
 
 // Takes the route on along a segment, by way of the points at which these ends meet it.

@@ -28,6 +28,23 @@ test "lines that only cross, or end over a metre off, are left alone" {
   expect routes_of([[(0, 0), (90, 0)], other]) == [[(0, 0), (90, 0)], other]
 }
 
+test "a line that ends on another part of itself, or a metre off, has that point twice" {
+  expect routes_of([[(0, 0), (90, 0), (40, 40), (40, 0)]])
+    == [[(0, 0), (40, 0), (90, 0), (40, 40), (40, 0)]]
+  expect routes_of([[(40, 1), (40, 40), (90, 0), (0, 0)]])
+    == [[(40, 1), (40, 0), (40, 1), (40, 40), (90, 0), (40, 0), (0, 0)]]
+}
+
+test "a line isn't joined to itself where it only sets out, closes, crosses or ends 2 m off" {
+  line: List<(Int, Int)> = each(
+    [(0, 0), (1, 0), (1, 0), (0, 1), (50, 50), (90, 1), (90, 0)],
+    [(0, 0), (90, 0), (40, 40), (0, 0)],
+    [(0, 0), (90, 0), (40, 40), (40, -9)],
+    [(0, 0), (90, 0), (40, 40), (40, 2)],
+  )
+  expect routes_of([line]) == [line]
+}
+
 test "lines are joined at the edge of the grid" {
   far = geometry.max_coordinate
   expect routes_of([[(far - 1, -far), (far - 1, far)], [(far, 0), (0, 0)]])[0]
@@ -36,6 +53,12 @@ test "lines are joined at the edge of the grid" {
 
 fn ends_near(line: [Point], other: [Point]) -> List<Point> {
   [line[0], line[line.size - 1]].filter(end => is_within(end, other, 4))
+}
+
+// Returns the first point if the line goes over a metre from it, and then comes back within one.
+fn start_near_itself(line: [Point]) -> List<Point> {
+  away = line.find_where(point => not is_within(point, line[..1], 4)) else return []
+  line[..1].filter(start => is_within(start, line[away..], 4))
 }
 
 fn in_eighths(points: [Point]) -> List<Point> {
@@ -62,6 +85,8 @@ test "a line moves by at most a metre, and only gains a point where it has a jun
 
     others = lines[..at] + lines[at + 1..]
     ends = others.flat_map(other => ends_near(line, other) + ends_near(other, line))
+      + start_near_itself(line)
+      + start_near_itself(line.reversed())
     for point in route {
       expect line.has(point) or ends.any(end => is_within(point, [end], 4))
     }

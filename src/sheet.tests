@@ -55,6 +55,18 @@ test "a line of any kind meets every line that's within a metre of its end, at a
   }
 }
 
+test "a loop that ends on itself, or a metre off, stays closed at every scale" {
+  gap = each(0, 1)
+  points = [(0, 0), (500, 40), (1_500, 40), (2_000, 0), (900, 900), (900, 40 + gap)].map(
+    ((x, y)) => Point { x, y }
+  )
+  line = each(points, points.reversed())
+  for level in 0..=32 {
+    shape = only_shape(:road, line, Scale { level })
+    expect shape.count(point => point == Point { x: 900, y: 40 }) == 2
+  }
+}
+
 // Returns twice the size of an outline that doesn't cross itself.
 fn doubled_size(outline: [Point]) -> Int {
   var sum = 0
