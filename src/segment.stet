@@ -10,7 +10,7 @@ pub fn Segment.along(self, point: Point) -> Int {
 }
 
 // Returns how far a point is to the right of the segment, times its length.
-fn Segment.aside(self, point: Point) -> Int {
+pub fn Segment.aside(self, point: Point) -> Int {
   (point.x - @from.x) * (@to.y - @from.y) - (point.y - @from.y) * (@to.x - @from.x)
 }
 
