@@ -82,7 +82,7 @@ pub fn joined(lines: [[Point]]) -> List<List<Point>> {
   routes.map(route => with_steps(route, steps))
 }
 
-fn all_ends(lines: [[Point]]) -> Set<Point> {
+pub fn all_ends(lines: [[Point]]) -> Set<Point> {
   claim every line in lines {
     every end: Point { not is_end(end, line) or result.has(end) }
   }
@@ -123,7 +123,7 @@ fn with_junctions(line: [Point], ends: PointTree, edit steps: Steps) -> List<Poi
 
 // Returns whether an end that's near the segment before `line[at]` needs a junction with it. It
 // doesn't if the line lists that point, and gets from there to the segment within a metre of it.
-fn is_another_part(line: [Point], at: Size, end: Point) -> Bool {
+pub fn is_another_part(line: [Point], at: Size, end: Point) -> Bool {
   if at > 1 and line[at - 1] == line[at] { return false }  // The segment before has this point.
   behind = line[..at].last_where(point => point.squared_distance(end) != 1)
   ahead = line[at..].first_where(point => point.squared_distance(end) != 1)
@@ -155,7 +155,7 @@ fn add_segment(edit route: List<Point>, segment: Segment, ends: [Point], edit st
 
 // An end steps onto the segment if a metre takes it exactly there, so that a straight road stays
 // straight. Otherwise the segment bends to the end.
-fn meeting_point(end: Point, segment: Segment) -> Point {
+pub fn meeting_point(end: Point, segment: Segment) -> Point {
   claim is_beside(result, end)
 
   bounds = Bounds.of_points([end, segment.from, segment.to])
