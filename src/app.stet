@@ -4,7 +4,9 @@ import ./camera { Camera }
 import ./flight { Flight }
 import ./marks { Marks }
 import ./naming
+import ./network { Travel }
 import ./sheet { Sheet }
+import ./way { Way }
 
 // The event loop copies this for each key, so anything large is Frozen.
 pub type App {
@@ -15,19 +17,32 @@ pub type App {
   pub readonly sheet: Frozen<Sheet>,
   pub readonly flight: Flight? = none,
   pub readonly marks: Marks = :unset,
+  // This is none while the way is turned off.
+  pub readonly travel: Travel? = none,
+  pub readonly way: Frozen<Way?>,
 }
   // The sheet depends on nothing else. It's never stale, and coming back to a scale restores it.
   claim identical(@sheet.value, Sheet.new(@atlas.value, @camera.scale, @found))
   claim naming.all_fit(@sheet.labels, @atlas.features, @sheet.scale)
 
+  // The way is never stale either, and doesn't depend on the scale or on what was searched for.
+  claim identical(@way.value, way_between(@atlas.value, @marks, @travel))
+
   // Marks stay where they were put, and what was found stays found, whatever else is done.
-  claim every method except [mark, clear_marks] { @marks == old @marks }
+  claim every method except [measure, mark, clear_marks] { @marks == old @marks }
   claim every method except [show, fly_to, forget_found] { @found == old @found }
+  claim every method except [measure, change_travel] { @travel == old @travel }
+
+fn way_between(atlas: Atlas, marks: Marks, travel: Travel?) -> Way? {
+  :two(a, b) = marks else return none
+  Way.find(atlas.features, try travel, a, b)
+}
 
 // Starts with the whole map on a screen of this size.
 pub fn App.new(atlas: Frozen<Atlas>, columns: Size, rows: Size) -> App {
   camera = Camera.showing(atlas.bounds, columns, rows)
-  App { atlas, camera, sheet: Frozen.of(Sheet.new(atlas.value, camera.scale, none)) }
+  sheet = Frozen.of(Sheet.new(atlas.value, camera.scale, none))
+  App { atlas, camera, sheet, way: Frozen.of(way_between(atlas.value, :unset, none)) }
 }
 
 fn App.show(edit self, camera: Camera, found: FeatureId?) {
@@ -90,6 +105,21 @@ pub fn App.land(edit self) {
 
 pub fn App.forget_found(edit self) { @show(@camera, none) }
 
-pub fn App.mark(edit self) { @marks = @marks.with_mark(@camera.center) }
+fn App.measure(edit self, marks: Marks, travel: Travel?) {
+  @way = Frozen.of(way_between(@atlas.value, marks, travel))
+  (@marks, @travel) = (marks, travel)
+}
 
-pub fn App.clear_marks(edit self) { @marks = :unset }
+pub fn App.mark(edit self) { @measure(@marks.with_mark(@camera.center), @travel) }
+
+pub fn App.clear_marks(edit self) { @measure(:unset, @travel) }
+
+// Steps through driving, walking and off, if there are two marks.
+pub fn App.change_travel(edit self) {
+  if @marks is not :two(_, _) { return }
+  @measure(@marks, match @travel {
+    none => :drive
+    some(:drive) => :walk
+    some(:walk) => none
+  })
+}

@@ -46,7 +46,7 @@ pub fn top(app: App) {
 
 const help_hint = "? help "
 
-// On a narrow screen, the hint and then the scale give way to the distance.
+// On a narrow screen, the hint, then the scale and then the way's length give way to the distance.
 pub fn bottom(app: App) {
   // The distance is from A to B, or to the crosshair until there's a B.
   claim before wording.way(from, to) {
@@ -58,9 +58,11 @@ pub fn bottom(app: App) {
     if app.marks.ends(app.camera.center) is some((from, to)) {
       end = if app.marks is :one(_) { "here" } else { "B" }
       distance = "A to {end}: {wording.way(from, to)}"
-      if fit_together([scale, distance], columns) { ui.label(scale) }
-      ui.label(distance, style: Style { bold: true }, width: :fill)
-      if not fit_together([scale, distance, help_hint], columns) { return }
+      whole = distance + way_length(app)
+      if fit_together([scale, whole], columns) { ui.label(scale) }
+      shown = if fit_together([whole], columns) { whole } else { distance }
+      ui.label(shown, style: Style { bold: true }, width: :fill)
+      if not fit_together([scale, whole, help_hint], columns) { return }
     } else {
       ui.label(scale)
       ui.label("←↑↓→ pan  +- zoom  / search  m mark  q quit", align: :right, width: :fill)
@@ -68,6 +70,12 @@ pub fn bottom(app: App) {
 
     ui.label(help_hint)
   })
+}
+
+// Returns what follows the straight distance.
+fn way_length(app: App) -> Text {
+  (:two(_, _), some(travel)) = (app.marks, app.travel) else return ""
+  if app.way.value is some(way) { ", {way.summary()}" } else { ", no way to {travel.name}" }
 }
 
 // The bar's ticks are ten columns apart.

@@ -15,6 +15,7 @@ const keys = """
   Esc        forget what was found
   m          put a mark in the center
   c          clear the marks
+  w          the way: drive, walk or off
   q          quit
   """
 

@@ -103,6 +103,7 @@ fn Screen.press(edit self, key: Key, mods: Mods, columns: Size, rows: Size) -> B
     :escape => @app.forget_found()
     :char('m') => @app.mark()
     :char('c') => @app.clear_marks()
+    :char('w') => @app.change_travel()
     :char('?') => @dialog = :help
     :char('q') => ui.quit()
     else => return false

@@ -400,6 +400,7 @@ test "at any size with room for them, the selected match, its name and the dista
 test "the help fits an ordinary screen, and any key closes it" {
   shown = screen_after("?")
   expect shown.contains("clear the marks") and not shown.contains("…")
+  expect shown.contains("w          the way: drive, walk or off")
   for kind in Kind.all { expect shown.contains(" {kind.name}") }
   expect screen_after(each("?q", "?\x1b", "?l")) == screen_after("")
 }
@@ -529,6 +530,7 @@ type Step = key(u8) | resize(u8, u8) | wait(u8)
 test "no keys on any screen cause a panic, or lead off the map" (is_vast: Bool, steps: List<Step>) {
   keys = [
     "h", "j", "K", "L", "+++", "----", "0", "/", "/o\r", "\x1b[B", "\r", "\x1b", "f", "m", "c", "?",
+    "mlmw", "w",
   ]
   vast = "water Ocean: -50000000,-50000000 50000000,-50000000 50000000,50000000\ncity 東o: -50000000,50000000"
   var player = Player.new(atlas_of(if is_vast { vast } else { district }), 30, 8)
@@ -540,5 +542,92 @@ test "no keys on any screen cause a panic, or lead off the map" (is_vast: Bool, 
     }
 
     expect player.screen.app.atlas.bounds.has(player.center())
+  }
+}
+
+const sample: [u8] = embed "../maps/combe.map"
+
+fn Player.on_sample() -> Player {
+  var player = Player.new(atlas_of(sample.utf8() else panic("it's text")))
+  _ = player.press("/upper combe\rm/beacon hill\rm")
+  player
+}
+
+// Puts the marks on two landmarks, Start and Finish. A slash parts the lines of the file.
+fn Player.between(file: Str, a: Str, b: Str) -> Player {
+  text = "{file} / landmark Start: {a} / landmark Finish: {b}".replace(" / ", "\n")
+  var player = Player.new(atlas_of(text))
+  _ = player.press("/start\rm/finish\rm")
+  player
+}
+
+// Returns what the bottom line says of the marks after these keys.
+fn Player.measured(edit self, keys: Str) -> Text {
+  line = @press(keys).lines().last() else panic("there's a bottom line")
+  line.split_text("  ").first_where(part => part.starts_with("A to ")) else ""
+}
+
+test "w steps through driving, walking and off" {
+  var player = Player.on_sample()
+  before = player.frame().runs()
+  expect player.measured("w") == "A to B: 1,901 m E, drive 2,121 m + 690 m off road"
+  expect player.measured("w") == "A to B: 1,901 m E, walk 2,866 m"
+  expect player.measured("w") == "A to B: 1,901 m E" and player.frame().runs() == before
+}
+
+test "with fewer than two marks, w does nothing" {
+  expect screen_after(each("wmlm", "mwlm")) == screen_after("mlm")
+  expect screen_after(each("mlmwhcwmlm", "mlmwhmwlm")) == screen_after("mlmw")
+  expect screen_after("mlmwmk") == screen_after("mlmmk")
+}
+
+const crossing = "road Long Road: 0,0 1000,0 / road Cross Road: 500,-400 500,400"
+const way_round = "{crossing} / street: 1000,0 1000,400 500,400"
+
+test "the bottom line says whether there's a way between roads that cross" {
+  (file, ending) = each(
+    (crossing, "no way to drive"),
+    (way_round, "drive 1,900 m"),
+    ("road Long Road: 0,0 500,0 1000,0 / road Cross Road: 500,-400 500,0 500,400", "drive 900 m"),
+  )
+  var player = Player.between(file, "0,0", "500,400")
+  expect player.measured("w") == "A to B: 640 m NE, {ending}"
+}
+
+test "with nothing to use, there's no way" {
+  var player = Player.between("railway: 0,0 90,0", "0,0", "90,0")
+  expect player.measured("ww") == "A to B: 90 m E, no way to walk"
+}
+
+const high_street = "street High Street: 0,0 300,0 / street High Street: 600,0 300,0 / street Well Lane: 450,500 450,0"
+
+test "the way follows the marks when they change" {
+  var player = Player.between("{high_street} / landmark Other: 250,40", "100,-30", "470,200")
+  expect player.measured("w") == "A to B: 436 m NE, drive 550 m + 50 m off road"
+  expect player.measured("/start\rm") == "A to here: 0 m"
+  expect player.measured("/other\rm") == "A to B: 166 m NE, drive 150 m + 70 m off road"
+}
+
+const linked =
+  "highway A1: 0,0 4000,0 / street Link: 4000,0 4000,2000 / highway A2: 4000,2000 0,2000"
+
+test "the way is the same at every scale, whatever was searched for" {
+  var player = Player.between(linked, "0,0", "0,2000")
+  _ = player.press(each("0w", "w/link\r", "\x1bw") + "+".repeat(20))
+  for _ in 0..20 {
+    expect player.measured("-") == "A to B: 2,000 m N, drive 10,000 m"
+  }
+}
+
+test "on a narrow screen the hint gives way, then the scale, and then the way's length" {
+  var player = Player.between(linked, "0,0", "0,2000")
+  _ = player.press("w")
+  for columns in 17..=80 {
+    player.session.resize((columns, 24))
+    line = player.press("").lines()[23].trim()
+    expect line.contains("? help") == (columns >= 61)
+    expect line.contains("┤ 80 m") == (columns >= 52)
+    expect line.contains("A to B: 2,000 m N, drive 10,000 m") == (columns >= 33)
+    expect columns >= 33 or line == "A to B: 2,000 m N"
   }
 }

@@ -39,3 +39,10 @@ pub fn Way.find(features: [Feature], travel: Travel, a: Point, b: Point) -> Way?
     b: OffRoad { mark: b, metres: measure.metres(graph.off_road[1].length()) },
   }
 }
+
+// Returns its length, as in "drive 2,121 m + 690 m off road".
+pub fn Way.summary(self) -> Text {
+  on_road = "{@travel.name} {@metres.with_commas()} m"
+  off_road = @a.metres + @b.metres
+  if off_road == 0 { on_road } else { "{on_road} + {off_road.with_commas()} m off road" }
+}
