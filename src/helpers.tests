@@ -1,5 +1,6 @@
 // Shared by the tests that look at a painted map.
 import colors { ColorSupport }
+import graph
 import unicode
 import extra/tui { Frame, Style }
 import ./atlas { Atlas, Feature }
@@ -45,6 +46,17 @@ pub table Side | east: Int | south: Int {
   right        | 1         | 0
   down         | 0         | 1
   left         | -1        | 0
+}
+
+// Returns whether there are cells, and all are joined by their sides.
+pub fn is_unbroken(cells: Set<Cell>) -> Bool {
+  reached = graph.reachable(cells.keys().first_items(1), cell => {
+    Side.all
+      .map(side => Cell { column: cell.column + side.east, row: cell.row + side.south })
+      .filter(next => cells.has(next))
+  })
+
+  not cells.is_empty() and reached == cells
 }
 
 // The box characters with a light or a heavy arm on each side, going by their names in Unicode.

@@ -55,6 +55,16 @@ pub fn Window.around(center: Cell, columns: Size, rows: Size) -> Window {
   Window { left: center.column - columns / 2, top: center.row - rows / 2, columns, rows }
 }
 
+// Returns the smallest that has both cells.
+pub fn Window.spanning(a: Cell, b: Cell) -> Window {
+  Window {
+    left: min(a.column, b.column),
+    top: min(a.row, b.row),
+    columns: (a.column - b.column).abs() + 1,
+    rows: (a.row - b.row).abs() + 1,
+  }
+}
+
 // Returns it with one more cell on each side.
 pub fn Window.widened(self) -> Window {
   Window { left: @left - 1, top: @top - 1, columns: @columns + 2, rows: @rows + 2 }

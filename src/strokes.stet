@@ -59,7 +59,7 @@ pub fn Strokes.at(self, cell: Cell) -> Stroke? { @cells[try @window.position(cel
 // Draws a staircase between two cells. It only visits the part that's in the window, since a
 // segment may be millions of cells long.
 pub fn Strokes.add_segment(edit self, from: Cell, to: Cell, pen: Pen) {
-  (west, east) = if from.column <= to.column { (from, to) } else { (to, from) }
+  Staircase { west, east } = Staircase.new(from, to)
   @touch(west, pen, none)
   for column in max(west.column, @window.left)..min(east.column + 1, @window.right()) {
     entry = Cell { column, row: row_entering(column, west, east) }
@@ -73,6 +73,37 @@ pub fn Strokes.add_segment(edit self, from: Cell, to: Cell, pen: Pen) {
       if row < bottom { @touch(Cell { column, row }, pen, :down) }
     }
   }
+}
+
+// The cells that a segment is drawn in.
+pub type Staircase { west: Cell, east: Cell }
+
+pub fn Staircase.new(from: Cell, to: Cell) -> Staircase {
+  (west, east) = if from.column <= to.column { (from, to) } else { (to, from) }
+  Staircase { west, east }
+}
+
+// Returns its top and bottom rows in one of its columns.
+pub fn Staircase.rows_in(self, column: Int) -> (Int, Int) {
+  (entry, exit) = (row_entering(column, @west, @east), row_entering(column + 1, @west, @east))
+  (min(entry, exit), max(entry, exit))
+}
+
+// Returns the cell itself if the staircase has it, and otherwise one of its own that's close by.
+pub fn Staircase.nearest(self, cell: Cell) -> Cell {
+  (run, rise) = (@east.column - @west.column, @east.row - @west.row)
+  row = cell.row.clamp(min(@west.row, @east.row), max(@west.row, @east.row))
+  var column = cell.column.clamp(@west.column, @east.column)
+  if rise.abs() > run and @in_column(column, row).row != row {
+    column = @west.column + (2 * run * (row - @west.row).abs() + rise.abs()) / (2 * rise.abs())
+  }
+
+  @in_column(column, row)
+}
+
+fn Staircase.in_column(self, column: Int, row: Int) -> Cell {
+  (top, bottom) = @rows_in(column)
+  Cell { column, row: row.clamp(top, bottom) }
 }
 
 // Returns the row in which a segment crosses the west side of a column.
