@@ -6,6 +6,7 @@ import ./marks { Marks }
 import ./naming
 import ./network { Travel }
 import ./sheet { Sheet }
+import ./trail { Trail }
 import ./way { Way }
 
 // The event loop copies this for each key, so anything large is Frozen.
@@ -20,6 +21,7 @@ pub type App {
   // This is none while the way is turned off.
   pub readonly travel: Travel? = none,
   pub readonly way: Frozen<Way?>,
+  pub readonly trail: Frozen<Trail>? = none,
 }
   // The sheet depends on nothing else. It's never stale, and coming back to a scale restores it.
   claim identical(@sheet.value, Sheet.new(@atlas.value, @camera.scale, @found))
@@ -27,6 +29,7 @@ pub type App {
 
   // The way is never stale either, and doesn't depend on the scale or on what was searched for.
   claim identical(@way.value, way_between(@atlas.value, @marks, @travel))
+  claim identical(@trail, trail_of(@atlas.value, @sheet.value, @way.value))
 
   // Marks stay where they were put, and what was found stays found, whatever else is done.
   claim every method except [measure, mark, clear_marks] { @marks == old @marks }
@@ -36,6 +39,10 @@ pub type App {
 fn way_between(atlas: Atlas, marks: Marks, travel: Travel?) -> Way? {
   :two(a, b) = marks else return none
   Way.find(atlas.features, try travel, a, b)
+}
+
+fn trail_of(atlas: Atlas, sheet: Sheet, way: Way?) -> Frozen<Trail>? {
+  Frozen.of(Trail.new(atlas, sheet, try way))
 }
 
 // Starts with the whole map on a screen of this size.
@@ -48,6 +55,7 @@ pub fn App.new(atlas: Frozen<Atlas>, columns: Size, rows: Size) -> App {
 fn App.show(edit self, camera: Camera, found: FeatureId?) {
   if camera.scale != @camera.scale or found != @found {
     @sheet = Frozen.of(Sheet.new(@atlas.value, camera.scale, found))
+    @trail = trail_of(@atlas.value, @sheet.value, @way.value)
   }
 
   (@camera, @found) = (camera, found)
@@ -107,6 +115,7 @@ pub fn App.forget_found(edit self) { @show(@camera, none) }
 
 fn App.measure(edit self, marks: Marks, travel: Travel?) {
   @way = Frozen.of(way_between(@atlas.value, marks, travel))
+  @trail = trail_of(@atlas.value, @sheet.value, @way.value)
   (@marks, @travel) = (marks, travel)
 }
 

@@ -64,6 +64,10 @@ pub const found_symbol = '◆'
 // The crosshair, and the dots between the marks.
 pub const pointer_color: u8 = 19
 
+// No line or texture has this character, so the way stands out with no colors too.
+pub const way_glyph = '▓'
+pub const way_color: u8 = 28
+
 pub const mark_lettering = Style {
   color: :numbered(pointer_color),
   background: :numbered(231),

@@ -11,6 +11,7 @@ import ./naming
 import ./scale { Cell, Scale, Window }
 import ./sheet { Sheet }
 import ./strokes { Pen, Strokes }
+import ./trail { Trail }
 
 // What's under the labels in a window.
 type Layers {
@@ -19,13 +20,14 @@ type Layers {
   strokes: Strokes,
   highlight: Strokes,
   ruler: Strokes,
+  way: Set<Cell>,
   crosshair: Cell?,
   has_colors: Bool,
   has_fills: Bool,
 }
 
 // What the user has put on the map.
-pub data Pointers { center: Point, marks: Marks }
+pub data Pointers { center: Point, marks: Marks, trail: Frozen<Trail>? = none }
 
 // `frame` is the same size as `window`.
 pub fn map(
@@ -38,8 +40,10 @@ pub fn map(
 ) {
   proved require naming.all_fit(sheet.labels, atlas.features, sheet.scale)
 
-  var ruler = Strokes.new(window)
-  if pointers is some(given) and given.marks.ends(given.center) is some((from, to)) {
+  var ruler = Strokes.new(window), way = Set<Cell>()
+  if pointers is some(given) and given.trail is some(trail) {
+    way = trail.value.cells_in(window)
+  } else if pointers is some(given) and given.marks.ends(given.center) is some((from, to)) {
     add_line(edit ruler, [from, to], sheet.scale, :road)
   }
 
@@ -49,6 +53,7 @@ pub fn map(
     strokes: drawn_strokes(atlas, sheet, window),
     highlight: traced_find(atlas, sheet, window),
     ruler,
+    way,
     crosshair: pointers.map(given => sheet.scale.cell_of(given.center)),
     has_colors: looks.has_colors(palette),
     has_fills: looks.has_fills(palette),
@@ -131,7 +136,17 @@ fn Layers.look_at(self, cell: Cell, labels: Labels) -> (Char, Style) {
   (upper, lower) = @ground.at(cell)
   pointer = Style { ..looks.colored(looks.pointer_color, lower.color), bold: true }
   if @crosshair == cell {
-    (@strokes.at(cell)?.glyph(@has_colors) else '+', Style { ..pointer, reverse: true })
+    glyph = if @way.has(cell) {
+      looks.way_glyph
+    } else {
+      @strokes.at(cell)?.glyph(@has_colors) else '+'
+    }
+
+    (glyph, Style { ..pointer, reverse: true })
+  } else if @way.has(cell) {
+    // What was searched for shows through it.
+    behind = if @highlight.at(cell) is none { lower.color } else { looks.found_color }
+    (looks.way_glyph, looks.colored(looks.way_color, behind))
   } else if @highlight.at(cell) is some(traced) {
     // The glyph still shows the roads that join here.
     stroke = @strokes.at(cell) else traced

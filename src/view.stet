@@ -30,7 +30,7 @@ pub fn Screen.show(edit self) {
   ui.with_size((columns, rows) => {
     ui.canvas((edit frame) => {
       window = @app.camera.window(frame.columns, frame.rows)
-      pointers = paint.Pointers { center: @app.camera.center, marks: @app.marks }
+      pointers = paint.Pointers { center: @app.camera.center, marks: @app.marks, trail: @app.trail }
       paint.map(edit frame, @app.atlas.value, @app.sheet.value, window, pointers, @palette)
 
       // The crosshair never hides a name, so there only the terminal's cursor shows where it is.

@@ -1,12 +1,12 @@
 // A Session runs the view with no terminal.
 import extra/tui { Frame }
-import ./atlas { Atlas }
+import ./atlas { Atlas, Feature }
 import ./geometry { Point }
 import ./county/county
-import ./helpers { Picture, Position, Sketch, atlas_of, crowded_atlas }
+import ./helpers { Picture, Position, Sketch, atlas_of, crowded_atlas, is_unbroken }
 import ./kinds { Kind }
 import ./marks { Marks }
-import ./scale { Window }
+import ./scale { Cell, Window }
 import ./sheet { Sheet }
 
 const district = """
@@ -629,5 +629,95 @@ test "on a narrow screen the hint gives way, then the scale, and then the way's 
     expect line.contains("┤ 80 m") == (columns >= 52)
     expect line.contains("A to B: 2,000 m N, drive 10,000 m") == (columns >= 33)
     expect columns >= 33 or line == "A to B: 2,000 m N"
+  }
+}
+
+fn Player.picture(edit self) -> Picture {
+  frame = @frame()
+  Picture.read(frame, @screen.app.camera.window(frame.columns, frame.rows - bars.rows), 1)
+}
+
+test "the way runs along a street that the scale drops, with colors and without" {
+  var player = Player.between(linked, "0,0", "0,2000")
+  player.screen = Screen.new(player.screen.app, each(:ansi256, :no_color))
+  _ = player.press("\x1b0")
+  off = player.picture()
+  _ = player.press("w")
+  on = player.picture()
+  scale = player.screen.app.camera.scale
+  north = scale.cell_of(Point { x: 4_000, y: 2_000 })
+  for row in north.row + 1..0 {
+    (east, west) = (Cell { column: north.column, row }, Cell { column: 0, row })
+    expect off.at(east).text == " " and on.at(east).text == "▓"
+    expect off.at(west).text == "·" and on.at(west).text == " "
+  }
+
+  on.expect_whole_names(player.screen.app.atlas.value, player.screen.app.sheet.value)
+}
+
+test "with no way, the dots stay" {
+  var player = Player.between(crossing, "0,0", "500,400")
+  before = map_area(player.press("0"))
+  expect before.contains("···") and map_area(player.press("w")) == before
+}
+
+test "the crosshair doesn't break the way, and a searched line shows through it" {
+  var player = Player.between(high_street, "100,-30", "470,200")
+  _ = player.press("w/high\rHHH")
+  picture = player.picture()
+  center = player.screen.app.camera.scale.cell_of(player.center())
+  expect picture.at(center).text == "▓" and picture.at(center).style.reverse
+  expect picture.at(Cell { ..center, column: center.column + 1 })
+    == helpers.Tile { text: "▓", style: looks.colored(looks.way_color, looks.found_color) }
+}
+
+test "the way can be seen on any ground, with 16 colors or 256" {
+  (palette, ground) =
+    (each(ColorSupport.ansi16, :ansi256), each(Kind.all.filter(kind => kind.form is :area)))
+  var player =
+    Player.between("{ground.name}: 0,0 150,0 150,80 0,80 / road: 9,9 99,9", "9,9", "99,9")
+  _ = player.press("w0")
+  run = as_received(player.frame(), palette).first_where(run => run.text.contains("▓▓▓"))
+    else panic("it's drawn")
+  expect run.style.color != run.style.background
+}
+
+test "on a crowded map the way is unbroken at any scale, and covers no label or letter" (
+  sketches: [Sketch; 7],
+  marks: [(Position, Position); 2],
+  found: u8,
+) {
+  landmarks = ["Start", "Finish"].map(name => {
+    (x, y) = marks[if name == "Start" { 0 } else { 1 }]
+    Feature.new(:landmark, name, [Point { x: 20 * x, y: 15 * y }])
+  })
+
+  atlas = Atlas.new("", crowded_atlas(sketches[0], sketches[1..]).features + landmarks)
+  var player = Player.new(atlas, 50, 20)
+  _ = player.press("/start\rm/finish\rm/{atlas.features[found % 9].name}\r0")
+  for zoom in ["", "--"] {
+    _ = player.press(zoom)
+    _ = player.expect_true_picture()
+    off = player.picture()
+    _ = player.press("w")
+    if player.screen.app.way.value is none { return }
+    on = player.picture()
+    app = player.screen.app
+    letters = app.marks.lettered(app.camera.scale, app.sheet.labels).map(((_, cell)) => cell)
+    cells = (app.trail else panic("it has a trail")).value.cells_in(on.window.widened())
+    expect is_unbroken(cells)
+    for row in on.window.top..on.window.bottom() {
+      for column in on.window.left..on.window.right() {
+        cell = Cell { column, row }
+        if letters.has(cell) or not app.sheet.labels.between(row, column, column + 1).is_empty() {
+          expect on.at(cell) == off.at(cell)
+        } else {
+          expect (on.at(cell).text == "▓") == cells.has(cell)
+          expect cells.has(cell) or on.at(cell) == off.at(cell) or off.at(cell).text == "·"
+        }
+      }
+    }
+
+    _ = player.press("ww")
   }
 }
