@@ -10,9 +10,13 @@ pub fn way(from: Point, to: Point) -> Text {
   claim result.bytes.starts_with(decimal_with_commas(from.distance(to)) + " m".bytes)
 
   if from == to { return "0 m" }
-  turns = F64(to.x - from.x).atan2(F64(to.y - from.y)) / tau
+  "{from.distance(to).with_commas()} m {compass_point(to.x - from.x, to.y - from.y)}"
+}
+
+pub fn compass_point(east: Int, north: Int) -> Str {
+  turns = F64(east).atan2(F64(north)) / tau
   eighths = (8.0 * turns).round().to_int() else panic("an angle is finite")
-  "{from.distance(to).with_commas()} m {compass[eighths.floor_mod(8)]}"
+  compass[eighths.floor_mod(8)]
 }
 
 test "a way has its metres and the nearest compass point" {
