@@ -2,6 +2,7 @@
 import ./atlas { Atlas, FeatureId }
 import ./camera { Camera }
 import ./flight { Flight }
+import ./geometry { Point }
 import ./marks { Marks }
 import ./naming
 import ./network { Travel }
@@ -66,6 +67,12 @@ pub fn App.pan(edit self, columns: Int, rows: Int) {
   claim identical(@sheet, old @sheet) and @camera.scale == old @camera.scale
 
   @show(@camera.panned(columns, rows, @atlas.bounds), @found)
+}
+
+pub fn App.center_on(edit self, point: Point) {
+  claim @camera.center == point and @camera.scale == old @camera.scale
+
+  @show(Camera { ..@camera, center: point }, @found)
 }
 
 // Zooms out by `levels`, or in if that's negative.

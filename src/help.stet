@@ -16,6 +16,7 @@ const keys = """
   m          put a mark in the center
   c          clear the marks
   w          the way: drive, walk or off
+  d          directions for the way
   q          quit
   """
 

@@ -4,6 +4,7 @@ import extra/term_ui as ui
 import extra/tui { Key, Mods }
 import ./app { App }
 import ./bars
+import ./directions { Directions }
 import ./help
 import ./looks
 import ./paint
@@ -15,7 +16,7 @@ const pan_rows = 3
 const frame_time = 33ms
 
 // What's open over the map.
-type Dialog = closed | help | search(SearchBox)
+type Dialog = closed | help | search(SearchBox) | directions(Directions)
 
 pub type Screen { pub readonly app: App, palette: ColorSupport, dialog: Dialog = :closed }
 
@@ -54,6 +55,17 @@ fn Screen.show_dialog(edit self, columns: Size, rows: Size) {
       :chosen(id) => {
         @dialog = :closed
         @app.fly_to(id, columns, rows, ui.elapsed())
+      }
+    }
+  }
+
+  if edit @dialog is :directions(list) {
+    match list.show(rows) {
+      :still_open => {}
+      :closed => @dialog = :closed
+      :chosen(start) => {
+        @dialog = :closed
+        @app.center_on(start)
       }
     }
   }
@@ -104,6 +116,9 @@ fn Screen.press(edit self, key: Key, mods: Mods, columns: Size, rows: Size) -> B
     :char('m') => @app.mark()
     :char('c') => @app.clear_marks()
     :char('w') => @app.change_travel()
+    :char('d') => if @app.way.value is some(way) {
+      @dialog = :directions(Directions.new(@app.atlas.value, way))
+    }
     :char('?') => @dialog = :help
     :char('q') => ui.quit()
     else => return false
