@@ -1,6 +1,6 @@
 #!/usr/bin/env python3
 """Opens very large and awkward maps in the built program, and searches, zooms and pans in them."""
-import fcntl, os, pty, random, re, select, struct, subprocess, termios, time
+import contextlib, fcntl, os, pty, random, re, select, struct, subprocess, termios, time
 
 FAR = 50_000_000
 
@@ -34,6 +34,27 @@ def joined():
 
 def apart():
     return short_streets(2)
+
+
+def grid():
+    """125,000 streets of 80 m."""
+    for n in range(62_500):
+        x, y = n % 250 * 80, n // 250 * 80
+        yield "street", [(x, y), (x + 80, y)]
+        yield "street", [(x, y), (x, y + 80)]
+
+
+def comb():
+    """One road, on which 125,000 streets end."""
+    yield "road", [(0, 0), (1_250_000, 0)]
+    for n in range(125_000):
+        yield "street", [(10 * n, 1), (10 * n, 50)]
+
+
+def chain():
+    """125,000 streets from end to end, each of which is a leg."""
+    for n in range(125_000):
+        yield f"street Lane {n}", [(30 * n, n % 2 * 40), (30 * n + 30, 40 - n % 2 * 40)]
 
 
 def vast():
@@ -79,12 +100,14 @@ def shuffled():
     return places
 
 
-def explore(features):
-    """Returns how many seconds the map took to open."""
+@contextlib.contextmanager
+def opened(features, **landmarks):
+    """Gives a function that types keys, and returns the seconds until some text is drawn."""
     with open("large.map", "w") as file:
         for heading, points in features():
             print(f"{heading}:", *(f"{x},{y}" for x, y in points), file=file)
-        print("landmark Needle: 107,9", file=file)
+        for name, point in landmarks.items():
+            print(f"landmark {name}: {point}", file=file)
 
     terminal, child_end = pty.openpty()
     fcntl.ioctl(child_end, termios.TIOCSWINSZ, struct.pack("HHHH", 50, 160, 0, 0))
@@ -104,20 +127,37 @@ def explore(features):
         return seconds
 
     try:
-        opening = press("", "help")
-        press("/needle", "landmark")
-        press("\r", "┤80m")
-        press("+++", "┤20m")
-        press("m" + "H" * 20, "Atohere:40mW")
+        yield press
         press("0?", "symbols")
         os.write(terminal, b"qq")
         while program.poll() is None:
             if select.select([terminal], [], [], 0.1)[0]:
                 os.read(terminal, 1 << 16)
         assert program.returncode == 0
-        return opening
     finally:
         program.kill()
+
+
+def explore(features):
+    """Returns how many seconds the map took to open."""
+    with opened(features, Needle="107,9") as press:
+        opening = press("", "help")
+        press("/needle", "landmark")
+        press("\r", "┤80m")
+        press("+++", "┤20m")
+        press("m" + "H" * 20, "Atohere:40mW")
+        return opening
+
+
+def drive(features, finish, straight, length):
+    """Each step should take under 1 s, but the machine may be slow or busy."""
+    with opened(features, Start="0,0", Finish=finish) as press:
+        press("", "help")
+        press("/start\rm/finish\rm", straight)
+        assert press("w", f",drive{length}") < 5
+        assert press("d", "Directions") < 5
+        assert press("\r", "▓") < 5
+        assert press("+", "┤50m") < 5
 
 
 def expect_same_work(*maps):
@@ -134,5 +174,8 @@ for features in [district, vast, one_row, piled]:
     explore(features)
 for features in [joined, apart]:
     assert explore(features) < 5  # It should be under 1 s, but the machine may be slow or busy.
+drive(grid, "19920,19920", "28,171mNE", "39,840m")
+drive(comb, "1249990,50", "1,249,990mE", "1,250,040m")
+drive(chain, "3750000,0", "3,750,000mE", "6,250,000m")
 expect_same_work(in_order, backward, shuffled)
 expect_same_work(eastward, westward)
