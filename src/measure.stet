@@ -8,9 +8,12 @@ pub type Length = i128 where it >= 0
 
 const metre = 1_000_000_000
 
+pub spec fn rounded(length: Int) -> Int { (length + metre / 2) / metre }
+
 // Rounds to the nearest.
 pub fn metres(length: Length) -> Int {
   claim result * metre - metre / 2 <= length < result * metre + metre / 2
+  claim result == rounded(length)
 
   Int((length + metre / 2) / metre)
 }

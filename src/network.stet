@@ -22,6 +22,12 @@ pub table may_use(travel: Travel, kind: Kind) -> Bool {
 // across a gap to that segment.
 pub data Link { line: FeatureId, at: Size, is_gap: Bool }
 
+pub spec fn is_usable(features: [Feature], travel: Travel, link: Link) -> Bool {
+  features.get(link.line) is some(line)
+    and may_use(travel, line.kind)
+    and 1 <= link.at < line.points.size
+}
+
 // The marks' nodes. Each has a gap to every one of its nearest spots, which counts as no length.
 pub const node_a = 0
 pub const node_b = 1
@@ -38,6 +44,10 @@ pub type Network {
 
 // Returns none if there's no line to use.
 pub fn Network.new(features: [Feature], travel: Travel, a: Point, b: Point) -> Network? {
+  claim if result is some(made) {
+    every link in made.links { is_usable(features, travel, link) }
+  }
+
   lines = features.map(feature => {
     if may_use(travel, feature.kind) { feature.points[..] } else { feature.points[..0] }
   })
@@ -71,6 +81,10 @@ fn least_distance(lines: [[Point]], mark: Point) -> Distance? {
 
 // Cuts a segment into edges where these ends join it, and where a mark does.
 fn Network.add_segment(edit self, segment: Segment, along: Link, ends: [Point]) {
+  claim every link in @links {
+    (old @links).has(link) or (link.line == along.line and link.at == along.at)
+  }
+
   gap = Link { ..along, is_gap: true }
   var stops = List<(Length, Node)>()
   for end in ends {

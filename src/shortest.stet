@@ -37,6 +37,11 @@ pub spec fn path_length(edges: [Edge], hops: [Hop]) -> Int {
   hops.sum(hop => hop_length(edges, hop))
 }
 
+pub proof fn middle_is_no_longer(edges: [Edge], hops: [Hop]) {
+  require hops.size >= 2
+  claim path_length(edges, hops[1..hops.size - 1]) <= path_length(edges, hops)
+}
+
 // Taking the hop would be no better than what's known of the node that it leads to.
 spec fn is_no_shortcut(edges: [Edge], arrivals: [Arrival?], hop: Hop) -> Bool {
   if arrivals.get(hop.from) is some(some(here)) {

@@ -3,12 +3,12 @@ import ./atlas { Feature }
 import ./geometry { Point }
 import ./measure { Length, Spot }
 import ./network { Link, Network, Travel }
-import ./shortest
+import ./shortest { Hop }
 
 pub data Stretch { link: Link, from: Spot, to: Spot, length: Length }
 
 // `metres` is how far the mark is from its spot on the road.
-pub data OffRoad { mark: Point, metres: Int }
+pub data OffRoad { mark: Point, metres: Size }
 
 pub type Way {
   pub readonly travel: Travel,
@@ -18,19 +18,30 @@ pub type Way {
   pub readonly a: OffRoad,
   pub readonly b: OffRoad,
 }
+  claim @metres == measure.rounded(length_of(@stretches))
+  claim every at in 1..@stretches.size { @stretches[at - 1].to == @stretches[at].from }
+
+pub spec fn length_of(stretches: [Stretch]) -> Int { stretches.sum(stretch => stretch.length) }
 
 pub fn Way.find(features: [Feature], travel: Travel, a: Point, b: Point) -> Way? {
+  claim if result is some(way) {
+    way.travel == travel
+      and every stretch in way.stretches { network.is_usable(features, travel, stretch.link) }
+  }
+
+  // If the network has a path between the marks, there's a way, which is no longer.
+  claim every other: List<Hop> {
+    if Network.new(features, travel, a, b) is some(all)
+        and shortest.is_path(all.edges, other, network.node_a, network.node_b) {
+      result is some(way) and length_of(way.stretches) <= shortest.path_length(all.edges, other)
+    }
+  }
+
   graph = try Network.new(features, travel, a, b)
   hops = try shortest.path(graph.spots.size, graph.edges, network.node_a, network.node_b)
 
-  // The first and the last are off the road.
-  stretches = hops[1..hops.size - 1].map(hop => Stretch {
-    link: graph.links[hop.edge],
-    from: graph.spots[hop.from],
-    to: graph.spots[hop.to],
-    length: graph.edges[hop.edge].length,
-  })
-
+  stretches = stretches_of(graph, hops[1..hops.size - 1])  // The first and last are off the road.
+  proof shortest.middle_is_no_longer(graph.edges, hops)
   Way {
     travel,
     stretches,
@@ -38,6 +49,23 @@ pub fn Way.find(features: [Feature], travel: Travel, a: Point, b: Point) -> Way?
     a: OffRoad { mark: a, metres: measure.metres(graph.off_road[0].length()) },
     b: OffRoad { mark: b, metres: measure.metres(graph.off_road[1].length()) },
   }
+}
+
+fn stretches_of(graph: Network, hops: [Hop]) -> List<Stretch> {
+  claim length_of(result) == shortest.path_length(graph.edges, hops)
+  claim result.size == hops.size
+  claim every at, hop in hops {
+    result[at].link == graph.links[hop.edge]
+      and result[at].from == graph.spots[hop.from]
+      and result[at].to == graph.spots[hop.to]
+  }
+
+  hops.map(hop => Stretch {
+    link: graph.links[hop.edge],
+    from: graph.spots[hop.from],
+    to: graph.spots[hop.to],
+    length: graph.edges[hop.edge].length,
+  })
 }
 
 // Returns its length, as in "drive 2,121 m + 690 m off road".
