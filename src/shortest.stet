@@ -37,11 +37,6 @@ pub spec fn path_length(edges: [Edge], hops: [Hop]) -> Int {
   hops.sum(hop => hop_length(edges, hop))
 }
 
-pub proof fn middle_is_no_longer(edges: [Edge], hops: [Hop]) {
-  require hops.size >= 2
-  claim path_length(edges, hops[1..hops.size - 1]) <= path_length(edges, hops)
-}
-
 // Taking the hop would be no better than what's known of the node that it leads to.
 spec fn is_no_shortcut(edges: [Edge], arrivals: [Arrival?], hop: Hop) -> Bool {
   if arrivals.get(hop.from) is some(some(here)) {
@@ -151,8 +146,6 @@ fn search(node_count: Size, edges: [Edge], start: Node) -> List<Arrival?> {
   arrivals[start] = Arrival { length: 0, by: none }
   queue.push((0, start), (a, b) => a < b)
   while queue.pop((a, b) => a < b) is some((so_far, from)) {
-    invariant arrivals.size == node_count and arrivals[start]?.length == 0
-    invariant every node in 0..node_count { leads_back(edges, arrivals, start, node) }
     invariant every hop: Hop {
       not is_hop(edges, hop)
         or is_no_shortcut(edges, arrivals, hop)

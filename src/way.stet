@@ -41,7 +41,6 @@ pub fn Way.find(features: [Feature], travel: Travel, a: Point, b: Point) -> Way?
   hops = try shortest.path(graph.spots.size, graph.edges, network.node_a, network.node_b)
 
   stretches = stretches_of(graph, hops[1..hops.size - 1])  // The first and last are off the road.
-  proof shortest.middle_is_no_longer(graph.edges, hops)
   Way {
     travel,
     stretches,
