@@ -64,8 +64,8 @@
   to the crosshair. A third mark starts again as A.
 - The choice of driving or walking outlasts the marks, even when they're cleared.
 - Two lines that cross where a third ends are joined through that one, if the way may use it.
-- The way crosses a junction's gap straight to the nearest spot on the other line. The gap counts
-  toward its length, and toward the leg before it, or the first leg.
+- The way crosses a junction's gap straight, to the nearest spot on any segment within 1 m. The gap
+  counts toward its length, and toward the leg before it, or the first leg.
 - Legs of one name are run together if only a leg of 0 m was between them.
 - The way is drawn over every line. Where that's the searched line, its color shows through, and it
   keeps its symbol and its name. The crosshair shows the way that's under it.

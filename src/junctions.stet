@@ -124,7 +124,9 @@ fn with_junctions(line: [Point], ends: PointTree, edit steps: Steps) -> List<Poi
 // Returns whether an end that's near the segment before `line[at]` needs a junction with it. It
 // doesn't if the line lists that point, and gets from there to the segment within a metre of it.
 pub fn is_another_part(line: [Point], at: Size, end: Point) -> Bool {
-  if at > 1 and line[at - 1] == line[at] { return false }  // The segment before has this point.
+  // The segment before is the same. This keeps a long run of one point from taking quadratic time.
+  if at > 1 and line[at - 2] == line[at] and line[at - 1] == line[at] { return false }
+
   behind = line[..at].last_where(point => point.squared_distance(end) != 1)
   ahead = line[at..].first_where(point => point.squared_distance(end) != 1)
   behind != end and ahead != end

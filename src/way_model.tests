@@ -164,3 +164,8 @@ test "the way agrees with the model on a few roads that wind back to themselves"
     expect_same_as_model(features[..count], :walk, ends[0], ends[1])
   }
 }
+
+test "a gap is crossed to a point that's listed twice in a row" {
+  features = helpers.atlas_of("road: 0,0 2,2 2,2\nroad: 2,1 0,2 0,0").features
+  expect_same_as_model(features, :walk, Point { x: 2, y: 2 }, Point { x: 2, y: 1 })
+}
