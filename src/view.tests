@@ -283,9 +283,10 @@ fn other_keys() -> List<Text> {
     "\r", "\t", "\x7f", "\x1b", "\x1b[A", "\x1b[1;2D", "\x1b[H", "\x1b[3~", "\x1bOP", "\x0c",
     "\x1b[109;5u", "\x1b[99;3u", "\x1b[200~mc\x1b[201~",  // Ctrl-M, Alt-C and a paste
     "?m", "?c", "/mc\x1b", "/combe\r", "/pump\r0", "/pump\r\x1b", "/mill\x1b[B\rhf",
+    "d\x1b", "d\r", "wd\x1b", "wd\x1b[B\r",
   ]
   for byte in u8(' ')..=u8('~') {
-    if not "mcq/?".has(byte) { keys.push("{Char(byte)}") }
+    if not "mcq/?d".has(byte) { keys.push("{Char(byte)}") }
   }
 
   keys
