@@ -1,8 +1,9 @@
 # Notes
 
 ## Open questions
-- **Should the stretch off the road be drawn?** The way "replaces the dots between the marks", so
-  nothing is drawn between a mark and its spot on the road. The bottom line and the directions give it.
+- **Should a junction show through a third road that passes over its cell?** It doesn't: its roads run
+  up to the cell and meet under the bridge, as two rivers do, and zooming in shows it. One character
+  can't show both, and the junction's arms would read as a turning off the upper road.
 
 ## Rules that must always hold
 1. No name or mark is ever written over a name, or over a place's symbol.
@@ -17,6 +18,8 @@
 9. The way is one that I can really travel: only lines that I may use, joined at real junctions.
 10. No such way is shorter, and if there is one, it's found.
 11. The way and its length are the same at every scale, whatever I've searched for.
+12. I can tell a bridge from a turning, with or without colors.
+13. A bridge looks the same however I pan, even at the screen's edge.
 
 ## Other rules
 - With no file and no seed, the county is that of seed 1.
@@ -52,8 +55,14 @@
 - A half cell is filled if its middle is in the area, so an area that's under a column across may not
   show at that scale, and a map of nothing but scattered ponds can open blank.
 - Areas that fill less ground are painted over those that fill more.
-- Roads bridge railways, and both bridge rivers. Roads that pass through the same cell are drawn
-  joined, even if they have no junction.
+- Roads bridge railways, and both bridge rivers. Railways that pass through the same cell are drawn
+  joined, even if they have no junction, and so are rivers and streams.
+- Where roads cross or brush past each other with no junction, a cell shows only the upper one, and
+  the roads that join it there. That's the first of motorway, highway, road, street and path, then the
+  more important line, and then a line's earlier part.
+- Roads that leave a junction through the same cells aren't passing each other. They're drawn joined
+  where they part, or rule 3's junction would look like a bridge.
+- A searched line keeps its color through a cell where it's under another.
 - Panning stops when the crosshair reaches the map's edge. The closest scale is 2 m to a column, and
   zooming out stops once the map fits in 24 columns and 8 rows.
 - `0` zooms out further if that brings all of the searched name onto the screen.
@@ -66,6 +75,8 @@
 - Two lines that cross where a third ends are joined through that one, if the way may use it.
 - The way crosses a junction's gap straight, to the nearest spot on any segment within 1 m. The gap
   counts toward its length, and toward the leg before it, or the first leg.
+- Nothing is drawn between a mark and its spot on the road, since nobody knows that it can be crossed.
+- Where two lines lie along each other, the directions may name either.
 - Legs of one name are run together if only a leg of 0 m was between them.
 - The way is drawn over every line. Where that's the searched line, its color shows through, and it
   keeps its symbol and its name. The crosshair shows the way that's under it.
