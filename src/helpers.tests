@@ -12,7 +12,7 @@ import ./marks { Marks }
 import ./paint { Pointers }
 import ./scale { Cell, Scale, Window }
 import ./sheet { Sheet }
-import ./strokes { Pen }
+import ./strokes { Pen, Staircase }
 
 pub fn atlas_of(text: Str) -> Atlas {
   map_file.parse(text) catch e { panic("{e}") }
@@ -57,6 +57,17 @@ pub fn is_unbroken(cells: Set<Cell>) -> Bool {
   })
 
   not cells.is_empty() and reached == cells
+}
+
+// Returns the cells that a segment is drawn in, in order.
+pub fn cells_between(from: Cell, to: Cell) -> List<Cell> {
+  var cells = List<Cell>()
+  for column in min(from.column, to.column)..=max(from.column, to.column) {
+    (top, bottom) = Staircase.new(from, to).rows_in(column)
+    for row in top..=bottom { cells.push(Cell { column, row }) }
+  }
+
+  cells.sorted_by(cell => (cell.column - from.column).abs() + (cell.row - from.row).abs())
 }
 
 // The box characters with a light or a heavy arm on each side, going by their names in Unicode.

@@ -102,11 +102,12 @@ fn drawn_strokes(atlas: Atlas, sheet: Sheet, window: Window) -> Strokes {
   nearby = window.widened()  // A junction may take a line a metre past its bounds.
   for line in sheet.lines {
     feature = atlas.features[line.id]
-    if not nearby.overlaps(sheet.scale.cells_of(feature.bounds)) { continue }
     :line(pen) = looks.look(feature.kind) else panic("a line's kind has a pen")
+    if pen.layer is :roads or not nearby.overlaps(sheet.scale.cells_of(feature.bounds)) { continue }
     add_line(edit strokes, line.points, sheet.scale, pen)
   }
 
+  sheet.roads.draw(edit strokes)
   strokes
 }
 

@@ -2,8 +2,8 @@ import ./county/county
 import ./geometry { Bounds }
 import ./ground { Cover }
 import ./helpers {
-  Letter, Picture, Position, Side, Sketch, Tile, arm_weight, atlas_of, crowded_atlas, is_within,
-  painted, scale_of,
+  Letter, Picture, Position, Side, Sketch, Tile, arm_weight, atlas_of, cells_between, crowded_atlas,
+  is_within, painted, scale_of,
 }
 import ./kinds { Kind }
 
@@ -337,6 +337,37 @@ test "names are whole and panning is steady in the county, at every scale" {
   }
 }
 
+// Paints a whole sheet, but joins up the roads in each cell where one may be under another. That's
+// where two segments pass that don't end together, unless the cell has this junction.
+fn without_bridges(atlas: Atlas, sheet: Sheet, junction: Point? = none) -> Picture {
+  window = sheet.scale.cells_of(atlas.bounds)
+  var joined = Strokes.new(window), passing = Map<Cell, List<[Point; 2]>>()
+  for line in sheet.lines {
+    if atlas.features[line.id].kind is :river | :stream | :railway { continue }
+    add_line(edit joined, line.points, sheet.scale, :road)
+    for at in 1..line.points.size {
+      (from, to) = (line.points[at - 1], line.points[at])
+      for cell in cells_between(sheet.scale.cell_of(from), sheet.scale.cell_of(to)) {
+        passing.get_or_insert(cell, []).push([from, to])
+      }
+    }
+  }
+
+  var picture = Picture.new(atlas, sheet, window)
+  for cell, segments in passing {
+    all_meet = segments.all(one => {
+      segments.all(other => one.any(end => other.any(near => near.squared_distance(end) <= 1)))
+    })
+
+    if all_meet or junction.map(point => sheet.scale.cell_of(point)) == cell { continue }
+    edit tile = picture.rows[cell.row - window.top][cell.column - window.left]
+    expect Pen.all.any(pen => pen.layer is :roads and tile.style.color == :numbered(pen.color))
+    tile.text = "{(joined.at(cell) else panic("a road is there")).glyph(has_colors: true)}"
+  }
+
+  picture
+}
+
 // Returns the cells that can be reached from `start` by the arms of the characters that are shown.
 fn reached_from(start: Cell, picture: Picture) -> Set<Cell> {
   var reached = Set.of([start]), waiting: List<Cell> = [start]
@@ -366,7 +397,7 @@ test "a side road meets the main road on the screen, wherever it joins" (
   side: List<Point> = [through[junction % 7], Point { x: 180 + 40 * far_end.0, y: 150 + far_end.1 }]
   atlas = Atlas.new("", [Feature.new(:highway, "", through), Feature.new(:road, "", side)])
   sheet = Sheet.new(atlas, Scale { level: level % 11 })
-  picture = Picture.new(atlas, sheet, sheet.scale.cells_of(atlas.bounds))
+  picture = without_bridges(atlas, sheet, side[0])
   reached = reached_from(sheet.scale.cell_of(side[1]), picture)
   for point in [side[0], through[0], through[6]] { expect reached.has(sheet.scale.cell_of(point)) }
 }
@@ -390,7 +421,7 @@ test "a road that ends within a metre of another meets it on the screen, at ever
     atlas = Atlas.new("", [Feature.new(:road, "", through), Feature.new(kind, "", side)])
     for level in 0..=10 {
       sheet = Sheet.new(atlas, Scale { level })
-      picture = Picture.new(atlas, sheet, sheet.scale.cells_of(atlas.bounds))
+      picture = without_bridges(atlas, sheet, end)
       reached = reached_from(sheet.scale.cell_of(far), picture)
       for point in [end, through[0], through[6]] { expect reached.has(sheet.scale.cell_of(point)) }
     }
@@ -411,7 +442,7 @@ test "on a crowded map, each road leads to all its junctions, over rivers and ra
 
   atlas = Atlas.new("", lines)
   sheet = Sheet.new(atlas, Scale { level: level % 9 })
-  picture = Picture.new(atlas, sheet, sheet.scale.cells_of(atlas.bounds))
+  picture = without_bridges(atlas, sheet)
   roads = atlas.features.filter(line => {
     atlas.draws(line, sheet.scale) and line.kind is not :river | :stream | :railway
   })

@@ -7,6 +7,7 @@ import ./junctions
 import ./kinds { Form }
 import ./labels { Labels }
 import ./naming
+import ./roads { Roads }
 import ./scale { Scale }
 import ./simplify
 
@@ -20,6 +21,7 @@ pub type Sheet {
   // The largest come first, so that an island is painted over its lake.
   pub readonly areas: List<Shape>,
   pub readonly lines: List<Shape>,
+  pub readonly roads: Roads,
   pub readonly labels: Labels,
 }
 
@@ -83,7 +85,8 @@ pub fn Sheet.new(atlas: Atlas, scale: Scale, found: FeatureId? = none) -> Sheet 
 
   areas.sort_by(area => -atlas.features[area.id].size)
   lines = simplified_lines(atlas, line_ids, tolerance)
-  Sheet { scale, found, areas, lines, labels: naming.lay_out(atlas, scale, lines, found) }
+  roads = Roads.new(atlas, scale, lines)
+  Sheet { scale, found, areas, lines, roads, labels: naming.lay_out(atlas, scale, lines, found) }
 }
 
 spec fn is_shown(atlas: Atlas, id: FeatureId, form: Form, scale: Scale, found: FeatureId?) -> Bool {

@@ -45,10 +45,10 @@ pub fn Stroke.glyph(self, has_colors: Bool) -> Char {
   }
 }
 
-type Arm = up | right | down | left
+pub type Arm = up | right | down | left
 
 // The strokes in a window. What a cell gets doesn't depend on where the window is.
-pub type Strokes { window: Window, cells: List<Stroke?> }
+pub type Strokes { pub readonly window: Window, cells: List<Stroke?> }
 
 pub fn Strokes.new(window: Window) -> Strokes {
   Strokes { window, cells: List.filled(window.columns * window.rows, none) }
@@ -59,18 +59,29 @@ pub fn Strokes.at(self, cell: Cell) -> Stroke? { @cells[try @window.position(cel
 // Draws a staircase between two cells. It only visits the part that's in the window, since a
 // segment may be millions of cells long.
 pub fn Strokes.add_segment(edit self, from: Cell, to: Cell, pen: Pen) {
+  @add_segment_where(from, to, pen, _ => true)
+}
+
+// `is_shown` is only asked about a cell that the segment would change.
+pub fn Strokes.add_segment_where(
+  edit self,
+  from: Cell,
+  to: Cell,
+  pen: Pen,
+  is_shown: fn(Cell) -> Bool,
+) {
   Staircase { west, east } = Staircase.new(from, to)
-  @touch(west, pen, none)
+  @touch(west, pen, none, is_shown)
   for column in max(west.column, @window.left)..min(east.column + 1, @window.right()) {
     entry = Cell { column, row: row_entering(column, west, east) }
     exit = Cell { column, row: row_entering(column + 1, west, east) }
-    if column > west.column { @touch(entry, pen, :left) }
-    if column < east.column { @touch(exit, pen, :right) }
+    if column > west.column { @touch(entry, pen, :left, is_shown) }
+    if column < east.column { @touch(exit, pen, :right, is_shown) }
 
     (top, bottom) = (min(entry.row, exit.row), max(entry.row, exit.row))
     for row in max(top, @window.top)..min(bottom + 1, @window.bottom()) {
-      if row > top { @touch(Cell { column, row }, pen, :up) }
-      if row < bottom { @touch(Cell { column, row }, pen, :down) }
+      if row > top { @touch(Cell { column, row }, pen, :up, is_shown) }
+      if row < bottom { @touch(Cell { column, row }, pen, :down, is_shown) }
     }
   }
 }
@@ -106,6 +117,14 @@ fn Staircase.in_column(self, column: Int, row: Int) -> Cell {
   Cell { column, row: row.clamp(top, bottom) }
 }
 
+// Returns the arm by which a segment leaves one of its cells, other than `to`.
+pub fn arm_leaving(cell: Cell, from: Cell, to: Cell) -> Arm {
+  (top, bottom) = Staircase.new(from, to).rows_in(cell.column)
+  if to.row < cell.row and top < cell.row { return :up }
+  if to.row > cell.row and bottom > cell.row { return :down }
+  if to.column > cell.column { :right } else { :left }
+}
+
 // Returns the row in which a segment crosses the west side of a column.
 fn row_entering(column: Int, west: Cell, east: Cell) -> Int {
   if column <= west.column { return west.row }
@@ -114,7 +133,7 @@ fn row_entering(column: Int, west: Cell, east: Cell) -> Int {
   west.row + (rise * (2 * (column - west.column) - 1) + run).floor_div(2 * run)
 }
 
-fn Strokes.touch(edit self, cell: Cell, pen: Pen, arm: Arm?) {
+fn Strokes.touch(edit self, cell: Cell, pen: Pen, arm: Arm?, is_shown: fn(Cell) -> Bool) {
   position = @window.position(cell) else return
   var stroke = @cells[position] else Stroke { pen }
   if Int(stroke.pen.layer) > Int(pen.layer) { return }
@@ -128,5 +147,5 @@ fn Strokes.touch(edit self, cell: Cell, pen: Pen, arm: Arm?) {
     none => {}
   }
 
-  @cells[position] = stroke
+  if @cells[position] != stroke and is_shown(cell) { @cells[position] = stroke }
 }

@@ -8,6 +8,7 @@ import ./kinds { Kind }
 import ./marks { Marks }
 import ./scale { Cell, Window }
 import ./sheet { Sheet }
+import ./strokes { Pen }
 
 const district = """
   title: Combe Parish
@@ -803,4 +804,99 @@ test "a long list scrolls to the chosen leg, on a small screen too" {
 
   _ = player.press("\r")
   expect player.center() == Point { x: 390, y: 0 }
+}
+
+// A slash parts the lines of the file.
+fn Player.on(file: Str) -> Player { Player.new(atlas_of(file.replace(" / ", "\n"))) }
+
+fn Player.cell_of(self, x: Int, y: Int) -> Cell { @screen.app.camera.scale.cell_of(Point { x, y }) }
+
+// Returns the characters in the cell of x,0 and in those above and below it, from the top.
+fn Player.down_through(edit self, x: Int) -> Text {
+  (picture, cell) = (@picture(), @cell_of(x, 0))
+  [-1, 0, 1].map(row => picture.at(Cell { ..cell, row }).text).join("")
+}
+
+fn Player.has_color(edit self, x: Int, color: u8) -> Bool {
+  cell = @cell_of(x, 0)
+  @picture().at(cell).style.color == :numbered(color)
+}
+
+test "a road passes under a motorway, at every scale that draws both" {
+  (motorway, road) = ("motorway M5: 0,0 4000,0", "road: 1500,-900 1500,900")
+  var player = Player.on(each("{motorway} / {road}", "{road} / {motorway}"))
+  expect player.down_through(1_500) == "│━│" and player.has_color(1_500, Pen.motorway.color)
+
+  player.screen = Screen.new(player.screen.app, each(:ansi256, :no_color))
+  player.screen.app.center_on(Point { x: 1_500, y: 0 })
+  _ = player.press("+".repeat(20))
+  for level in 0..=10 {
+    expect player.screen.app.camera.scale.level == level
+    expect player.down_through(1_500) == "│━│" and player.has_color(1_500, looks.pointer_color)
+    _ = player.press("L")
+    expect player.down_through(1_500) == "│━│" and player.has_color(1_500, Pen.motorway.color)
+    _ = player.press("H-")
+  }
+}
+
+test "a bridge is the same in the screen's first column" {
+  var player = Player.on("motorway M5: 0,0 4000,0 / road: 1500,-900 1500,900")
+  player.screen.app.center_on(Point { x: 1_500, y: 0 })
+  _ = player.press("+".repeat(each(1, 20)) + "L".repeat(40))
+  expect player.picture().window.left == player.cell_of(1_500, 0).column
+  expect player.down_through(1_500) == "│━│" and player.has_color(1_500, Pen.motorway.color)
+}
+
+test "a motorway and a road that both list the point are a crossroads" {
+  var player = Player.on("motorway M5: 0,0 1500,0 4000,0 / road: 1500,-900 1500,0 1500,900")
+  expect player.down_through(1_500) == "│┿│"
+}
+
+test "within a kind, the road that spans further is on top, and then the first in the file" {
+  (reach, expected) = each((400, "│─│"), (600, "│││"), (500, "│─│"))
+  var player = Player.on("road: 0,0 1000,0 / road: 300,-{reach} 300,{reach}")
+  expect player.down_through(300) == expected
+}
+
+test "the greater kind of road is on top, however short it is" {
+  kinds = [Pen.motorway, :highway, :road, :street, :path]
+  upper = each(0..4)
+  lower = each(upper + 1..5)
+  var player = Player.on("{kinds[lower].name}: 0,0 600,0 / {kinds[upper].name}: 200,-100 200,100")
+  expect player.down_through(200) == if upper < 2 { "┃┃┃" } else { "│││" }
+  expect player.has_color(200, kinds[upper].color)
+  if upper == 3 { expect player.press("").contains("╌╌╌│╌╌╌") }
+}
+
+test "a street that stops 3 m short of a road isn't joined to it, and one that's 1 m short is" {
+  (y, expected) = each((-3, " ─│"), (-1, " ┬│"))
+  var player = Player.on("road: 0,0 1000,0 / street: 300,-300 300,{y}")
+  expect player.down_through(300) == expected
+}
+
+test "a road's earlier part is on top where it crosses itself, and it keeps its corners" {
+  points = ["0,0", "1000,0", "1000,300", "400,300", "400,-300"]
+  (line, expected) = each((points.join(" "), "│─│"), (points.reversed().join(" "), "│││"))
+  var player = Player.on("road: {line}")
+  expect player.down_through(400) == expected
+  picture = player.picture()
+  for (x, y, corner) in [(1_000, 0, "╯"), (1_000, 300, "╮"), (400, 300, "╭")] {
+    expect picture.at(player.cell_of(x, y)).text == corner
+  }
+}
+
+test "a road that crosses at a narrow angle is hidden in every cell that it shares" {
+  var player = Player.on("highway: 0,0 2000,0 / road: 0,-200 1400,200")
+  rows = player.press("").lines()[11..14].map(row => row.trim())
+  expect rows == ["╭──────╯", "╺{"━".repeat(65)}╸", "╭─────╯"]
+}
+
+test "a searched road keeps its color under a bridge, and the way is drawn over that" {
+  roads = "motorway M5: 0,0 4000,0 / road Low Road: 1500,-300 1500,900"
+  var player = Player.on("{roads} / landmark Ford: 1500,-300 / landmark Gate: 1500,900")
+  _ = player.press("/low road\r0")
+  cell = player.cell_of(1_500, 0)
+  expect player.picture().at(cell).text == "━" and player.has_color(1_500, looks.found_color)
+  expect player.measured("/ford\rm/gate\rm0w") == "A to B: 1,200 m N, drive 1,200 m"
+  expect player.picture().at(cell).text == "▓"
 }

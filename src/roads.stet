@@ -1,0 +1,209 @@
+// How a sheet's roads pass through its cells, which is what tells a bridge from a turning. A cell
+// shows its upper road, and only those others that are joined to that one there.
+import graph { UnionFind }
+import ./atlas { Atlas, FeatureId }
+import ./geometry { Point }
+import ./looks
+import ./scale { Cell, Scale, Window }
+import ./sheet { Shape }
+import ./strokes { Pen, Staircase, Strokes }
+
+// One or more of a road's points in a row, which are all in one cell.
+data Stop { road: FeatureId, pen: Pen, cell: Cell }
+
+// The stops that junctions join within a cell are one knot. A stop with none is a knot by itself.
+type Knot = Size
+
+// Goes along a road, in either direction, from one stop to the next.
+data Hop { from: Size, to: Size }
+
+// A road either stops in a cell, or goes through it between two stops.
+type Passage = stops(Knot) | through(Hop)
+
+// For each arm, the uppermost of a passage's roads that leaves the cell by it.
+type Exits = [Hop?; 4]
+
+pub type Roads {
+  // Each road's are together and in order. Upper roads come first, as they do in the atlas.
+  stops: List<Stop>,
+  knots: List<Knot>,   // one for each stop
+  exits: List<Exits>,  // one for each knot
+}
+
+pub fn Roads.new(atlas: Atlas, scale: Scale, lines: [Shape]) -> Roads {
+  var stops = List<Stop>(), first_at = Map<Point, Size>(), joined = UnionFind.new()
+  for line in lines {
+    :line(pen) = looks.look(atlas.features[line.id].kind) else panic("a line's kind has a pen")
+    if pen.layer is not :roads { continue }
+    for point in line.points {
+      stop = Stop { road: line.id, pen, cell: scale.cell_of(point) }
+      if stops.last() != stop { stops.push(stop) }
+      _ = joined.union(stops.size - 1, first_at.get_or_insert(point, stops.size - 1))
+    }
+  }
+
+  knots = joined.labels(stops.size)
+  var roads = Roads { stops, knots, exits: List.filled(knots.size, [none; 4]) }
+  for to in 1..roads.stops.size {
+    if roads.stops[to - 1].road != roads.stops[to].road { continue }
+    hop = Hop { from: to - 1, to }
+    for exit in [hop, hop.reversed()] { roads.add_exit(exit) }
+  }
+
+  roads
+}
+
+fn Roads.add_exit(edit self, hop: Hop) {
+  arm = @arm(hop, @stops[hop.from].cell)
+  edit exit = @exits[@knots[hop.from]][arm]
+  if exit is none { exit = hop }
+}
+
+fn Hop.reversed(self) -> Hop { Hop { from: @to, to: @from } }
+
+pub fn Roads.draw(self, edit drawn: Strokes) {
+  window = drawn.window
+
+  // For each cell, the upper passage and then those that are joined to it.
+  var shown = List.filled(window.columns * window.rows, List<Passage>())
+
+  // A road may be joined by way of a lower one, so those that were hidden are tried again.
+  var waiting = @hops_in(window), first_untried = 0
+  loop {
+    var hidden = List<Hop>(), has_joined = false
+    for hop in waiting {
+      (from, to) = (@stops[hop.from], @stops[hop.to])
+      drawn.add_segment_where(from.cell, to.cell, to.pen, cell => {
+        passage = @passage(hop, cell)
+        edit there = shown[window.position(cell) else panic("only the window is drawn")]
+        if there.is_empty() { there.push(passage) }
+        if there.has(passage) { return true }
+        if there[first_untried..].any(upper => @is_joined(passage, upper, cell)) {
+          there.push(passage)
+          has_joined = true
+          return true
+        }
+
+        if hidden.last() != hop { hidden.push(hop) }
+        false
+      })
+    }
+
+    if not has_joined { return }
+    (waiting, first_untried) = (hidden, 1)
+  }
+}
+
+// A road starts with a hop of no length, which is all that it has if it's within one cell.
+fn Roads.hops_in(self, window: Window) -> List<Hop> {
+  var hops = List<Hop>()
+  for to, stop in @stops {
+    from = if @stops.get(to - 1)?.road == stop.road { to - 1 } else { to }
+    if window.overlaps(Window.spanning(@stops[from].cell, stop.cell)) {
+      hops.push(Hop { from, to })
+    }
+  }
+
+  hops
+}
+
+fn Roads.passage(self, hop: Hop, cell: Cell) -> Passage {
+  for at in [hop.from, hop.to] {
+    if @stops[at].cell == cell { return :stops(@knots[at]) }
+  }
+
+  :through(hop)
+}
+
+fn Roads.exits_of(self, passage: Passage, cell: Cell) -> Exits {
+  match passage {
+    :stops(knot) => @exits[knot]
+    :through(hop) => {
+      var exits: Exits = [none; 4]
+      for exit in [hop, hop.reversed()] { exits[@arm(exit, cell)] = exit }
+      exits
+    }
+  }
+}
+
+// Returns whether a passage through a cell is drawn joined to one that's shown there.
+fn Roads.is_joined(self, lower: Passage, upper: Passage, cell: Cell) -> Bool {
+  (below, above) = (@exits_of(lower, cell), @exits_of(upper, cell))
+  any_exit(below, back => {
+    // A junction with the upper road counts, even if it's with a later part of that road.
+    is_upper_road = any_exit(above, other => @road(other) == @road(back))
+    if is_upper_road and any_exit(below, other => @road(other) != @road(back)) { return true }
+
+    // Roads that leave a junction at a narrow angle go through the same cells for a while, so the
+    // turning can only be shown where they part. Until then, what joins the lower one passes under.
+    if @onward(back.reversed()) is some(next) and @stops[next.from].cell == cell {
+      arm = @arm(next, cell)
+      if arm != @arm(back, cell) and above[arm] is not none { return false }
+    }
+
+    any_exit(above, other => @run_to_junction(back, other))
+  })
+}
+
+fn any_exit(exits: Exits, is_sought: fn(Hop) -> Bool) -> Bool {
+  exits.any(exit => exit is some(hop) and is_sought(hop))
+}
+
+// Follows two hops that share a cell, and returns whether they reach a junction before they part.
+// That may be any distance outside the window.
+fn Roads.run_to_junction(self, one: Hop, other: Hop) -> Bool {
+  var behind = one, ahead = other
+  while not @share_junction(behind, ahead) {
+    if not @ends_along(behind, ahead) {
+      if not @ends_along(ahead, behind) { return false }
+      (behind, ahead) = (ahead, behind)
+    }
+
+    behind = @onward(behind) else return false
+  }
+
+  true
+}
+
+fn Roads.share_junction(self, one: Hop, other: Hop) -> Bool {
+  for end in [one, one.reversed()] {
+    for other_end in [other, other.reversed()] {
+      (knot, other_knot) = (@knots[end.to], @knots[other_end.to])
+      if knot == other_knot or @steps_to(end, other_knot) or @steps_to(other_end, knot) {
+        return true
+      }
+    }
+  }
+
+  false
+}
+
+// A road that ends a metre from its junction steps there and back, which may be into the next cell.
+fn Roads.steps_to(self, hop: Hop, knot: Knot) -> Bool {
+  step = @onward(hop) else return false
+  if @knots[step.to] != knot or not @turns_back(step) { return false }
+  span = Window.spanning(@stops[step.from].cell, @stops[step.to].cell)
+  span.columns * span.rows == 2
+}
+
+fn Roads.turns_back(self, hop: Hop) -> Bool {
+  @onward(hop) is some(next) and @knots[next.to] == @knots[hop.from]
+}
+
+fn Roads.ends_along(self, hop: Hop, other: Hop) -> Bool {
+  end = @stops[hop.to].cell
+  Staircase.new(@stops[other.from].cell, @stops[other.to].cell).nearest(end) == end
+}
+
+// Returns the road's next hop in the same direction, or none at its end.
+fn Roads.onward(self, hop: Hop) -> Hop? {
+  to = 2 * hop.to - hop.from
+  if @stops.get(to)?.road == @road(hop) { Hop { from: hop.to, to } } else { none }
+}
+
+fn Roads.road(self, hop: Hop) -> FeatureId { @stops[hop.to].road }
+
+// Returns the position in `Exits` of the arm by which a hop leaves one of its cells.
+fn Roads.arm(self, hop: Hop, cell: Cell) -> Size {
+  Int(strokes.arm_leaving(cell, @stops[hop.from].cell, @stops[hop.to].cell))
+}

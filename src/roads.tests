@@ -1,0 +1,68 @@
+import ./helpers { atlas_of, painted, scale_of }
+import ./sheet { Sheet }
+
+// Returns just the lines of a map, at 20 m to a column and 40 m to a row. A slash parts the lines
+// of the file. Each cell is painted in a window of its own.
+fn lines_of(file: Str) -> List<Text> {
+  atlas = atlas_of(file.replace(" / ", "\n"))
+  whole = Sheet.new(atlas, scale_of(20))
+  Window { left, top, columns, rows } = whole.scale.cells_of(atlas.bounds)
+  List.filled_by(rows, row => {
+    cells = List.filled_by(columns, column => {
+      painted(atlas, whole, Window { left: left + column, top: top + row, columns: 1, rows: 1 })[0]
+    })
+
+    "{cells.join("").replace("▀", " ").trim_end()}"
+  })
+}
+
+test "roads that cross are joined only if they have a junction" {
+  (x, y) = (each("", "40,0"), each("", "40,0"))
+  middle = if x == "" or y == "" { "╺━━━╸" } else { "╺━┿━╸" }
+  expect lines_of("road: 40,40 {y} 40,-40 / highway: 0,0 {x} 80,0") == ["  ╷", middle, "  ╵"]
+}
+
+test "roads that have a junction still have a bridge where they cross beside it" {
+  expect lines_of("highway: 0,0 80,0 / road: 20,0 20,40 40,40 40,-40") == [" ╭╮", "╺┷━━╸", "  ╵"]
+}
+
+test "a slip road is drawn as a turning where it leaves the main road's row" {
+  (start, row) = each((-5, "╺━━━━━━┯━━╸"), (-6, "╺━━━━━━┯━━╸"), (-7, "╺━━━━━━━━━╸"))
+  slip = each("40,{start} 140,-35 140,-80", "140,-80 140,-35 40,{start}")
+  expect lines_of("highway: 0,-5 200,-5 / road: {slip}") == [row, "       │", "       ╵"]
+}
+
+test "a slip road is followed past the main road's other junctions" {
+  file = "highway: 0,0 200,0 / road: 20,0 160,-35 160,-80 / street: 60,0 60,40"
+  expect lines_of(file) == ["   ╷", "╺━━┷━━━━┯━╸", "        │", "        ╵"]
+}
+
+test "a lane that joins a slip road still goes under the main road" {
+  file = "highway: 0,0 200,0 / road: 20,0 80,-20 160,-35 160,-80 / street: 80,40 80,-20 80,-40"
+  expect lines_of(file) == ["    ╷", "╺━━━━━━━┯━╸", "    ╵   │", "        ╵"]
+}
+
+test "a junction of two streets is no turning off the motorway that passes over it" {
+  file = "motorway: 0,0 80,0 / street: 0,-9 40,-9 80,-9 / street: 40,40 40,-9 40,-40"
+  expect lines_of(file) == ["  ╷", "╺━━━╸", "  ╵"]
+}
+
+test "a path under a junction isn't joined to it" {
+  file = "road: 0,0 80,0 / road: 40,0 40,40 / path: 50,-9 50,-40"
+  expect lines_of(file) == ["  ╷", "╶─┴─╴", "  ╵"]
+}
+
+test "a side road meets a road that's under an earlier part of itself" {
+  file = "road: 0,0 200,0 200,-70 140,-70 140,-30 0,-30 / street: 40,-30 40,-70"
+  expect lines_of(file) == ["╶─┬───────╮", "  ╵    ╰──╯"]
+}
+
+test "a road that ends a metre from its junction, in the next cell, doesn't break the other" {
+  expect lines_of("road: 0,0 120,5 180,0 / highway: 130,70 119,5")[1] == "   ╭─╼┹╮"
+  expect lines_of("road: 0,0 40,-9 200,-9 / road: 39,-9 100,70")[2] == "╶─┴───────╴"
+}
+
+test "a road that's in its junction's cell twice isn't broken by the side road" {
+  file = "road: 0,0 20,-14 40,7 60,-14 80,0 120,0 / highway: 59,-14 87,47"
+  expect lines_of(file)[2] == "╶─┶┹──╴"
+}
