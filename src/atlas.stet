@@ -7,6 +7,7 @@ import ./junctions
 import ./kinds { Kind }
 import ./scale { Scale }
 import ./search
+import ./simplify
 
 pub type Feature {
   pub readonly kind: Kind,
@@ -58,6 +59,8 @@ pub type Atlas {
   pub readonly features: List<Feature>,
   // For each feature that's a line, its points with its junctions added. The rest have none.
   pub readonly routes: List<List<Point>>,
+  // The points of a road's route at which it meets water or a railway, and no road.
+  pub readonly landings: Set<(FeatureId, Point)>,
   pub readonly bounds: Bounds,
   // The widest cell at which any of its places or lines would be drawn. Areas don't count, since
   // one that's drawn may be too small to see.
@@ -87,7 +90,33 @@ pub fn Atlas.new(title: Str, take features: List<Feature>) -> Atlas {
 
   features.sort_by(feature => (feature.kind.rank(), -feature.bounds.longer_side()))
   routes = junctions.joined(features.map(feature => feature.line()))
-  Atlas { title, features, routes, bounds, drawn_to }
+  landings = find_landings(features, routes)
+  Atlas { title, features, routes, landings, bounds, drawn_to }
+}
+
+// Two roads' routes share a point if a river ends where they cross, though that's no turning. So
+// the roads that meet other lines are joined again without those.
+fn find_landings(features: [Feature], routes: [List<Point>]) -> Set<(FeatureId, Point)> {
+  var on_others = Set<Point>(), ids = List<FeatureId>()
+  for id, feature in features {
+    if not feature.kind.is_road() { on_others.extend(routes[id]) }
+  }
+
+  for id, feature in features {
+    if feature.kind.is_road() and routes[id].any(point => on_others.has(point)) { ids.push(id) }
+  }
+
+  rejoined = junctions.joined(ids.map(id => features[id].line()))
+  shared = simplify.repeated_points(rejoined.map(route => route[..]))
+  var landings = Set<(FeatureId, Point)>()
+  for at, id in ids {
+    turnings = Set.of(rejoined[at].filter(point => shared.has(point)))
+    for point in routes[id] {
+      if on_others.has(point) and not turnings.has(point) { landings.add((id, point)) }
+    }
+  }
+
+  landings
 }
 
 // Returns the cell width to compare with a kind's `drawn_to` and `named_to`. It stops growing

@@ -33,5 +33,7 @@ pub table Kind | form: Form | drawn_to: Int | named_to: Int {
   path         | :line      | 50            | 20
 }
 
+pub fn Kind.is_road(self) -> Bool { self is :motorway | :highway | :road | :street | :path }
+
 // Lower is more important.
 pub fn Kind.rank(self) -> Int { Int(self) }

@@ -19,6 +19,11 @@ test "every kind has a look of its own form" {
     | (:area, :area(_))
 }
 
+test "the kinds that are roads are those that are drawn as roads" {
+  kind = each(Kind.all)
+  expect kind.is_road() == (looks.look(kind) is :line(pen) and pen.layer is :roads)
+}
+
 test "every symbol is one column wide" {
   symbol = if looks.look(each(Kind.all)) is :symbol(own) { own } else { looks.found_symbol }
   expect tui.display_width("{symbol}") == 1
@@ -340,15 +345,24 @@ test "names are whole and panning is steady in the county, at every scale" {
 // Paints a whole sheet, but joins up the roads in each cell where one may be under another. That's
 // where two segments pass that don't end together, unless the cell has this junction.
 fn without_bridges(atlas: Atlas, sheet: Sheet, junction: Point? = none) -> Picture {
+  var on_others = Set<Point>()
+  for id, feature in atlas.features {
+    if not feature.kind.is_road() { on_others.extend(atlas.routes[id]) }
+  }
+
   window = sheet.scale.cells_of(atlas.bounds)
-  var joined = Strokes.new(window), passing = Map<Cell, List<[Point; 2]>>()
+  var joined = Strokes.new(window), passing = Map<Cell, List<List<Point>>>()
   for line in sheet.lines {
-    if atlas.features[line.id].kind is :river | :stream | :railway { continue }
+    road = atlas.features[line.id]
+    if not road.kind.is_road() { continue }
     add_line(edit joined, line.points, sheet.scale, :road)
     for at in 1..line.points.size {
       (from, to) = (line.points[at - 1], line.points[at])
+
+      // A point that the road gained from water or a railway may be in the middle of a bridge.
+      ends = [from, to].filter(end => road.points.has(end) or not on_others.has(end))
       for cell in cells_between(sheet.scale.cell_of(from), sheet.scale.cell_of(to)) {
-        passing.get_or_insert(cell, []).push([from, to])
+        passing.get_or_insert(cell, []).push(ends)
       }
     }
   }

@@ -38,6 +38,7 @@ pub fn Roads.new(atlas: Atlas, scale: Scale, lines: [Shape]) -> Roads {
     for point in line.points {
       stop = Stop { road: line.id, pen, cell: scale.cell_of(point) }
       if stops.last() != stop { stops.push(stop) }
+      if atlas.landings.has((line.id, point)) { continue }
       _ = joined.union(stops.size - 1, first_at.get_or_insert(point, stops.size - 1))
     }
   }

@@ -66,3 +66,19 @@ test "a road that's in its junction's cell twice isn't broken by the side road" 
   file = "road: 0,0 20,-14 40,7 60,-14 80,0 120,0 / highway: 59,-14 87,47"
   expect lines_of(file)[2] == "╶─┶┹──╴"
 }
+
+test "roads that cross are joined by a road that ends there, and not by water or a railway" {
+  (kind, row) =
+    each(("street", "╶─┼─╴"), ("river", "╶───╴"), ("stream", "╶───╴"), ("railway", "╶───╴"))
+  file = "road: 0,0 {each("", "40,0")} 80,0 / road: 40,40 40,-40 / {kind}: 40,0 49,-9"
+  expect lines_of(file) == ["  ╷", row, "  ╵"]
+}
+
+test "a river that ends where a road crosses itself makes no crossroads" {
+  file = "road: 0,0 {each("", "40,0")} 80,0 80,40 40,40 40,-40 / river: 40,0 49,-9"
+  expect lines_of(file) == ["  ╭─╮", "╶───╯", "  ╵"]
+}
+
+test "two roads that end on a river from each side aren't joined by it" {
+  expect lines_of("road: 0,0 49,0 / river: 50,0 50,-9 / road: 51,0 80,0") == ["╶─╴─╴"]
+}

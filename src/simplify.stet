@@ -34,7 +34,7 @@ pub spec fn has_ends_of(simplified: [Point], line: [Point]) -> Bool {
 pub fn ring(points: [Point], tolerance: F64) -> List<Point> { keeping(points, Set(), tolerance) }
 
 // A line that comes back to one of its own points has a junction there too.
-fn repeated_points(lines: [[Point]]) -> Set<Point> {
+pub fn repeated_points(lines: [[Point]]) -> Set<Point> {
   claim every a in 0..lines.size {
     every b in 0..a {
       every point in lines[a] {
