@@ -61,7 +61,8 @@
   the roads that join it there. That's the first of motorway, highway, road, street and path, then the
   more important line, and then a line's earlier part.
 - Roads that leave a junction through the same cells aren't passing each other. They're drawn joined
-  where they part, or rule 3's junction would look like a bridge.
+  where they part, or rule 3's junction would look like a bridge. If one ends before they part, it's
+  followed along the road that goes straight on, or the only one that goes on.
 - A searched line keeps its color through a cell where it's under another.
 - Panning stops when the crosshair reaches the map's edge. The closest scale is 2 m to a column, and
   zooming out stops once the map fits in 24 columns and 8 rows.

@@ -23,6 +23,10 @@ type Passage = stops(Knot) | through(Hop)
 // For each arm, the uppermost of a passage's roads that leaves the cell by it.
 type Exits = [Hop?; 4]
 
+// The pairs that have been followed since a junction was last found. None is worth following again,
+// and two rings of road would go round for ever.
+type Tried = Set<(Hop, Hop)>
+
 pub type Roads {
   // Each road's are together and in order. Upper roads come first, as they do in the atlas.
   stops: List<Stop>,
@@ -69,7 +73,7 @@ pub fn Roads.draw(self, edit drawn: Strokes) {
   var shown = List.filled(window.columns * window.rows, List<Passage>())
 
   // A road may be joined by way of a lower one, so those that were hidden are tried again.
-  var waiting = @hops_in(window), first_untried = 0
+  var waiting = @hops_in(window), first_untried = 0, tried: Tried = Set()
   loop {
     var hidden = List<Hop>(), has_joined = false
     for hop in waiting {
@@ -79,7 +83,7 @@ pub fn Roads.draw(self, edit drawn: Strokes) {
         edit there = shown[window.position(cell) else panic("only the window is drawn")]
         if there.is_empty() { there.push(passage) }
         if there.has(passage) { return true }
-        if there[first_untried..].any(upper => @is_joined(passage, upper, cell)) {
+        if there[first_untried..].any(upper => @is_joined(passage, upper, cell, edit tried)) {
           there.push(passage)
           has_joined = true
           return true
@@ -128,7 +132,7 @@ fn Roads.exits_of(self, passage: Passage, cell: Cell) -> Exits {
 }
 
 // Returns whether a passage through a cell is drawn joined to one that's shown there.
-fn Roads.is_joined(self, lower: Passage, upper: Passage, cell: Cell) -> Bool {
+fn Roads.is_joined(self, lower: Passage, upper: Passage, cell: Cell, edit tried: Tried) -> Bool {
   (below, above) = (@exits_of(lower, cell), @exits_of(upper, cell))
   any_exit(below, back => {
     // A junction with the upper road counts, even if it's with a later part of that road.
@@ -142,7 +146,7 @@ fn Roads.is_joined(self, lower: Passage, upper: Passage, cell: Cell) -> Bool {
       if arm != @arm(back, cell) and above[arm] is not none { return false }
     }
 
-    any_exit(above, other => @run_to_junction(back, other))
+    any_exit(above, other => @run_to_junction(back, other, edit tried))
   })
 }
 
@@ -152,7 +156,7 @@ fn any_exit(exits: Exits, is_sought: fn(Hop) -> Bool) -> Bool {
 
 // Follows two hops that share a cell, and returns whether they reach a junction before they part.
 // That may be any distance outside the window.
-fn Roads.run_to_junction(self, one: Hop, other: Hop) -> Bool {
+fn Roads.run_to_junction(self, one: Hop, other: Hop, edit tried: Tried) -> Bool {
   var behind = one, ahead = other
   while not @share_junction(behind, ahead) {
     if not @ends_along(behind, ahead) {
@@ -161,8 +165,10 @@ fn Roads.run_to_junction(self, one: Hop, other: Hop) -> Bool {
     }
 
     behind = @onward(behind) else return false
+    if not tried.add((behind, ahead)) { return false }
   }
 
+  tried = Set()
   true
 }
 
@@ -181,14 +187,14 @@ fn Roads.share_junction(self, one: Hop, other: Hop) -> Bool {
 
 // A road that ends a metre from its junction steps there and back, which may be into the next cell.
 fn Roads.steps_to(self, hop: Hop, knot: Knot) -> Bool {
-  step = @onward(hop) else return false
+  step = @next(hop) else return false
   if @knots[step.to] != knot or not @turns_back(step) { return false }
   span = Window.spanning(@stops[step.from].cell, @stops[step.to].cell)
   span.columns * span.rows == 2
 }
 
 fn Roads.turns_back(self, hop: Hop) -> Bool {
-  @onward(hop) is some(next) and @knots[next.to] == @knots[hop.from]
+  @next(hop) is some(next) and @knots[next.to] == @knots[hop.from]
 }
 
 fn Roads.ends_along(self, hop: Hop, other: Hop) -> Bool {
@@ -196,8 +202,19 @@ fn Roads.ends_along(self, hop: Hop, other: Hop) -> Bool {
   Staircase.new(@stops[other.from].cell, @stops[other.to].cell).nearest(end) == end
 }
 
-// Returns the road's next hop in the same direction, or none at its end.
+// A file may give a road in pieces. So past its end, a road is taken to go on as the one that's
+// straight ahead in that knot, or else as the only other.
 fn Roads.onward(self, hop: Hop) -> Hop? {
+  if @next(hop) is some(next) { return next }
+  (exits, back) = (@exits[@knots[hop.to]], @arm(hop.reversed(), @stops[hop.to].cell))
+  match (exits[(back + 1) % 4], exits[(back + 2) % 4], exits[(back + 3) % 4]) {
+    (_, some(exit), _) | (some(exit), _, none) | (none, _, some(exit)) => exit
+    else => none
+  }
+}
+
+// Returns the road's own next hop in the same direction, or none at its end.
+fn Roads.next(self, hop: Hop) -> Hop? {
   to = 2 * hop.to - hop.from
   if @stops.get(to)?.road == @road(hop) { Hop { from: hop.to, to } } else { none }
 }

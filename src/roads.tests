@@ -82,3 +82,21 @@ test "a river that ends where a road crosses itself makes no crossroads" {
 test "two roads that end on a river from each side aren't joined by it" {
   expect lines_of("road: 0,0 49,0 / river: 50,0 50,-9 / road: 51,0 80,0") == ["╶─╴─╴"]
 }
+
+test "a slip road is a turning though it and the main road are given in pieces" {
+  main = each("0,0 200,0", "0,0 60,0 / highway: 65,0 60,0 / highway: 200,0 65,0")
+  slip = each("20,0 160,-35", "20,0 100,-20 / road: 100,-20 160,-35")
+  file = "highway: {main} / road: {slip} {each("", "/ road: 160,-35")} 160,-80"
+  expect lines_of(file) == ["╺━━━━━━━┯━╸", "        │", "        ╵"]
+}
+
+test "a lane that joins a slip road goes under the main road, though both are cut there" {
+  slip = "road: 20,0 80,-20 / road: 80,-20 160,-35 160,-80"
+  file = "highway: 0,0 200,0 / {slip} / road: 80,40 80,-20 / road: 80,-20 80,-40"
+  expect lines_of(file) == ["    ╷", "╺━━━━━━━┯━╸", "    ╵   │", "        ╵"]
+}
+
+test "a street off a ring road isn't joined to another ring in the same cells" {
+  rings = "highway: 0,0 80,0 80,-80 0,-80 0,0 / road: 5,-5 85,-5 85,-85 5,-85 5,-5"
+  expect lines_of("{rings} / street: 40,-5 40,-40") == ["┏━━━┓", "┃ ╵ ┃", "┗━━━┛"]
+}
