@@ -63,6 +63,8 @@
 - Roads that leave a junction through the same cells aren't passing each other. They're drawn joined
   where they part, or rule 3's junction would look like a bridge. If one ends before they part, it's
   followed along the road that goes straight on, or the only one that goes on.
+- A road that only ends in the cell of other roads' junction doesn't hide it, unless it comes in by
+  the same side as one of them.
 - A searched line keeps its color through a cell where it's under another.
 - Panning stops when the crosshair reaches the map's edge. The closest scale is 2 m to a column, and
   zooming out stops once the map fits in 24 columns and 8 rows.

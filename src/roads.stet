@@ -12,6 +12,7 @@ import ./strokes { Pen, Staircase, Strokes }
 data Stop { road: FeatureId, pen: Pen, cell: Cell }
 
 // The stops that junctions join within a cell are one knot. A stop with none is a knot by itself.
+// Each has the number of its first stop.
 type Knot = Size
 
 // Goes along a road, in either direction, from one stop to the next.
@@ -71,6 +72,7 @@ pub fn Roads.draw(self, edit drawn: Strokes) {
 
   // For each cell, the upper passage and then those that are joined to it.
   var shown = List.filled(window.columns * window.rows, List<Passage>())
+  junctions = @junctions_in(window)
 
   // A road may be joined by way of a lower one, so those that were hidden are tried again.
   var waiting = @hops_in(window), first_untried = 0, tried: Tried = Set()
@@ -80,8 +82,9 @@ pub fn Roads.draw(self, edit drawn: Strokes) {
       (from, to) = (@stops[hop.from], @stops[hop.to])
       drawn.add_segment_where(from.cell, to.cell, to.pen, cell => {
         passage = @passage(hop, cell)
-        edit there = shown[window.position(cell) else panic("only the window is drawn")]
-        if there.is_empty() { there.push(passage) }
+        position = window.position(cell) else panic("only the window is drawn")
+        edit there = shown[position]
+        if there.is_empty() { there.push(@on_top(passage, junctions[position])) }
         if there.has(passage) { return true }
         if there[first_untried..].any(upper => @is_joined(passage, upper, cell, edit tried)) {
           there.push(passage)
@@ -112,6 +115,32 @@ fn Roads.hops_in(self, window: Window) -> List<Hop> {
   hops
 }
 
+// Returns, for each cell, the knots that would be seen as a junction.
+fn Roads.junctions_in(self, window: Window) -> List<List<Knot>> {
+  var junctions = List.filled(window.columns * window.rows, List<Knot>())
+  for knot, stop in @stops {
+    if window.position(stop.cell) is some(position) and @is_junction(@exits[knot]) {
+      junctions[position].push(knot)
+    }
+  }
+
+  junctions
+}
+
+fn Roads.is_junction(self, exits: Exits) -> Bool {
+  exits.count(exit => exit is not none) > 2
+    or any_exit(exits, one => any_exit(exits, other => @road(one) != @road(other)))
+}
+
+// A road that only ends in a cell is no bridge for a junction to be under, and would leave that
+// junction's roads apart. So it gives way, unless it would then seem to be one of them.
+fn Roads.on_top(self, upper: Passage, junctions: [Knot]) -> Passage {
+  :stops(own) = upper else return upper
+  arms = [0, 1, 2, 3].filter(arm => @exits[own][arm] is not none)
+  if arms.size > 1 { return upper }
+  :stops(junctions.first_where(knot => arms.all(arm => @exits[knot][arm] is none)) else own)
+}
+
 fn Roads.passage(self, hop: Hop, cell: Cell) -> Passage {
   for at in [hop.from, hop.to] {
     if @stops[at].cell == cell { return :stops(@knots[at]) }
@@ -137,7 +166,7 @@ fn Roads.is_joined(self, lower: Passage, upper: Passage, cell: Cell, edit tried:
   any_exit(below, back => {
     // A junction with the upper road counts, even if it's with a later part of that road.
     is_upper_road = any_exit(above, other => @road(other) == @road(back))
-    if is_upper_road and any_exit(below, other => @road(other) != @road(back)) { return true }
+    if is_upper_road and @is_junction(below) { return true }
 
     // Roads that leave a junction at a narrow angle go through the same cells for a while, so the
     // turning can only be shown where they part. Until then, what joins the lower one passes under.

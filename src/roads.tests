@@ -100,3 +100,15 @@ test "a street off a ring road isn't joined to another ring in the same cells" {
   rings = "highway: 0,0 80,0 80,-80 0,-80 0,0 / road: 5,-5 85,-5 85,-85 5,-85 5,-5"
   expect lines_of("{rings} / street: 40,-5 40,-40") == ["┏━━━┓", "┃ ╵ ┃", "┗━━━┛"]
 }
+
+test "a road that ends beside a junction doesn't part its streets, or seem to join them" {
+  streets = "street: 50,40 50,-40 / street: 50,0 80,0"
+  expect lines_of("{streets} / highway: 0,0 45,0") == ["  ╷", "╺━├─╴", "  ╵"]
+  expect lines_of("{streets} / highway: 42,0 45,0") == ["╷", "├─╴", "╵"]
+  expect lines_of("{streets} / highway: 80,-9 55,-9") == ["╷", "╺━╸", "╵"]
+  expect lines_of("street: 50,40 50,0 / street: 50,0 80,0 / highway: 0,0 45,0") == ["  ╷", "╺━╰─╴"]
+}
+
+test "a road that ends beside a street with no junction is on top" {
+  expect lines_of("street: 50,40 50,-40 / highway: 0,0 45,0") == ["  ╷", "╺━╸", "  ╵"]
+}
