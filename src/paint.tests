@@ -360,7 +360,11 @@ fn without_bridges(atlas: Atlas, sheet: Sheet, junction: Point? = none) -> Pictu
       (from, to) = (line.points[at - 1], line.points[at])
 
       // A point that the road gained from water or a railway may be in the middle of a bridge.
-      ends = [from, to].filter(end => road.points.has(end) or not on_others.has(end))
+      ends = [from, to].filter(end => {
+        is_listed = line.points.count(each => each == end) == road.points.count(each => each == end)
+        is_listed or not on_others.has(end)
+      })
+
       for cell in cells_between(sheet.scale.cell_of(from), sheet.scale.cell_of(to)) {
         passing.get_or_insert(cell, []).push(ends)
       }
