@@ -11,12 +11,19 @@ import ./strokes { Pen, Staircase, Strokes }
 // One or more of a road's points in a row, which are all in one cell.
 data Stop { road: FeatureId, pen: Pen, cell: Cell }
 
+// A position in `Roads.stops`. A large map zooms faster for its being this small.
+type StopId = u32
+
 // The stops that junctions join within a cell are one knot. A stop with none is a knot by itself.
 // Each has the number of its first stop.
-type Knot = Size
+type Knot = StopId
 
 // Goes along a road, in either direction, from one stop to the next.
-data Hop { from: Size, to: Size }
+data Hop { from: StopId, to: StopId }
+
+fn Hop.new(from: Size, to: Size) -> Hop { Hop { from: u32(from), to: u32(to) } }
+
+fn Hop.reversed(self) -> Hop { Hop.new(@to, @from) }
 
 // A road either stops in a cell, or goes through it between two stops.
 type Passage = stops(Knot) | through(Hop)
@@ -33,10 +40,15 @@ pub type Roads {
   stops: List<Stop>,
   knots: List<Knot>,   // one for each stop
   exits: List<Exits>,  // one for each knot
+  // A road that ends a metre from its junction steps there and back, which may be into the next
+  // cell. This has the knot there for each stop with such a step, and for the rest their own.
+  stepped_to: List<Knot>,
 }
 
 pub fn Roads.new(atlas: Atlas, scale: Scale, lines: [Shape]) -> Roads {
   var stops = List<Stop>(), first_at = Map<Point, Size>(), joined = UnionFind.new()
+  stops.reserve(2 * lines.size)
+  first_at.reserve(2 * lines.size)
   for line in lines {
     :line(pen) = looks.look(atlas.features[line.id].kind) else panic("a line's kind has a pen")
     if pen.layer is not :roads { continue }
@@ -48,11 +60,11 @@ pub fn Roads.new(atlas: Atlas, scale: Scale, lines: [Shape]) -> Roads {
     }
   }
 
-  knots = joined.labels(stops.size)
-  var roads = Roads { stops, knots, exits: List.filled(knots.size, [none; 4]) }
+  knots = List.filled_by(stops.size, at => u32(joined.find(at)))
+  var roads = Roads { stops, knots, exits: List.filled(knots.size, [none; 4]), stepped_to: knots }
   for to in 1..roads.stops.size {
     if roads.stops[to - 1].road != roads.stops[to].road { continue }
-    hop = Hop { from: to - 1, to }
+    hop = Hop.new(to - 1, to)
     for exit in [hop, hop.reversed()] { roads.add_exit(exit) }
   }
 
@@ -63,9 +75,12 @@ fn Roads.add_exit(edit self, hop: Hop) {
   arm = @arm(hop, @stops[hop.from].cell)
   edit exit = @exits[@knots[hop.from]][arm]
   if exit is none { exit = hop }
-}
 
-fn Hop.reversed(self) -> Hop { Hop { from: @to, to: @from } }
+  is_short = @span(hop).columns * @span(hop).rows == 2
+  if is_short and @next(hop) is some(next) and @knots[next.to] == @knots[hop.from] {
+    for at in [hop.from, next.to] { @stepped_to[at] = @knots[hop.to] }
+  }
+}
 
 pub fn Roads.draw(self, edit drawn: Strokes) {
   window = drawn.window
@@ -77,7 +92,7 @@ pub fn Roads.draw(self, edit drawn: Strokes) {
   // A road may be joined by way of a lower one, so those that were hidden are tried again.
   var waiting = @hops_in(window), first_untried = 0, tried: Tried = Set()
   loop {
-    var hidden = List<Hop>(), has_joined = false
+    var hidden = List<(Hop, Size)>(), has_joined = false
     for hop in waiting {
       (from, to) = (@stops[hop.from], @stops[hop.to])
       drawn.add_segment_where(from.cell, to.cell, to.pen, cell => {
@@ -86,30 +101,34 @@ pub fn Roads.draw(self, edit drawn: Strokes) {
         edit there = shown[position]
         if there.is_empty() { there.push(@on_top(passage, junctions[position])) }
         if there.has(passage) { return true }
+        if hidden.last() == (hop, position) { return false }
         if there[first_untried..].any(upper => @is_joined(passage, upper, cell, edit tried)) {
           there.push(passage)
           has_joined = true
           return true
         }
 
-        if hidden.last() != hop { hidden.push(hop) }
+        hidden.push((hop, position))
         false
       })
     }
 
     if not has_joined { return }
-    (waiting, first_untried) = (hidden, 1)
+    waiting = hidden.filter(((_, position)) => shown[position].size > 1).map(((hop, _)) => hop)
+    waiting.dedup()
+    first_untried = 1
   }
 }
 
-// A road starts with a hop of no length, which is all that it has if it's within one cell.
 fn Roads.hops_in(self, window: Window) -> List<Hop> {
   var hops = List<Hop>()
   for to, stop in @stops {
     from = if @stops.get(to - 1)?.road == stop.road { to - 1 } else { to }
-    if window.overlaps(Window.spanning(@stops[from].cell, stop.cell)) {
-      hops.push(Hop { from, to })
-    }
+
+    // Only a road that's all within one cell has a hop of no length.
+    if from == to and @stops.get(to + 1)?.road == stop.road { continue }
+    hop = Hop.new(from, to)
+    if window.overlaps(@span(hop)) { hops.push(hop) }
   }
 
   hops
@@ -120,7 +139,7 @@ fn Roads.junctions_in(self, window: Window) -> List<List<Knot>> {
   var junctions = List.filled(window.columns * window.rows, List<Knot>())
   for knot, stop in @stops {
     if window.position(stop.cell) is some(position) and @is_junction(@exits[knot]) {
-      junctions[position].push(knot)
+      junctions[position].push(u32(knot))
     }
   }
 
@@ -202,33 +221,16 @@ fn Roads.run_to_junction(self, one: Hop, other: Hop, edit tried: Tried) -> Bool 
 }
 
 fn Roads.share_junction(self, one: Hop, other: Hop) -> Bool {
-  for end in [one, one.reversed()] {
-    for other_end in [other, other.reversed()] {
-      (knot, other_knot) = (@knots[end.to], @knots[other_end.to])
-      if knot == other_knot or @steps_to(end, other_knot) or @steps_to(other_end, knot) {
-        return true
-      }
-    }
-  }
-
-  false
-}
-
-// A road that ends a metre from its junction steps there and back, which may be into the next cell.
-fn Roads.steps_to(self, hop: Hop, knot: Knot) -> Bool {
-  step = @next(hop) else return false
-  if @knots[step.to] != knot or not @turns_back(step) { return false }
-  span = Window.spanning(@stops[step.from].cell, @stops[step.to].cell)
-  span.columns * span.rows == 2
-}
-
-fn Roads.turns_back(self, hop: Hop) -> Bool {
-  @next(hop) is some(next) and @knots[next.to] == @knots[hop.from]
+  [one.from, one.to].any(a => [other.from, other.to].any(b => {
+    @knots[a] == @knots[b] or @stepped_to[a] == @knots[b] or @knots[a] == @stepped_to[b]
+  }))
 }
 
 fn Roads.ends_along(self, hop: Hop, other: Hop) -> Bool {
   end = @stops[hop.to].cell
-  Staircase.new(@stops[other.from].cell, @stops[other.to].cell).nearest(end) == end
+  if not @span(other).has(end) { return false }
+  (top, bottom) = Staircase.new(@stops[other.from].cell, @stops[other.to].cell).rows_in(end.column)
+  top <= end.row <= bottom
 }
 
 // A file may give a road in pieces. So past its end, a road is taken to go on as the one that's
@@ -244,8 +246,12 @@ fn Roads.onward(self, hop: Hop) -> Hop? {
 
 // Returns the road's own next hop in the same direction, or none at its end.
 fn Roads.next(self, hop: Hop) -> Hop? {
-  to = 2 * hop.to - hop.from
-  if @stops.get(to)?.road == @road(hop) { Hop { from: hop.to, to } } else { none }
+  to: Int = 2 * hop.to - hop.from
+  if @stops.get(to)?.road == @road(hop) { Hop.new(hop.to, to) } else { none }
+}
+
+fn Roads.span(self, hop: Hop) -> Window {
+  Window.spanning(@stops[hop.from].cell, @stops[hop.to].cell)
 }
 
 fn Roads.road(self, hop: Hop) -> FeatureId { @stops[hop.to].road }
