@@ -63,6 +63,9 @@
 - Roads that leave a junction through the same cells aren't passing each other. They're drawn joined
   where they part, or rule 3's junction would look like a bridge. If one ends before they part, it's
   followed along the road that goes straight on, or the only one that goes on.
+- A junction with the upper road is drawn, even if it's with a later part that's under the earlier.
+- Roads that cross where a third road ends are drawn joined, even at a scale that drops that one.
+  Water or a railway that ends there doesn't join them.
 - A road that only ends in the cell of other roads' junction doesn't hide it, unless it comes in by
   the same side as one of them.
 - A searched line keeps its color through a cell where it's under another.
