@@ -1,5 +1,62 @@
 # Reviews
 
+## 2027-01-07, at 8af0ec5
+A second review of the same code, which looked where the one below didn't. I found two small bugs. The
+four below aren't fixed yet, and matter more.
+
+What I tried, all through the built program on a terminal:
+- The way on 2,000 generated maps with loops, hairpins and gaps, against a model of my own. All 4,000
+  answers agreed. At three scales each way was unbroken, and kept to its true course from end to end.
+- Making up 6,100 counties, none of which crashed.
+- Eleven large maps, such as a coast of a million points, GPS tracks, 125,000 fields and a district
+  given twice. No opening, zoom, pan or way took over 0.9 s.
+- Nested and overlapping areas, ten kinds of terminal, pasting, keys typed ahead into the dialogs,
+  signals, small screens, odd titles, and names and searches in several scripts.
+- README.md's heap of 125,000 streets in a 200 m square. It opens in 9 s, a zoom takes 6 s and a way
+  about 48 s, as README.md warns. Ctrl-C waits until the way is done.
+
+Each map below is on a screen of 80 by 24. A slash parts the lines of a file.
+
+### Bugs, worst first
+**1. With no colors, a searched island's shore is drawn as a ring road.**
+
+`water: 0,0 1000,0 1000,500 0,500` / `island Inch: 300,150 700,150 700,350 300,350`, with NO_COLOR=1 or
+TERM=dumb. Search for Inch, and press `0`.
+
+- Right: the water's edge doesn't look like a road (rule 8). A searched lake's shore is drawn in `~`
+  for that reason.
+- Seen: it's drawn in a road's characters. Adding `road: 300,150 700,150 700,350 300,350 300,150` gives
+  the very same screen, bold and all, so staff can't tell whether a road goes round the island.
+
+      ~ ~ ╭───────────────────╮ ~ ~
+       ~ ~│       Inch        │~ ~
+      ~ ~ │         ◆         │ ~ ~
+
+**2. On a small map, a long name at the east edge can't be read by any pan or zoom.**
+
+`landmark Royal National Lifeboat Institution Station: 80,0` / `road: 0,0 80,0`. Pan east until it stops.
+
+- Right: zoomed right in, the whole name can be seen (rule 7). It's the only name on the map, and
+  takes 43 of the 80 columns.
+- Seen: `✦ Royal National Lifeboat Institution St`, and the rest is past where panning stops. No other
+  scale shows it whole, and only a search does. It's the same with the landmark alone in the file.
+
+### For the owner to decide
+README.md or NOTES.md allows each of these, but they could mislead or hinder staff.
+- **Should two dead ends at a river look like a bridge?** `road: 0,0 499,0` / `river: 500,-300 500,300` /
+  `road: 501,0 1000,0` shows `───╴───` over the river, even at the closest scale. Only half a character
+  is missing, yet from 0,0 to 1000,0 there's `no way to drive`.
+- **Should a park hide water?** With `water Long Lake: 0,0 4000,0 4000,600 0,600` /
+  `park: 1500,-200 2500,-200 2500,800 1500,800`, the park is the smaller, so it's drawn as dry land right
+  across the lake. A park with the same outline as a lake hides all of the water.
+- **Should a searched field look like a road with no colors?** In maps/combe.map, Glebe Field is
+  outlined in a road's characters, only bold. Unlike bug 1, no rule is against it.
+- **Should search ignore punctuation?** `st john` doesn't find St. John's, nor `stoke on` Stoke-on-Trent.
+  The box says `Nothing has that name.`
+- **Is panning still "about as quick as today"?** On 125,000 streets strewn across each other, at 160
+  by 50, a pan takes 42 ms, against 17 ms before bridges. After a key is held for 3 s, the map goes on
+  moving for 0.9 s, where it used to stop at once. On a grid of streets it's 16 ms against 13 ms.
+
 ## 2027-01-07, at 455ed0d
 I drove the built program on a terminal, and found four bugs, all in how bridges and turnings are drawn.
 
