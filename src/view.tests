@@ -900,3 +900,15 @@ test "a searched road keeps its color under a bridge, and the way is drawn over 
   expect player.measured("/ford\rm/gate\rm0w") == "A to B: 1,200 m N, drive 1,200 m"
   expect player.picture().at(cell).text == "▓"
 }
+
+test "a slip road keeps its turning when a slanting highway is in two pieces" {
+  pieces =
+    each("-100,200 20,-40 / highway: 20,-40 100,-200", "100,-200 20,-40 / highway: -100,200 20,-40")
+  rest = "road: 0,0 60,-140 -140,-140 / street: 20,-40 220,-40"
+  var cut = Player.on("highway: {pieces} / {rest}")
+  var whole = Player.on("highway: -100,200 20,-40 100,-200 / {rest}")
+  for keys in ["", "-"] {
+    shown = cut.press(keys)
+    expect shown.contains("───┺┓") and shown == whole.press(keys)
+  }
+}
