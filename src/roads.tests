@@ -1,4 +1,4 @@
-import ./helpers { atlas_of, painted, scale_of }
+import ./helpers { Position, atlas_of, painted, scale_of }
 import ./sheet { Sheet }
 
 // Returns just the lines of a map, at 20 m to a column and 40 m to a row. A slash parts the lines
@@ -111,4 +111,49 @@ test "a road that ends beside a junction doesn't part its streets, or seem to jo
 
 test "a road that ends beside a street with no junction is on top" {
   expect lines_of("street: 50,40 50,-40 / highway: 0,0 45,0") == ["  ╷", "╺━╸", "  ╵"]
+}
+
+// A road of any heading, with a slip road that runs beside it past a bend and then turns off. Each
+// has a side road at its bend. Positions are along the heading, and then to its left.
+data Fork {
+  heading: (Position, Position),
+  bend: Position,
+  gap: Position,
+  side_roads: [(Position, Position); 2],
+  is_slip_upper: Bool,
+  is_reversed: [Bool; 4],
+}
+
+fn Fork.line(self, kind: Str, positions: [(Int, Int)], is_reversed: Bool = false) -> Text {
+  (east, north) = (2 * @heading.0 + 1, 2 * @heading.1)
+  var points =
+    positions.map(((on, left)) => "{on * east - left * north},{on * north + left * east}")
+  if is_reversed { points.reverse() }
+  "{kind}: {points.join(" ")}"
+}
+
+fn Fork.file(self, is_cut: Bool) -> Text {
+  (upper, lower) = if @is_slip_upper { ("road", "highway") } else { ("highway", "road") }
+  main: List<(Int, Int)> = [(-20, 0), (16, 0), (56, 10 * @bend)]
+  slip: List<(Int, Int)> = [(0, 0), (18, @gap), (36, 5 * @bend + @gap), (36, 80)]
+  var lines = List<Text>()
+  for at, (kind, side_kind, road) in [(upper, "street", main), (lower, "path", slip)] {
+    (on, left) = @side_roads[at]
+    lines.push(@line(side_kind, [road[1], (road[1].0 + 6 * on, road[1].1 + 6 * left)]))
+    if is_cut {
+      lines.push(@line(kind, road[..2], @is_reversed[2 * at]))
+      lines.push(@line(kind, road[1..], @is_reversed[2 * at + 1]))
+    } else {
+      lines.push(@line(kind, road))
+    }
+  }
+
+  lines.join(" / ")
+}
+
+test "a fork of any heading looks the same when its roads are given in pieces" (forks: [Fork; 8]) {
+  for fork in forks {
+    file = fork.file(is_cut: true)
+    expect (file, lines_of(file)) == (file, lines_of(fork.file(is_cut: false)))
+  }
 }
