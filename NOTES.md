@@ -61,8 +61,10 @@
   the roads that join it there. That's the first of motorway, highway, road, street and path, then the
   more important line, and then a line's earlier part.
 - Roads that leave a junction through the same cells aren't passing each other. They're drawn joined
-  where they part, or rule 3's junction would look like a bridge. If one ends before they part, it's
-  followed along the road that goes straight on, or the only one that goes on.
+  where they part, or rule 3's junction would look like a bridge. Each is followed from piece to piece.
+  Where the upper one ends, a road that takes over from it in the same cells is followed too.
+- Two roads that end at one point, or 1 m apart, are pieces of one road. Where more end at a point,
+  those of one kind pair up first, each two that are the straightest way on from each other.
 - A junction with the upper road is drawn, even if it's with a later part that's under the earlier.
 - Roads that cross where a third road ends are drawn joined, even at a scale that drops that one.
   Water or a railway that ends there doesn't join them.

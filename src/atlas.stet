@@ -5,6 +5,7 @@ import ./course { Course }
 import ./geometry { Bounds, Point }
 import ./junctions
 import ./kinds { Kind }
+import ./pieces { Joint }
 import ./scale { Scale }
 import ./search
 import ./simplify
@@ -61,6 +62,8 @@ pub type Atlas {
   pub readonly routes: List<List<Point>>,
   // The points of a road's route at which it meets water or a railway, and no road.
   pub readonly landings: Set<(FeatureId, Point)>,
+  // Where a road that's given in pieces goes on from one to the next.
+  pub readonly joints: List<Joint>,
   pub readonly bounds: Bounds,
   // The widest cell at which any of its places or lines would be drawn. Areas don't count, since
   // one that's drawn may be too small to see.
@@ -91,7 +94,8 @@ pub fn Atlas.new(title: Str, take features: List<Feature>) -> Atlas {
   features.sort_by(feature => (feature.kind.rank(), -feature.bounds.longer_side()))
   routes = junctions.joined(features.map(feature => feature.line()))
   landings = find_landings(features, routes)
-  Atlas { title, features, routes, landings, bounds, drawn_to }
+  joints = pieces.joints(features)
+  Atlas { title, features, routes, landings, joints, bounds, drawn_to }
 }
 
 // Two roads' routes share a point if a river ends where they cross, though that's no turning. So

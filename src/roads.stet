@@ -1,9 +1,10 @@
 // How a sheet's roads pass through its cells, which is what tells a bridge from a turning. A cell
 // shows its upper road, and only those others that are joined to that one there.
-import graph { UnionFind }
+import graph { Graph, UnionFind }
 import ./atlas { Atlas, FeatureId }
 import ./geometry { Point }
 import ./looks
+import ./pieces { End, Joint }
 import ./scale { Cell, Scale, Window }
 import ./sheet { Shape }
 import ./strokes { Pen, Staircase, Strokes }
@@ -18,6 +19,10 @@ type StopId = u32
 // Each has the number of its first stop.
 type Knot = StopId
 
+// The stops where a road goes on from one piece to the next are one strand. Any other stop is a
+// strand by itself. Each has the number of its first stop.
+type Strand = StopId
+
 // Goes along a road, in either direction, from one stop to the next.
 data Hop { from: StopId, to: StopId }
 
@@ -25,21 +30,30 @@ fn Hop.new(from: Size, to: Size) -> Hop { Hop { from: u32(from), to: u32(to) } }
 
 fn Hop.reversed(self) -> Hop { Hop.new(@to, @from) }
 
+// A `Graph` lists hops by these numbers.
+fn Hop.number(self) -> Size {
+  2 * Int(@from) + if @to > @from { 1 } else { 0 }
+}
+
+fn Hop.numbered(number: Size) -> Hop { Hop.new(number / 2, number / 2 + 2 * (number % 2) - 1) }
+
 // A road either stops in a cell, or goes through it between two stops.
 type Passage = stops(Knot) | through(Hop)
 
 // For each arm, the uppermost of a passage's roads that leaves the cell by it.
 type Exits = [Hop?; 4]
 
-// The pairs that have been followed since a junction was last found. None is worth following again,
-// and two rings of road would go round for ever.
+// The pairs of a lower and an upper hop that have been followed, and led to no junction. None is
+// worth following again, and two rings of road would go round for ever.
 type Tried = Set<(Hop, Hop)>
 
 pub type Roads {
   // Each road's are together and in order. Upper roads come first, as they do in the atlas.
   stops: List<Stop>,
-  knots: List<Knot>,   // one for each stop
-  exits: List<Exits>,  // one for each knot
+  knots: List<Knot>,      // one for each stop
+  exits: List<Exits>,     // one for each knot
+  strands: List<Strand>,  // one for each stop
+  strand_hops: Graph,     // for each strand, the two hops that leave it, or fewer at a road's end
   // A road that ends a metre from its junction steps there and back, which may be into the next
   // cell. This has the knot there for each stop with such a step, and for the rest their own.
   stepped_to: List<Knot>,
@@ -47,21 +61,28 @@ pub type Roads {
 
 pub fn Roads.new(atlas: Atlas, scale: Scale, lines: [Shape]) -> Roads {
   var stops = List<Stop>(), first_at = Map<Point, Size>(), joined = UnionFind.new()
+  var end_stops: List<(StopId, StopId)?> = List.filled(atlas.features.size, none)
   stops.reserve(2 * lines.size)
   first_at.reserve(2 * lines.size)
   for line in lines {
     :line(pen) = looks.look(atlas.features[line.id].kind) else panic("a line's kind has a pen")
     if pen.layer is not :roads { continue }
+    first = stops.size
     for point in line.points {
       stop = Stop { road: line.id, pen, cell: scale.cell_of(point) }
       if stops.last() != stop { stops.push(stop) }
       if atlas.landings.has((line.id, point)) { continue }
       _ = joined.union(stops.size - 1, first_at.get_or_insert(point, stops.size - 1))
     }
+
+    end_stops[line.id] = (u32(first), u32(stops.size - 1))
   }
 
   knots = List.filled_by(stops.size, at => u32(joined.find(at)))
-  var roads = Roads { stops, knots, exits: List.filled(knots.size, [none; 4]), stepped_to: knots }
+  strands = find_strands(stops.size, atlas.joints, end_stops)
+  strand_hops = hops_leaving(stops, strands)
+  exits: List<Exits> = List.filled(knots.size, [none; 4])
+  var roads = Roads { stops, knots, exits, strands, strand_hops, stepped_to: knots }
   for to in 1..roads.stops.size {
     if roads.stops[to - 1].road != roads.stops[to].road { continue }
     hop = Hop.new(to - 1, to)
@@ -69,6 +90,36 @@ pub fn Roads.new(atlas: Atlas, scale: Scale, lines: [Shape]) -> Roads {
   }
 
   roads
+}
+
+// `end_stops` has the first and last stop of each road that's drawn.
+fn find_strands(count: Size, joints: [Joint], end_stops: [(StopId, StopId)?]) -> List<Strand> {
+  var joined = UnionFind.new()
+  for (one, other) in joints {
+    (some(a), some(b)) = (stop_at(one, end_stops), stop_at(other, end_stops)) else continue
+    _ = joined.union(a, b)
+  }
+
+  List.filled_by(count, at => u32(joined.find(at)))
+}
+
+fn stop_at(end: End, end_stops: [(StopId, StopId)?]) -> StopId? {
+  (first, last) = try end_stops[end.road]
+  if end.is_last { last } else { first }
+}
+
+// Lists the hops that leave each group of stops, uppermost first. `groups` has each stop's group.
+fn hops_leaving(stops: [Stop], groups: [StopId]) -> Graph {
+  var edges = List<(Int, Int)>()
+  edges.reserve(2 * stops.size)
+  for to in 1..stops.size {
+    if stops[to - 1].road != stops[to].road { continue }
+    for hop in [Hop.new(to - 1, to), Hop.new(to, to - 1)] {
+      edges.push((groups[hop.from], hop.number()))
+    }
+  }
+
+  Graph.from_edges(2 * stops.size, edges) else panic("a map has under 2^29 stops")
 }
 
 fn Roads.add_exit(edit self, hop: Hop) {
@@ -204,20 +255,38 @@ fn any_exit(exits: Exits, is_sought: fn(Hop) -> Bool) -> Bool {
 
 // Follows two hops that share a cell, and returns whether they reach a junction before they part.
 // That may be any distance outside the window.
-fn Roads.run_to_junction(self, one: Hop, other: Hop, edit tried: Tried) -> Bool {
-  var behind = one, ahead = other
-  while not @share_junction(behind, ahead) {
-    if not @ends_along(behind, ahead) {
-      if not @ends_along(ahead, behind) { return false }
-      (behind, ahead) = (ahead, behind)
+fn Roads.run_to_junction(self, lower: Hop, upper: Hop, edit tried: Tried) -> Bool {
+  var pair = (lower, upper), reached = List<(Hop, Hop)>(), followed = 0
+  while not @share_junction(pair.0, pair.1) {
+    for moved in @moves(pair.0, pair.1) {
+      if moved is some(next) and tried.add(next) { reached.push(next) }
     }
 
-    behind = @onward(behind) else return false
-    if not tried.add((behind, ahead)) { return false }
+    pair = reached.get(followed) else return false
+    followed += 1
   }
 
-  tried = Set()
+  for next in reached { _ = tried.swap_remove(next) }
   true
+}
+
+// Returns the pairs that come next, if either hop ends before they part.
+fn Roads.moves(self, lower: Hop, upper: Hop) -> [(Hop, Hop)?; 3] {
+  var moves: [(Hop, Hop)?; 3] = [none; 3]
+  if @ends_along(lower, upper) { moves[0] = @onward(lower).map(next => (next, upper)) }
+  if @ends_along(upper, lower) {
+    moves[1] = @onward(upper).map(next => (lower, next))
+    moves[2] = @taking_over(upper, lower).map(next => (lower, next))
+  }
+
+  moves
+}
+
+// Where the upper road ends, this returns another from that knot that goes on over the lower one.
+fn Roads.taking_over(self, upper: Hop, lower: Hop) -> Hop? {
+  cell = @stops[upper.to].cell
+  if @next(upper) is not none or @stops[lower.to].cell == cell { return none }
+  @exits[@knots[upper.to]][@arm(lower, cell)]
 }
 
 fn Roads.share_junction(self, one: Hop, other: Hop) -> Bool {
@@ -233,15 +302,10 @@ fn Roads.ends_along(self, hop: Hop, other: Hop) -> Bool {
   top <= end.row <= bottom
 }
 
-// A file may give a road in pieces. So past its end, a road is taken to go on as the one that's
-// straight ahead in that knot, or else as the only other.
+// Returns the next hop in the same direction, which may be on the road's next piece.
 fn Roads.onward(self, hop: Hop) -> Hop? {
-  if @next(hop) is some(next) { return next }
-  (exits, back) = (@exits[@knots[hop.to]], @arm(hop.reversed(), @stops[hop.to].cell))
-  match (exits[(back + 1) % 4], exits[(back + 2) % 4], exits[(back + 3) % 4]) {
-    (_, some(exit), _) | (some(exit), _, none) | (none, _, some(exit)) => exit
-    else => none
-  }
+  leaving = @strand_hops.successors(@strands[hop.to])
+  Hop.numbered(try leaving.first_where(number => number != hop.reversed().number()))
 }
 
 // Returns the road's own next hop in the same direction, or none at its end.
