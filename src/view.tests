@@ -912,3 +912,30 @@ test "a slip road keeps its turning when a slanting highway is in two pieces" {
     expect shown.contains("───┺┓") and shown == whole.press(keys)
   }
 }
+
+// Returns the characters in a point's cell and in those beside it, row by row.
+fn Player.around(edit self, x: Int, y: Int) -> List<Text> {
+  (picture, middle) = (@picture(), @cell_of(x, y))
+  List.filled_by(3, down => {
+    row = middle.row + down - 1
+    [-1, 0, 1].map(east => picture.at(Cell { column: middle.column + east, row }).text).join("")
+  })
+}
+
+fn Player.glyph_at(edit self, x: Int, y: Int) -> Text {
+  cell = @cell_of(x, y)
+  @picture().at(cell).text
+}
+
+test "a street keeps its turning when a greater road joins where it parts" {
+  greater = each("highway: 410,0 100,200", "motorway: 100,200 410,0")
+  file = "road: 0,0 1000,0 / street: 200,0 600,-70 600,-300 / {greater}"
+  var player = Player.on(file)
+  for keys in ["", "-"] {
+    _ = player.press(keys)
+    expect player.glyph_at(410, 0) == "┭" and player.around(410, 0)[2].char_list()[1] == '╰'
+  }
+
+  player = Player.between(file, "0,0", "600,-300")
+  expect player.measured("w").ends_with("drive 836 m")
+}
