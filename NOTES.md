@@ -1,15 +1,15 @@
 # Notes
 
 ## Open questions
-- **Should a junction show through a third road that passes over its cell?** It doesn't: its roads run
-  up to the cell and meet under the bridge, as two rivers do, and zooming in shows it. One character
-  can't show both, and the junction's arms would read as a turning off the upper road.
+None.
 
 ## Rules that must always hold
 1. No name or mark is ever written over a name, or over a place's symbol.
 2. While I pan at one scale, every name stays where it is on the map.
-3. Roads that share a junction still meet there, however far I zoom out. A road that ends on another
-   still meets it at every scale that draws both.
+3. Roads that share a junction still meet, however far I zoom out, and so does a road that ends on
+   another. At every scale that draws both, they're drawn joined, there or where they part, unless a
+   third road passes over them there. Then the junction is hidden until zooming in parts them. That
+   includes a junction on a service road or a slip road that's under its main road.
 4. The place that I searched for is drawn and named at every scale, however minor it is.
 5. The distance between my two marks is right to the nearest metre, whatever the scale.
 6. A map file is shown whole, or refused with the line that's wrong. Nothing is silently left out.

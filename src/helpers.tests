@@ -300,6 +300,15 @@ pub fn crowded_atlas(first: Sketch, rest: [Sketch]) -> Atlas {
   Atlas.new("Crowded", features)
 }
 
+// Every feature is made a line, with no name to cover it.
+pub fn crowded_lines(first: Sketch, rest: [Sketch]) -> Atlas {
+  kinds = Kind.all.filter(kind => kind.form is :line)
+  Atlas.new("", ([first] + rest.first_items(12)).map(sketch => {
+    points = sketch.corners.map(((x, y)) => Point { x: 23 * x + y, y: 17 * y })
+    Feature.new(kinds[sketch.kind.rank() % kinds.size], "", points)
+  }))
+}
+
 // A line on so small a patch of ground that it often ends on another, or just off it.
 pub data Scribble { kind: u8, corners: [(Position, Position); 3], is_long: Bool }
 

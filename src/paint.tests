@@ -3,7 +3,7 @@ import ./geometry { Bounds }
 import ./ground { Cover }
 import ./helpers {
   Letter, Picture, Position, Side, Sketch, Tile, arm_weight, atlas_of, cells_between, crowded_atlas,
-  is_within, painted, scale_of,
+  crowded_lines, is_within, painted, scale_of,
 }
 import ./kinds { Kind }
 
@@ -451,14 +451,7 @@ test "on a crowded map, each road leads to all its junctions, over rivers and ra
   rest: List<Sketch>,
   level: Near,
 ) {
-  // Every feature is made a line, with no name to cover it.
-  kinds = Kind.all.filter(kind => kind.form is :line)
-  lines = ([first] + rest.first_items(12)).map(sketch => {
-    points = sketch.corners.map(((x, y)) => Point { x: 23 * x + y, y: 17 * y })
-    Feature.new(kinds[sketch.kind.rank() % kinds.size], "", points)
-  })
-
-  atlas = Atlas.new("", lines)
+  atlas = crowded_lines(first, rest)
   sheet = Sheet.new(atlas, Scale { level: level % 9 })
   picture = without_bridges(atlas, sheet)
   roads = atlas.features.filter(line => {

@@ -4,7 +4,9 @@ import graph
 import ./atlas { Atlas, Feature }
 import ./county/county
 import ./geometry { Point }
-import ./helpers { Picture, Position, Side, arm_weight, cells_between, is_within }
+import ./helpers {
+  Picture, Position, Side, Sketch, arm_weight, cells_between, crowded_lines, is_within,
+}
 import ./kinds { Kind }
 import ./scale { Cell, Scale, Window }
 import ./sheet { Sheet }
@@ -54,15 +56,15 @@ fn Model.meet_at(self, one: Visit, other: Visit, point: Point) -> Bool {
   })
 }
 
+fn Model.meet(self, a: Size, b: Size) -> Bool {
+  (one, other) = (@visits[a], @visits[b])
+  one.points.any(point => other.points.has(point) and @meet_at(one, other, point))
+}
+
 // Returns the visits that junctions join to this one within its cell.
 fn Model.joined(self, start: Size) -> List<Size> {
   there = @in_cell.get(@visits[start].cell) else panic("it's listed")
-  reached = graph.reachable([start], at => there.filter(next => {
-    (one, other) = (@visits[at], @visits[next])
-    one.points.any(point => other.points.has(point) and @meet_at(one, other, point))
-  }))
-
-  reached.keys()
+  graph.reachable([start], at => there.filter(next => @meet(at, next))).keys()
 }
 
 // Returns the visits before and after these on their roads.
@@ -137,6 +139,73 @@ fn Model.most_joined(self, top: Size, visits: [Size]) -> List<Size> {
   reached.keys()
 }
 
+// Rule 3, on the screen as it's really drawn. From each junction, both roads are followed each way
+// to the last cell that they share. That cell has all their arms, unless it's under a third road.
+fn expect_junctions_joined(atlas: Atlas, sheet: Sheet) {
+  model = Model.new(atlas, sheet)
+  picture = Picture.new(atlas, sheet, sheet.scale.cells_of(atlas.bounds).widened())
+  for (one, other) in model.junctions() {
+    for steps in [(1, 1), (1, -1), (-1, 1), (-1, -1)] {
+      last = model.last_together(one, other, steps) else continue
+      cell = model.visits[last[0]].cell
+      if not sheet.labels.between(cell.row, cell.column, cell.column + 1).is_empty() { continue }
+      glyph = picture.at(cell).text
+      is_joined = model.sides(last).all(side => arm_weight(glyph, side) > 0)
+      expect (cell, glyph, is_joined or model.is_under_third_road(last)) == (cell, glyph, true)
+    }
+  }
+}
+
+// Returns each two visits at which different roads have a junction, with the upper one first.
+fn Model.junctions(self) -> List<(Size, Size)> {
+  var found = List<(Size, Size)>()
+  for _, there in @in_cell {
+    for one in there {
+      for other in there {
+        if @visits[one].road < @visits[other].road and @meet(one, other) {
+          found.push((one, other))
+        }
+      }
+    }
+  }
+
+  found
+}
+
+// Returns none if the lower road ends before they part, so that none of it shows.
+fn Model.last_together(self, upper: Size, lower: Size, steps: (Int, Int)) -> [Size; 2]? {
+  var a = upper, b = lower
+  loop {
+    next = try @next_cell(b, steps.1)
+    if @next_cell(a, steps.0) != next { return [a, b] }
+    (a, b) = (a + steps.0, b + steps.1)
+  }
+}
+
+fn Model.next_cell(self, at: Size, step: Int) -> Cell? {
+  next = try @visits.get(at + step)
+  if next.road == @visits[at].road { next.cell } else { none }
+}
+
+// Returns the sides by which these visits leave their cell.
+fn Model.sides(self, visits: [Size]) -> List<Side> {
+  Side.all.filter(side => @weight(visits, @visits[visits[0]].cell, side) > 0)
+}
+
+// A third road is over these visits if it's higher than all that join them, and has no junction
+// with their roads in that cell. If it only ends there, it also has to come in over a road.
+fn Model.is_under_third_road(self, visits: [Size]) -> Bool {
+  there = @in_cell.get(@visits[visits[0]].cell) else panic("it's listed")
+  highest = visits.flat_map(at => @joined(at)).min() else panic("it has itself")
+  there.any(over => {
+    third = @joined(over)
+    below = there.filter(at => at > over and not third.has(at))
+    over < highest
+      and not third.any(at => visits.any(own => @visits[own].road == @visits[at].road))
+      and (@sides(third).size > 1 or @sides(third).any(side => @sides(below).has(side)))
+  })
+}
+
 // The lines often share points, and end on each other or just off.
 fn generated(lines: [(u8, [(Position, Position); 3])]) -> Atlas {
   kinds = Kind.all.filter(kind => kind.form is :line)
@@ -157,6 +226,54 @@ test "bridges and turnings agree with the model" (
 test "the county's bridges and turnings agree with the model" {
   atlas = county.make_up(1)
   expect_same_as_model(atlas, Sheet.new(atlas, Scale { level: each(10, 12) }))
+}
+
+// Each line starts on a point of an earlier one, or between two, so there are many forks.
+data Branch { kind: u8, parent: u8, share: u8, corners: [(Position, Position); 2] }
+
+fn branching(branches: [Branch]) -> Atlas {
+  var lines = List<Feature>()
+  for Branch { kind, parent, share, corners } in branches {
+    var start = Point { x: -90, y: 0 }
+    if not lines.is_empty() {
+      points = lines[parent % lines.size].points
+      start = points[share % 2].toward(points[share % 2 + 1], share / 2 % 5, 4)
+    }
+
+    points = [start] + corners.map(((x, y)) => Point { x: 24 * x, y: 9 * y })
+    lines.push(
+      Feature.new(
+        road_kinds[kind % 5].0,
+        "",
+        if kind / 5 % 2 == 0 { points } else { points.reversed() },
+      )
+    )
+  }
+
+  Atlas.new("", lines)
+}
+
+test "among many forks, every junction that isn't under a third road is drawn joined" (
+  branches: [Branch; 6],
+) {
+  atlas = branching(branches)
+  for level in 1..7 {
+    expect_junctions_joined(atlas, Sheet.new(atlas, Scale { level }))
+  }
+}
+
+test "on a crowded map, every junction that isn't under a third road is drawn joined" (
+  first: Sketch,
+  rest: List<Sketch>,
+  level: u8,
+) {
+  atlas = crowded_lines(first, rest)
+  expect_junctions_joined(atlas, Sheet.new(atlas, Scale { level: level % 9 }))
+}
+
+test "in the county, every junction that isn't under a third road is drawn joined" {
+  atlas = county.make_up(1)
+  expect_junctions_joined(atlas, Sheet.new(atlas, Scale { level: each(10, 12) }))
 }
 
 test "every cell looks the same in a window of its own" (
