@@ -7,7 +7,7 @@ import ./looks
 import ./pieces { End, Joint }
 import ./scale { Cell, Scale, Window }
 import ./sheet { Shape }
-import ./strokes { Pen, Staircase, Strokes }
+import ./strokes { Arm, Pen, Staircase, Stroke, Strokes }
 
 // One or more of a road's points in a row, which are all in one cell.
 data Stop { road: FeatureId, pen: Pen, cell: Cell }
@@ -43,6 +43,10 @@ type Passage = stops(Knot) | through(Hop)
 // For each arm, the uppermost of a passage's roads that leaves the cell by it.
 type Exits = [Hop?; 4]
 
+// What's drawn for a passage and those that are joined to it, and whether that's a junction or
+// the place where a fork parts.
+data Drawing { stroke: Stroke, is_junction: Bool }
+
 // The pairs of a lower and an upper hop that have been followed, and led to no junction. None is
 // worth following again, and two rings of road would go round for ever.
 type Tried = Set<(Hop, Hop)>
@@ -52,6 +56,7 @@ pub type Roads {
   stops: List<Stop>,
   knots: List<Knot>,      // one for each stop
   exits: List<Exits>,     // one for each knot
+  knot_hops: Graph,       // for each knot, all the hops that leave it
   strands: List<Strand>,  // one for each stop
   strand_hops: Graph,     // for each strand, the two hops that leave it, or fewer at a road's end
   // A road that ends a metre from its junction steps there and back, which may be into the next
@@ -80,9 +85,9 @@ pub fn Roads.new(atlas: Atlas, scale: Scale, lines: [Shape]) -> Roads {
 
   knots = List.filled_by(stops.size, at => u32(joined.find(at)))
   strands = find_strands(stops.size, atlas.joints, end_stops)
-  strand_hops = hops_leaving(stops, strands)
+  (knot_hops, strand_hops) = (hops_leaving(stops, knots), hops_leaving(stops, strands))
   exits: List<Exits> = List.filled(knots.size, [none; 4])
-  var roads = Roads { stops, knots, exits, strands, strand_hops, stepped_to: knots }
+  var roads = Roads { stops, knots, exits, knot_hops, strands, strand_hops, stepped_to: knots }
   for to in 1..roads.stops.size {
     if roads.stops[to - 1].road != roads.stops[to].road { continue }
     hop = Hop.new(to - 1, to)
@@ -134,89 +139,150 @@ fn Roads.add_exit(edit self, hop: Hop) {
 }
 
 pub fn Roads.draw(self, edit drawn: Strokes) {
-  window = drawn.window
+  var tried: Tried = Set()
+  for position, passages in @passages_in(drawn.window) {
+    if passages.is_empty() { continue }
+    cell = drawn.window.cell_at(position)
+    drawn.add(cell, @stroke_in(cell, passages, edit tried))
+  }
+}
 
-  // For each cell, the upper passage and then those that are joined to it.
-  var shown = List.filled(window.columns * window.rows, List<Passage>())
-  junctions = @junctions_in(window)
-
-  // A road may be joined by way of a lower one, so those that were hidden are tried again.
-  var waiting = @hops_in(window), first_untried = 0, tried: Tried = Set()
-  loop {
-    var hidden = List<(Hop, Size)>(), has_joined = false
-    for hop in waiting {
-      (from, to) = (@stops[hop.from], @stops[hop.to])
-      drawn.add_segment_where(from.cell, to.cell, to.pen, cell => {
-        passage = @passage(hop, cell)
-        position = window.position(cell) else panic("only the window is drawn")
-        edit there = shown[position]
-        if there.is_empty() { there.push(@on_top(passage, junctions[position])) }
-        if there.has(passage) { return true }
-        if hidden.last() == (hop, position) { return false }
-        if there[first_untried..].any(upper => @is_joined(passage, upper, cell, edit tried)) {
-          there.push(passage)
-          has_joined = true
-          return true
-        }
-
-        hidden.push((hop, position))
-        false
-      })
+// Returns each cell's passages, from the top down.
+fn Roads.passages_in(self, window: Window) -> List<List<Passage>> {
+  var passages = List.filled(window.columns * window.rows, List<Passage>())
+  for at, stop in @stops {
+    if window.position(stop.cell) is some(position) and @knots[at] == at {
+      passages[position].push(:stops(u32(at)))
     }
 
-    if not has_joined { return }
-    waiting = hidden.filter(((_, position)) => shown[position].size > 1).map(((hop, _)) => hop)
-    waiting.dedup()
-    first_untried = 1
-  }
-}
-
-fn Roads.hops_in(self, window: Window) -> List<Hop> {
-  var hops = List<Hop>()
-  for to, stop in @stops {
-    from = if @stops.get(to - 1)?.road == stop.road { to - 1 } else { to }
-
-    // Only a road that's all within one cell has a hop of no length.
-    if from == to and @stops.get(to + 1)?.road == stop.road { continue }
-    hop = Hop.new(from, to)
-    if window.overlaps(@span(hop)) { hops.push(hop) }
-  }
-
-  hops
-}
-
-// Returns, for each cell, the knots that would be seen as a junction.
-fn Roads.junctions_in(self, window: Window) -> List<List<Knot>> {
-  var junctions = List.filled(window.columns * window.rows, List<Knot>())
-  for knot, stop in @stops {
-    if window.position(stop.cell) is some(position) and @is_junction(@exits[knot]) {
-      junctions[position].push(u32(knot))
+    next = @stops.get(at + 1) else break
+    if next.road != stop.road or not window.overlaps(Window.spanning(stop.cell, next.cell)) {
+      continue
     }
+
+    Staircase.new(stop.cell, next.cell).each_cell_in(window, cell => {
+      if cell == stop.cell or cell == next.cell { return }
+      position = window.position(cell) else panic("it's in the window")
+      passages[position].push(:through(Hop.new(at, at + 1)))
+    })
   }
 
-  junctions
-}
-
-fn Roads.is_junction(self, exits: Exits) -> Bool {
-  exits.count(exit => exit is not none) > 2
-    or any_exit(exits, one => any_exit(exits, other => @road(one) != @road(other)))
+  passages
 }
 
 // A road that only ends in a cell is no bridge for a junction to be under, and would leave that
 // junction's roads apart. So it gives way, unless it would then seem to be one of them.
-fn Roads.on_top(self, upper: Passage, junctions: [Knot]) -> Passage {
-  :stops(own) = upper else return upper
-  arms = [0, 1, 2, 3].filter(arm => @exits[own][arm] is not none)
-  if arms.size > 1 { return upper }
-  :stops(junctions.first_where(knot => arms.all(arm => @exits[knot][arm] is none)) else own)
-}
-
-fn Roads.passage(self, hop: Hop, cell: Cell) -> Passage {
-  for at in [hop.from, hop.to] {
-    if @stops[at].cell == cell { return :stops(@knots[at]) }
+fn Roads.stroke_in(self, cell: Cell, passages: [Passage], edit tried: Tried) -> Stroke {
+  top = @drawing(cell, passages[0], passages[1..], edit tried).stroke
+  if top.arm_count() > 1 { return top }
+  var dead_ends = top
+  for at in 1..passages.size {
+    own = @stroke(passages[at], cell)
+    if own.arm_count() == 0 or own.shares_arm(dead_ends) { continue }
+    Drawing { stroke, is_junction } = @drawing(cell, passages[at], passages[at + 1..], edit tried)
+    if stroke.arm_count() == 1 {
+      dead_ends = dead_ends.joined(stroke)
+    } else if is_junction and not stroke.shares_arm(dead_ends) {
+      return stroke
+    }
   }
 
-  :through(hop)
+  top
+}
+
+// A junction with the upper road is drawn, even if it's with a later part of that road.
+fn Roads.drawing(self, cell: Cell, upper: Passage, lower: [Passage], edit tried: Tried) -> Drawing {
+  var whole = @with_forks(cell, upper, lower, edit tried)
+  parts = lower.filter(passage => @any_hop(passage, hop => @has_road(upper, @road(hop))))
+  if parts.is_empty() { return whole }
+
+  others = lower.filter(passage => @upper_road(passage) != @upper_road(upper))
+  for part in parts {
+    later = @with_forks(cell, part, others, edit tried)
+    if later.is_junction {
+      whole = Drawing { ..later, stroke: whole.stroke.joined(later.stroke) }
+    }
+  }
+
+  whole
+}
+
+// Draws a passage with the others that part from it in this cell, or from those in turn.
+fn Roads.with_forks(
+  self,
+  cell: Cell,
+  top: Passage,
+  others: [Passage],
+  edit tried: Tried,
+) -> Drawing {
+  var stroke = @stroke(top, cell), is_junction = @is_junction(top)
+  var upper = top, waiting = List<Passage>()
+  loop {
+    for lower in others {
+      joined = stroke.joined(@stroke(lower, cell))
+      if joined == stroke or not @parts_from(cell, lower, upper, edit tried) { continue }
+      (stroke, is_junction) = (joined, true)
+      waiting.push(lower)
+    }
+
+    upper = waiting.pop() else return Drawing { stroke, is_junction }
+  }
+}
+
+// Roads that leave a junction at a narrow angle go through the same cells for a while, so the
+// turning can only be shown where they part. Until then, what joins the lower one passes under.
+fn Roads.parts_from(self, cell: Cell, lower: Passage, upper: Passage, edit tried: Tried) -> Bool {
+  @any_hop(lower, back => {
+    if @onward(back.reversed()) is some(next) and @stops[next.from].cell == cell {
+      arm = @arm(next, cell)
+      if arm != @arm(back, cell) and @exits_of(upper, cell)[arm] is not none { return false }
+    }
+
+    @any_hop(upper, other => @run_to_junction(back, other, edit tried))
+  })
+}
+
+// Tries each hop by which a passage leaves its cell, even one that's under another.
+fn Roads.any_hop(self, passage: Passage, is_sought: fn(Hop) -> Bool) -> Bool {
+  match passage {
+    :stops(knot) => @knot_hops.successors(knot).any(number => is_sought(Hop.numbered(number)))
+    :through(hop) => is_sought(hop) or is_sought(hop.reversed())
+  }
+}
+
+fn Roads.upper_road(self, passage: Passage) -> FeatureId {
+  match passage {
+    :stops(knot) => @stops[knot].road
+    :through(hop) => @road(hop)
+  }
+}
+
+fn Roads.has_road(self, passage: Passage, road: FeatureId) -> Bool {
+  :stops(knot) = passage else return @upper_road(passage) == road
+  hops = @knot_hops.successors(knot)
+  first = hops.partition_point(number => @road(Hop.numbered(number)) < road)
+  hops.get(first) is some(number) and @road(Hop.numbered(number)) == road
+}
+
+fn Roads.is_junction(self, passage: Passage) -> Bool {
+  :stops(knot) = passage else return false
+  uppermost = @knot_hops.successors(knot).first() else return false
+  @exits[knot].count(exit => exit is not none) > 2
+    or @any_hop(passage, hop => @road(hop) != @road(Hop.numbered(uppermost)))
+}
+
+fn Roads.stroke(self, passage: Passage, cell: Cell) -> Stroke {
+  pen = match passage {
+    :stops(knot) => @stops[knot].pen
+    :through(hop) => @stops[hop.from].pen
+  }
+
+  var stroke = Stroke { pen }
+  for arm, exit in @exits_of(passage, cell) {
+    if exit is some(hop) { stroke.add_arm(Arm.all[arm], @stops[hop.from].pen.weight) }
+  }
+
+  stroke
 }
 
 fn Roads.exits_of(self, passage: Passage, cell: Cell) -> Exits {
@@ -228,29 +294,6 @@ fn Roads.exits_of(self, passage: Passage, cell: Cell) -> Exits {
       exits
     }
   }
-}
-
-// Returns whether a passage through a cell is drawn joined to one that's shown there.
-fn Roads.is_joined(self, lower: Passage, upper: Passage, cell: Cell, edit tried: Tried) -> Bool {
-  (below, above) = (@exits_of(lower, cell), @exits_of(upper, cell))
-  any_exit(below, back => {
-    // A junction with the upper road counts, even if it's with a later part of that road.
-    is_upper_road = any_exit(above, other => @road(other) == @road(back))
-    if is_upper_road and @is_junction(below) { return true }
-
-    // Roads that leave a junction at a narrow angle go through the same cells for a while, so the
-    // turning can only be shown where they part. Until then, what joins the lower one passes under.
-    if @onward(back.reversed()) is some(next) and @stops[next.from].cell == cell {
-      arm = @arm(next, cell)
-      if arm != @arm(back, cell) and above[arm] is not none { return false }
-    }
-
-    any_exit(above, other => @run_to_junction(back, other, edit tried))
-  })
-}
-
-fn any_exit(exits: Exits, is_sought: fn(Hop) -> Bool) -> Bool {
-  exits.any(exit => exit is some(hop) and is_sought(hop))
 }
 
 // Follows two hops that share a cell, and returns whether they reach a junction before they part.
@@ -271,12 +314,11 @@ fn Roads.run_to_junction(self, lower: Hop, upper: Hop, edit tried: Tried) -> Boo
 }
 
 // Returns the pairs that come next, if either hop ends before they part.
-fn Roads.moves(self, lower: Hop, upper: Hop) -> [(Hop, Hop)?; 3] {
-  var moves: [(Hop, Hop)?; 3] = [none; 3]
+fn Roads.moves(self, lower: Hop, upper: Hop) -> [(Hop, Hop)?; 2] {
+  var moves: [(Hop, Hop)?; 2] = [none; 2]
   if @ends_along(lower, upper) { moves[0] = @onward(lower).map(next => (next, upper)) }
   if @ends_along(upper, lower) {
-    moves[1] = @onward(upper).map(next => (lower, next))
-    moves[2] = @taking_over(upper, lower).map(next => (lower, next))
+    moves[1] = (@onward(upper) else @taking_over(upper, lower)).map(next => (lower, next))
   }
 
   moves
@@ -285,7 +327,7 @@ fn Roads.moves(self, lower: Hop, upper: Hop) -> [(Hop, Hop)?; 3] {
 // Where the upper road ends, this returns another from that knot that goes on over the lower one.
 fn Roads.taking_over(self, upper: Hop, lower: Hop) -> Hop? {
   cell = @stops[upper.to].cell
-  if @next(upper) is not none or @stops[lower.to].cell == cell { return none }
+  if @stops[lower.to].cell == cell { return none }
   @exits[@knots[upper.to]][@arm(lower, cell)]
 }
 

@@ -1,4 +1,4 @@
-import ./helpers { Position, atlas_of, painted, scale_of }
+import ./helpers { Position, atlas_of, is_within, painted, scale_of }
 import ./sheet { Sheet }
 
 // Returns just the lines of a map, at 20 m to a column and 40 m to a row. A slash parts the lines
@@ -151,9 +151,18 @@ fn Fork.file(self, is_cut: Bool) -> Text {
   lines.join(" / ")
 }
 
+// A cut within a metre of another road makes a new junction, and so a different map.
+fn has_cut_by_another(file: Str) -> Bool {
+  lines = atlas_of(file.replace(" / ", "\n")).features
+  lines.filter(line => line.kind is :street | :path).any(side_road => {
+    lines.count(line => is_within(side_road.points[0], line.points, 4)) > 2
+  })
+}
+
 test "a fork of any heading looks the same when its roads are given in pieces" (forks: [Fork; 8]) {
   for fork in forks {
-    file = fork.file(is_cut: true)
-    expect (file, lines_of(file)) == (file, lines_of(fork.file(is_cut: false)))
+    (file, whole) = (fork.file(is_cut: true), fork.file(is_cut: false))
+    if has_cut_by_another(whole) { continue }
+    expect (file, lines_of(file)) == (file, lines_of(whole))
   }
 }

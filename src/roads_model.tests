@@ -111,9 +111,12 @@ fn expect_same_as_model(atlas: Atlas, sheet: Sheet) {
     if not sheet.labels.between(cell.row, cell.column, cell.column + 1).is_empty() { continue }
     upper = visits.min_by(at => (model.visits[at].height, at)) else panic("it has a visit")
 
-    // A dead end may give way to a junction.
+    // A dead end may give way to a junction, or to a fork that parts here.
     is_dead_end = Side.all.count(side => model.weight(model.joined(upper), cell, side) > 0) < 2
-    choices = visits.filter(at => at == upper or (is_dead_end and model.joined(at).size > 1))
+    choices = visits.filter(at => {
+      at == upper or (is_dead_end and model.most_joined(at, visits).size > 1)
+    })
+
     tile = picture.at(cell)
     expect (cell, tile.text, choices.any(top => model.allows(tile, top, visits)))
       == (cell, tile.text, true)
@@ -146,11 +149,15 @@ fn expect_junctions_joined(atlas: Atlas, sheet: Sheet) {
   picture = Picture.new(atlas, sheet, sheet.scale.cells_of(atlas.bounds).widened())
   for (one, other) in model.junctions() {
     for steps in [(1, 1), (1, -1), (-1, 1), (-1, -1)] {
-      last = model.last_together(one, other, steps) else continue
+      last = model.last_together(one, other, steps)
+
+      // One road may be all within a cell, or the lower may end or turn back under the upper.
+      upper_sides = model.sides(last[..1])
+      if upper_sides.is_empty() or upper_sides == model.sides(last) { continue }
       cell = model.visits[last[0]].cell
       if not sheet.labels.between(cell.row, cell.column, cell.column + 1).is_empty() { continue }
-      glyph = picture.at(cell).text
-      is_joined = model.sides(last).all(side => arm_weight(glyph, side) > 0)
+      (glyph, sides) = (picture.at(cell).text, model.sides(last))
+      is_joined = sides.all(side => arm_weight(glyph, side) > 0)
       expect (cell, glyph, is_joined or model.is_under_third_road(last)) == (cell, glyph, true)
     }
   }
@@ -172,14 +179,13 @@ fn Model.junctions(self) -> List<(Size, Size)> {
   found
 }
 
-// Returns none if the lower road ends before they part, so that none of it shows.
-fn Model.last_together(self, upper: Size, lower: Size, steps: (Int, Int)) -> [Size; 2]? {
+fn Model.last_together(self, upper: Size, lower: Size, steps: (Int, Int)) -> [Size; 2] {
   var a = upper, b = lower
-  loop {
-    next = try @next_cell(b, steps.1)
-    if @next_cell(a, steps.0) != next { return [a, b] }
+  while @next_cell(a, steps.0) is some(next) and @next_cell(b, steps.1) == next {
     (a, b) = (a + steps.0, b + steps.1)
   }
+
+  [a, b]
 }
 
 fn Model.next_cell(self, at: Size, step: Int) -> Cell? {

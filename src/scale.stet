@@ -93,6 +93,10 @@ pub fn Window.position(self, cell: Cell) -> Size? {
   (cell.row - @top) * @columns + cell.column - @left
 }
 
+pub fn Window.cell_at(self, position: Size) -> Cell {
+  Cell { column: @left + position % @columns, row: @top + position / @columns }
+}
+
 test "cells are the same size on both sides of zero" {
   scale = Scale { level: 2 }
   expect scale.cell_of(Point { x: 4, y: -9 }) == Cell { column: 0, row: 0 }

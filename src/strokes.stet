@@ -47,6 +47,30 @@ pub fn Stroke.glyph(self, has_colors: Bool) -> Char {
 
 pub type Arm = up | right | down | left
 
+pub fn Stroke.add_arm(edit self, arm: Arm, weight: Weight) {
+  match arm {
+    :up => @up = max(@up, weight)
+    :right => @right = max(@right, weight)
+    :down => @down = max(@down, weight)
+    :left => @left = max(@left, weight)
+  }
+}
+
+// Returns both joined up, in the greater pen.
+pub fn Stroke.joined(self, other: Stroke) -> Stroke {
+  var both = Stroke { ..self, pen: if Int(other.pen) > Int(@pen) { other.pen } else { @pen } }
+  for arm, weight in other.weights() { both.add_arm(Arm.all[arm], weight) }
+  both
+}
+
+pub fn Stroke.arm_count(self) -> Size { @weights().count(weight => weight > 0) }
+
+pub fn Stroke.shares_arm(self, other: Stroke) -> Bool {
+  @joined(other).arm_count() < @arm_count() + other.arm_count()
+}
+
+fn Stroke.weights(self) -> [Weight; 4] { [@up, @right, @down, @left] }
+
 // The strokes in a window. What a cell gets doesn't depend on where the window is.
 pub type Strokes { pub readonly window: Window, cells: List<Stroke?> }
 
@@ -56,33 +80,23 @@ pub fn Strokes.new(window: Window) -> Strokes {
 
 pub fn Strokes.at(self, cell: Cell) -> Stroke? { @cells[try @window.position(cell)] }
 
-// Draws a staircase between two cells. It only visits the part that's in the window, since a
-// segment may be millions of cells long.
+// Draws a staircase between two cells.
 pub fn Strokes.add_segment(edit self, from: Cell, to: Cell, pen: Pen) {
-  @add_segment_where(from, to, pen, _ => true)
+  window = @window
+  Staircase.new(from, to).each_cell_in(window, cell => {
+    var stroke = Stroke { pen }
+    if cell != to { stroke.add_arm(arm_leaving(cell, from, to), pen.weight) }
+    if cell != from { stroke.add_arm(arm_leaving(cell, to, from), pen.weight) }
+    @add(cell, stroke)
+  })
 }
 
-// `is_shown` is only asked about a cell that the segment would change.
-pub fn Strokes.add_segment_where(
-  edit self,
-  from: Cell,
-  to: Cell,
-  pen: Pen,
-  is_shown: fn(Cell) -> Bool,
-) {
-  Staircase { west, east } = Staircase.new(from, to)
-  @touch(west, pen, none, is_shown)
-  for column in max(west.column, @window.left)..min(east.column + 1, @window.right()) {
-    entry = Cell { column, row: row_entering(column, west, east) }
-    exit = Cell { column, row: row_entering(column + 1, west, east) }
-    if column > west.column { @touch(entry, pen, :left, is_shown) }
-    if column < east.column { @touch(exit, pen, :right, is_shown) }
-
-    (top, bottom) = (min(entry.row, exit.row), max(entry.row, exit.row))
-    for row in max(top, @window.top)..min(bottom + 1, @window.bottom()) {
-      if row > top { @touch(Cell { column, row }, pen, :up, is_shown) }
-      if row < bottom { @touch(Cell { column, row }, pen, :down, is_shown) }
-    }
+pub fn Strokes.add(edit self, cell: Cell, stroke: Stroke) {
+  edit there = @cells[@window.position(cell) else panic("only the window is drawn")]
+  there = match there {
+    some(had) if had.pen.layer == stroke.pen.layer => had.joined(stroke)
+    some(had) if Int(had.pen.layer) > Int(stroke.pen.layer) => had
+    else => stroke
   }
 }
 
@@ -98,6 +112,16 @@ pub fn Staircase.new(from: Cell, to: Cell) -> Staircase {
 pub fn Staircase.rows_in(self, column: Int) -> (Int, Int) {
   (entry, exit) = (row_entering(column, @west, @east), row_entering(column + 1, @west, @east))
   (min(entry, exit), max(entry, exit))
+}
+
+// It only visits the part that's in the window, since a segment may be millions of cells long.
+pub fn Staircase.each_cell_in(self, window: Window, visit: fn(Cell)) {
+  for column in max(@west.column, window.left)..min(@east.column + 1, window.right()) {
+    (top, bottom) = @rows_in(column)
+    for row in max(top, window.top)..min(bottom + 1, window.bottom()) {
+      visit(Cell { column, row })
+    }
+  }
 }
 
 // Returns the cell itself if the staircase has it, and otherwise one of its own that's close by.
@@ -131,21 +155,4 @@ fn row_entering(column: Int, west: Cell, east: Cell) -> Int {
   if column > east.column { return east.row }
   (run, rise) = (east.column - west.column, east.row - west.row)
   west.row + (rise * (2 * (column - west.column) - 1) + run).floor_div(2 * run)
-}
-
-fn Strokes.touch(edit self, cell: Cell, pen: Pen, arm: Arm?, is_shown: fn(Cell) -> Bool) {
-  position = @window.position(cell) else return
-  var stroke = @cells[position] else Stroke { pen }
-  if Int(stroke.pen.layer) > Int(pen.layer) { return }
-  if stroke.pen.layer != pen.layer { stroke = Stroke { pen } }
-  if Int(pen) > Int(stroke.pen) { stroke.pen = pen }
-  match arm {
-    some(:up) => stroke.up = max(stroke.up, pen.weight)
-    some(:right) => stroke.right = max(stroke.right, pen.weight)
-    some(:down) => stroke.down = max(stroke.down, pen.weight)
-    some(:left) => stroke.left = max(stroke.left, pen.weight)
-    none => {}
-  }
-
-  if @cells[position] != stroke and is_shown(cell) { @cells[position] = stroke }
 }
