@@ -939,3 +939,14 @@ test "a street keeps its turning when a greater road joins where it parts" {
   player = Player.between(file, "0,0", "600,-300")
   expect player.measured("w").ends_with("drive 836 m")
 }
+
+test "a dead end doesn't put a street's corner on top of a road" {
+  file = "road: 0,-10 1000,-10 / street: 510,-20 510,-300 / street: 510,-20 700,-100"
+  var player = Player.on("{file} / highway: 505,300 505,-5"), without = Player.on(file)
+  for _ in 0..2 {
+    rows = player.around(510, -10)
+    expect rows[1] == "─╹─" and rows[2].char_list()[1] == '│'
+    expect without.around(510, -10)[1..] == ["───", rows[2]]
+    _ = [player.press("+"), without.press("+")]
+  }
+}
