@@ -111,10 +111,12 @@ fn expect_same_as_model(atlas: Atlas, sheet: Sheet) {
     if not sheet.labels.between(cell.row, cell.column, cell.column + 1).is_empty() { continue }
     upper = visits.min_by(at => (model.visits[at].height, at)) else panic("it has a visit")
 
-    // A dead end may give way to a junction, or to a fork that parts here.
-    is_dead_end = Side.all.count(side => model.weight(model.joined(upper), cell, side) > 0) < 2
+    // A dead end may give way to a junction, or to a fork that parts here. But no road that goes
+    // through the cell is ever hidden by a lower one.
+    through = visits.first_where(at => model.sides(model.joined(at)).size > 1)
     choices = visits.filter(at => {
-      at == upper or (is_dead_end and model.most_joined(at, visits).size > 1)
+      is_under = through is some(over) and over < at
+      at == upper or (not is_under and model.most_joined(at, visits).size > 1)
     })
 
     tile = picture.at(cell)
@@ -257,6 +259,23 @@ fn branching(branches: [Branch]) -> Atlas {
   }
 
   Atlas.new("", lines)
+}
+
+// These end often, and all in a few cells.
+test "dead ends, bridges and junctions that are heaped up agree with the model" (
+  branches: [Branch; 4],
+  stubs: [(u8, Position, Position, Position); 3],
+  level: u8,
+) {
+  atlas = Atlas.new(
+    "",
+    branching(branches).features + stubs.map(((kind, x, y, lean)) => {
+      end = Point { x: 24 * x + 3, y: 9 * y + 3 }
+      Feature.new(road_kinds[kind % 5].0, "", [end, Point { x: end.x + 30 * lean, y: 170 }])
+    }),
+  )
+
+  expect_same_as_model(atlas, Sheet.new(atlas, Scale { level: 4 + level % 3 }))
 }
 
 test "among many forks, every junction that isn't under a third road is drawn joined" (
