@@ -69,7 +69,8 @@ None.
 - Roads that cross where a third road ends are drawn joined, even at a scale that drops that one.
   Water or a railway that ends there doesn't join them.
 - A road that only ends in the cell of other roads' junction, or where they part, doesn't hide it,
-  unless it comes in by the same side as one of them.
+  unless it comes in by the same side as one of them. If they're under a road that goes through the
+  cell, the end is what shows.
 - A searched line keeps its color through a cell where it's under another.
 - Panning stops when the crosshair reaches the map's edge. The closest scale is 2 m to a column, and
   zooming out stops once the map fits in 24 columns and 8 rows.

@@ -171,20 +171,21 @@ fn Roads.passages_in(self, window: Window) -> List<List<Passage>> {
 }
 
 // A road that only ends in a cell is no bridge for a junction to be under, and would leave that
-// junction's roads apart. So it gives way, unless it would then seem to be one of them.
+// junction's roads apart. So it gives way, unless it would then seem to be one of them, or
+// the junction is under a road that does go through.
 fn Roads.stroke_in(self, cell: Cell, passages: [Passage], edit tried: Tried) -> Stroke {
   top = @drawing(cell, passages[0], passages[1..], edit tried).stroke
   if top.arm_count() > 1 { return top }
   var dead_ends = top
   for at in 1..passages.size {
     own = @stroke(passages[at], cell)
-    if own.arm_count() == 0 or own.shares_arm(dead_ends) { continue }
+    if own.arm_count() <= 1 and dead_ends.joined(own) == dead_ends { continue }
     Drawing { stroke, is_junction } = @drawing(cell, passages[at], passages[at + 1..], edit tried)
-    if stroke.arm_count() == 1 {
-      dead_ends = dead_ends.joined(stroke)
-    } else if is_junction and not stroke.shares_arm(dead_ends) {
-      return stroke
+    if stroke.arm_count() > 1 {
+      return if is_junction and not stroke.shares_arm(dead_ends) { stroke } else { top }
     }
+
+    dead_ends = dead_ends.joined(stroke)
   }
 
   top
