@@ -950,3 +950,27 @@ test "a dead end doesn't put a street's corner on top of a road" {
     _ = [player.press("+"), without.press("+")]
   }
 }
+
+test "a path or a street beside a highway doesn't turn a bridge into a crossroads" {
+  beside = "{each("path", "street")}: 500,-20 1800,-20"
+  lines: List<Text> = [
+    "highway: 0,0 2000,0",
+    "road: 500,-300 500,300",
+    "road: 1800,0 1800,-300",
+    beside,
+  ]
+  file = each(lines, lines.reversed()).join(" / ")
+  var player = Player.on(file)
+  expect player.glyph_at(1_800, 0) == "┯"
+  for (keys, cell_width) in [("", 30), ("+", 20), ("--", 50)] {
+    _ = player.press(keys)
+    expect player.screen.app.camera.scale.cell_width() == cell_width
+    expect player.down_through(500) == "│━│"
+  }
+
+  player = Player.between(file, "500,-300", "0,0")
+  if beside.starts_with("path") {
+    expect player.measured("w").ends_with("no way to drive")
+    expect player.measured("w").ends_with("walk 3,400 m")
+  }
+}
