@@ -1,4 +1,4 @@
-import ./helpers { Position, atlas_of, is_within, painted, scale_of }
+import ./helpers { Picture, Position, atlas_of, cells_between, is_within, painted, scale_of }
 import ./sheet { Sheet }
 
 // Returns just the lines of a map, at 20 m to a column and 40 m to a row. A slash parts the lines
@@ -113,23 +113,26 @@ test "a road that ends beside a street with no junction is on top" {
   expect lines_of("street: 50,40 50,-40 / highway: 0,0 45,0") == ["  ╷", "╺━╸", "  ╵"]
 }
 
+type Heading = (Position, Position)
+
+// Returns a line of a file. Positions are along the heading, and then to its left.
+fn line(heading: Heading, kind: Str, positions: [(Int, Int)], is_reversed: Bool = false) -> Text {
+  (east, north) = (2 * heading.0 + 1, 2 * heading.1)
+  var points =
+    positions.map(((on, left)) => "{on * east - left * north},{on * north + left * east}")
+  if is_reversed { points.reverse() }
+  "{kind}: {points.join(" ")}"
+}
+
 // A road of any heading, with a slip road that runs beside it past a bend and then turns off. Each
-// has a side road at its bend. Positions are along the heading, and then to its left.
+// has a side road at its bend.
 data Fork {
-  heading: (Position, Position),
+  heading: Heading,
   bend: Position,
   gap: Position,
   side_roads: [(Position, Position); 2],
   is_slip_upper: Bool,
   is_reversed: [Bool; 4],
-}
-
-fn Fork.line(self, kind: Str, positions: [(Int, Int)], is_reversed: Bool = false) -> Text {
-  (east, north) = (2 * @heading.0 + 1, 2 * @heading.1)
-  var points =
-    positions.map(((on, left)) => "{on * east - left * north},{on * north + left * east}")
-  if is_reversed { points.reverse() }
-  "{kind}: {points.join(" ")}"
 }
 
 fn Fork.file(self, is_cut: Bool) -> Text {
@@ -139,12 +142,12 @@ fn Fork.file(self, is_cut: Bool) -> Text {
   var lines = List<Text>()
   for at, (kind, side_kind, road) in [(upper, "street", main), (lower, "path", slip)] {
     (on, left) = @side_roads[at]
-    lines.push(@line(side_kind, [road[1], (road[1].0 + 6 * on, road[1].1 + 6 * left)]))
+    lines.push(line(@heading, side_kind, [road[1], (road[1].0 + 6 * on, road[1].1 + 6 * left)]))
     if is_cut {
-      lines.push(@line(kind, road[..2], @is_reversed[2 * at]))
-      lines.push(@line(kind, road[1..], @is_reversed[2 * at + 1]))
+      lines.push(line(@heading, kind, road[..2], @is_reversed[2 * at]))
+      lines.push(line(@heading, kind, road[1..], @is_reversed[2 * at + 1]))
     } else {
-      lines.push(@line(kind, road))
+      lines.push(line(@heading, kind, road))
     }
   }
 
@@ -164,5 +167,88 @@ test "a fork of any heading looks the same when its roads are given in pieces" (
     (file, whole) = (fork.file(is_cut: true), fork.file(is_cut: false))
     if has_cut_by_another(whole) { continue }
     expect (file, lines_of(file)) == (file, lines_of(whole))
+  }
+}
+
+// A highway with a bridge and a side road, and a line beside it that has a junction with both of
+// those but none with the highway. That line may stop at each, go on past it or turn off along it.
+data Verge {
+  heading: Heading,
+  kind: u8,
+  gap: u8,
+  beyond: [Beyond; 2],
+  is_cut: [Bool; 3],
+  is_reversed: Bool,
+  ends_at_side_road: Bool,
+}
+
+type Beyond = stops | goes_on | turns_left | turns_right
+
+fn Verge.left(self) -> Int { -2 - Int(@gap % 4) }
+
+// A road that isn't cut lists the point twice, so that it's kept with or without the line beside.
+fn Verge.crossing(self, on: Int, is_cut: Bool, reach: Int) -> Text {
+  near: List<(Int, Int)> = [(on, reach), (on, 0), (on, @left())]
+  far: List<(Int, Int)> = [(on, @left()), (on, -70)]
+  start = if on == 0 { near[..1] + near[2..] } else { near }
+  if not is_cut { return line(@heading, "road", start + far) }
+  "{line(@heading, "road", start)}\n{line(@heading, "road", far)}"
+}
+
+fn Verge.roads(self) -> Text {
+  (end, reach) = if @ends_at_side_road { (90, 70) } else { (130, 0) }
+  [
+    line(@heading, "highway", [(-40, 0), (end, 0)]),
+    @crossing(0, @is_cut[0], 70),
+    @crossing(90, @is_cut[1], reach),
+  ].join("\n")
+}
+
+fn Verge.beside(self) -> Text {
+  kind = ["road", "street", "path"][@kind % 3]
+  halves = [(0, -20, @beyond[0]), (90, 110, @beyond[1])].map(((on, past, beyond)) => {
+    further: List<(Int, Int)> = match beyond {
+      :stops => []
+      :goes_on => [(past, @left())]
+      :turns_left => [(on, 50)]
+      :turns_right => [(on, -50)]
+    }
+
+    [(45, @left()), (on, @left())] + further
+  })
+
+  if @is_cut[2] {
+    return halves.map(half => line(@heading, kind, half, @is_reversed)).join("\n")
+  }
+
+  line(@heading, kind, halves[0].reversed() + halves[1][1..], @is_reversed)
+}
+
+// Returns the cells of the sheet's lines that have this point.
+fn cells_through(sheet: Sheet, point: Point) -> Set<Cell> {
+  var cells = Set<Cell>()
+  for shape in sheet.lines.filter(shape => shape.points.has(point)) {
+    corners = shape.points.map(corner => sheet.scale.cell_of(corner))
+    for at in 1..corners.size { cells.extend(cells_between(corners[at - 1], corners[at])) }
+  }
+
+  cells
+}
+
+test "a line that only runs beside the upper road leaves its bridge a bridge" (verges: [Verge; 8]) {
+  for verge in verges {
+    file = "{verge.roads()}\n{verge.beside()}"
+    (before, after) = (atlas_of(verge.roads()), atlas_of(file))
+    for scale in [scale_of(12), scale_of(20), scale_of(30)] {
+      (sheet, window) = (Sheet.new(before, scale), scale.cells_of(before.bounds))
+      plain = Picture.new(before, sheet, window)
+      beside = Picture.new(after, Sheet.new(after, scale), window)
+
+      // The side road's own cells show whatever joins it there.
+      side_road = cells_through(sheet, atlas_of(verge.crossing(90, false, 0)).features[0].points[2])
+      for cell in cells_through(sheet, before.features[0].points[0]).difference(side_road) {
+        expect (file, cell, beside.at(cell).text) == (file, cell, plain.at(cell).text)
+      }
+    }
   }
 }

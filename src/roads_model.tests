@@ -85,20 +85,29 @@ fn Model.weight(self, visits: [Size], cell: Cell, side: Side) -> Int {
   leaving.map(at => if @visits[at].height < 2 { 2 } else { 1 }).max() else 0
 }
 
-// Returns whether travellers on these two visits could meet, without ever being over a cell apart.
-fn Model.may_be_fork(self, one: Size, other: Size) -> Bool {
+// Returns whether travellers on these two visits could get to a junction of their two roads,
+// without ever being over a cell apart. Each may change roads only where its own ends, and the
+// lower only to another that ends there.
+fn Model.may_be_fork(self, upper: Size, lower: Size) -> Bool {
   graph.first_reachable(
-    [(one, other)],
-    ((a, b)) => a == b,
+    [(upper, lower)],
+    ((a, b)) => a == b or @meet(a, b),
     ((a, b)) => {
-      moves = (@joined(a) + @beside([a])).map(next => (next, b))
-        + (@joined(b) + @beside([b])).map(next => (a, next))
+      over = if @is_end(a) { @joined(a) } else { [] }
+      pieces = @joined(b).filter(next => @is_end(b) and @is_end(next) and @meet(b, next))
+      moves = (over + @beside([a])).map(next => (next, b))
+        + (pieces + @beside([b])).map(next => (a, next))
       moves.filter(((c, d)) => {
         span = Window.spanning(@visits[c].cell, @visits[d].cell)
         span.columns <= 2 and span.rows <= 2
       })
     },
   ) is not none
+}
+
+fn Model.is_end(self, at: Size) -> Bool {
+  line = @roads.get(@visits[at].road) else panic("it's a road")
+  @visits[at].points.any(point => point == line.first() or point == line.last())
 }
 
 // Each cell has the color and the arms of its upper road, and the arms of those that join it there.
@@ -136,12 +145,20 @@ fn Model.allows(self, tile: helpers.Tile, top: Size, visits: [Size]) -> Bool {
 
 // Returns all of a cell's visits that may be drawn joined to the top one, or to each other in turn.
 fn Model.most_joined(self, top: Size, visits: [Size]) -> List<Size> {
-  reached = graph.reachable([top], shown => visits.filter(at => {
-    is_later_part = @visits[at].road == @visits[shown].road
-    (is_later_part and @joined(at).size > 1) or @may_be_fork(shown, at)
-  }))
+  reached = graph.reachable(
+    [top],
+    shown => @joined(shown) + visits.filter(at => {
+      is_later_part = at != shown and @visits[at].road == @visits[shown].road
+      (is_later_part and @meets_another(at, visits)) or @may_be_fork(shown, at)
+    }),
+  )
 
   reached.keys()
+}
+
+fn Model.meets_another(self, at: Size, visits: [Size]) -> Bool {
+  @joined(at).size > 1
+    or visits.any(other => @visits[other].road != @visits[at].road and @may_be_fork(at, other))
 }
 
 // Rule 3, on the screen as it's really drawn. From each junction, both roads are followed each way
