@@ -1,7 +1,9 @@
 # Notes
 
 ## Open questions
-None.
+- **Should a slip road that ends on a crossing road, under its main road, show as a crossroads?** It
+  doesn't, since that junction is on a slip road and under its main road (rule 3). So a small
+  interchange looks like a bridge until zooming in parts its slip roads from the main road.
 
 ## Rules that must always hold
 1. No name or mark is ever written over a name, or over a place's symbol.
@@ -18,7 +20,8 @@ None.
 9. The way is one that I can really travel: only lines that I may use, joined at real junctions.
 10. No such way is shorter, and if there is one, it's found.
 11. The way and its length are the same at every scale, whatever I've searched for.
-12. I can tell a bridge from a turning, with or without colors.
+12. I can tell a bridge from a turning, with or without colors. A line that only runs beside the upper
+    road never turns a bridge into a crossroads.
 13. A bridge looks the same however I pan, even at the screen's edge.
 
 ## Other rules
@@ -62,9 +65,14 @@ None.
   more important line, and then a line's earlier part.
 - Roads that leave a junction through the same cells aren't passing each other. They're drawn joined
   where they part, or rule 3's junction would look like a bridge. Each is followed from piece to piece.
-  Where the upper one ends, a road that takes over from it in the same cells is followed too.
-- Two roads that end at one point, or 1 m apart, are pieces of one road. Where more end at a point,
-  those of one kind pair up first, each two that are the straightest way on from each other.
+  Where the upper one ends on a road that goes straight on, that one is followed.
+- That takes a junction of the two roads themselves. A line that leaves a side road, however close to
+  the main road, is no turning off the main road.
+- A slip road that ends under its main road is drawn as a turning if what it ends on leaves the cell
+  by just one other side. A road that crosses there keeps its bridge.
+- Two roads that end at one point, or 1 m apart, are pieces of one road if they're of one kind or go
+  straight on, to within 45 degrees. Where more end at a point, those of one kind pair up first, each
+  two that are the straightest way on from each other.
 - A junction with the upper road is drawn, even if it's with a later part that's under the earlier.
 - Roads that cross where a third road ends are drawn joined, even at a scale that drops that one.
   Water or a railway that ends there doesn't join them.

@@ -11,9 +11,10 @@ pub data End { road: FeatureId, is_last: Bool }
 pub type Joint = (End, End)
 
 // An angle, in 65,536ths of a turn, so that it wraps as a u16 does.
-type Bearing = u16
+pub type Bearing = u16
 
 const half_turn: Bearing = 32_768
+const eighth_turn: Bearing = 8_192
 
 // An end that has no joint yet, with the bearing of its road from there.
 data Loose { end: End, kind: Kind, spot: Int, bearing: Bearing }
@@ -34,9 +35,19 @@ fn Loose.new(end: End, road: Feature) -> Loose {
   Loose { end, kind: road.kind, spot, bearing: bearing(from, to else from) }
 }
 
-fn bearing(from: Point, to: Point) -> Bearing {
+pub fn bearing(from: Point, to: Point) -> Bearing {
   turns = F64(to.y - from.y).atan2(F64(to.x - from.x)) / tau
   u16.wrap((65_536.0 * turns).round().to_int() else panic("an angle is finite"))
+}
+
+// Returns whether two roads that leave a point are within 45 degrees of a straight line.
+pub fn is_straight_on(one: Bearing, other: Bearing) -> Bool {
+  one -% other -% half_turn +% eighth_turn <= 2 * eighth_turn
+}
+
+// A road of another kind that turns off at the end is a side road, and no piece of this one.
+fn Loose.may_go_on_as(self, other: Loose) -> Bool {
+  @kind == other.kind or is_straight_on(@bearing, other.bearing)
 }
 
 // Of the roads that end at one point, those of one kind pair up first. Ends that are left over may
@@ -69,7 +80,7 @@ fn pair_up(ends: [Loose], edit found: List<Joint>) -> List<Loose> {
   var left = List<Loose>()
   for at, one in around {
     other = straightest(around, at)
-    if other == at or straightest(around, other) != at {
+    if other == at or straightest(around, other) != at or not one.may_go_on_as(around[other]) {
       left.push(one)
     } else if at < other {
       found.push((one.end, around[other].end))
@@ -95,6 +106,7 @@ fn across_gaps(ends: [Loose]) -> List<Joint> {
     for spot in [one.spot + 1, one.spot + column_size] {
       other = ends.partition_point(end => end.spot < spot)
       if ends.get(other)?.spot != spot or is_paired[at] or is_paired[other] { continue }
+      if not one.may_go_on_as(ends[other]) { continue }
       found.push((one.end, ends[other].end))
       (is_paired[at], is_paired[other]) = (true, true)
     }

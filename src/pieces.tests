@@ -9,7 +9,10 @@ fn paired(file: Str) -> List<Text> {
 }
 
 test paired {
-  "road A: 0,0 90,0 / path B: 90,0 0,9"                             => ["AB"]
+  "road A: 0,0 90,0 / path B: 90,0 180,90"                          => ["AB"]
+  "road A: 0,0 90,0 / path B: 90,0 180,-91"                         => []
+  "road A: 0,0 90,0 / path B: 91,0 91,90"                           => []
+  "road A: 0,0 90,0 / road B: 90,0 0,9"                             => ["AB"]
   "road A: 0,0 90,0 / road B: 90,0 90,0 90,90 / road C: 190,9 90,0" => ["AC"]
   "road A: 0,0 90,0 / road B: 90,0 90,90 / street C: 90,0 190,0"    => ["AB"]
   "road A: 0,0 9,0 / road B: 9,0 9,9 / road C: 9,0 19,0 / road D: 9,0 9,-9" => ["AC", "BD"]

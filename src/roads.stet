@@ -4,7 +4,7 @@ import graph { Graph, UnionFind }
 import ./atlas { Atlas, FeatureId }
 import ./geometry { Point }
 import ./looks
-import ./pieces { End, Joint }
+import ./pieces { Bearing, End, Joint }
 import ./scale { Cell, Scale, Window }
 import ./sheet { Shape }
 import ./strokes { Arm, Pen, Staircase, Stroke, Strokes }
@@ -43,9 +43,8 @@ type Passage = stops(Knot) | through(Hop)
 // For each arm, the uppermost of a passage's roads that leaves the cell by it.
 type Exits = [Hop?; 4]
 
-// What's drawn for a passage and those that are joined to it, and whether that's a junction or
-// the place where a fork parts.
-data Drawing { stroke: Stroke, is_junction: Bool }
+// Passages that are drawn joined in a cell, with the top one first.
+data Drawing { passages: List<Passage>, stroke: Stroke }
 
 // The pairs of a lower and an upper hop that have been followed, and led to no junction. None is
 // worth following again, and two rings of road would go round for ever.
@@ -54,30 +53,53 @@ type Tried = Set<(Hop, Hop)>
 pub type Roads {
   // Each road's are together and in order. Upper roads come first, as they do in the atlas.
   stops: List<Stop>,
+  points: List<Point>,    // the first of each stop
   knots: List<Knot>,      // one for each stop
   exits: List<Exits>,     // one for each knot
   knot_hops: Graph,       // for each knot, all the hops that leave it
   strands: List<Strand>,  // one for each stop
   strand_hops: Graph,     // for each strand, the two hops that leave it, or fewer at a road's end
-  // A road that ends a metre from its junction steps there and back, which may be into the next
-  // cell. This has the knot there for each stop with such a step, and for the rest their own.
-  stepped_to: List<Knot>,
+  // For each strand, the numbers of its points, in order. Two roads may be in one knot by way of a
+  // third, and only have a junction of their own if they share a point.
+  strand_points: Graph,
 }
 
+// Points are numbered as they're first seen.
+data Seen { number: u32, first_stop: StopId }
+
 pub fn Roads.new(atlas: Atlas, scale: Scale, lines: [Shape]) -> Roads {
-  var stops = List<Stop>(), first_at = Map<Point, Size>(), joined = UnionFind.new()
+  var stops = List<Stop>(), points = List<Point>(), joined = UnionFind.new()
+  var seen = Map<Point, Seen>(), visits = List<(Int, Int)>()
   var end_stops: List<(StopId, StopId)?> = List.filled(atlas.features.size, none)
   stops.reserve(2 * lines.size)
-  first_at.reserve(2 * lines.size)
+  seen.reserve(2 * lines.size)
   for line in lines {
     :line(pen) = looks.look(atlas.features[line.id].kind) else panic("a line's kind has a pen")
     if pen.layer is not :roads { continue }
     first = stops.size
+    var previous: (Point, Int, Int)? = none
     for point in line.points {
       stop = Stop { road: line.id, pen, cell: scale.cell_of(point) }
-      if stops.last() != stop { stops.push(stop) }
+      if stops.last() != stop {
+        stops.push(stop)
+        points.push(point)
+      }
+
       if atlas.landings.has((line.id, point)) { continue }
-      _ = joined.union(stops.size - 1, first_at.get_or_insert(point, stops.size - 1))
+      at = stops.size - 1
+      Seen { number, first_stop } =
+        seen.get_or_insert(point, Seen { number: u32(seen.size), first_stop: u32(at) })
+      _ = joined.union(at, first_stop)
+      visits.push((number, at))
+
+      // A road that ends a metre from its junction steps there and back, which may be into the next
+      // cell. The junction counts for both stops.
+      if previous is some((before, before_number, before_at))
+          and before.squared_distance(point) == 1 {
+        visits.extend([(before_number, at), (number, before_at)])
+      }
+
+      previous = (point, number, at)
     }
 
     end_stops[line.id] = (u32(first), u32(stops.size - 1))
@@ -85,13 +107,24 @@ pub fn Roads.new(atlas: Atlas, scale: Scale, lines: [Shape]) -> Roads {
 
   knots = List.filled_by(stops.size, at => u32(joined.find(at)))
   strands = find_strands(stops.size, atlas.joints, end_stops)
-  (knot_hops, strand_hops) = (hops_leaving(stops, knots), hops_leaving(stops, strands))
-  exits: List<Exits> = List.filled(knots.size, [none; 4])
-  var roads = Roads { stops, knots, exits, knot_hops, strands, strand_hops, stepped_to: knots }
-  for to in 1..roads.stops.size {
-    if roads.stops[to - 1].road != roads.stops[to].road { continue }
-    hop = Hop.new(to - 1, to)
-    for exit in [hop, hop.reversed()] { roads.add_exit(exit) }
+  for edit visit in visits { visit.1 = strands[visit.1] }
+  var roads = Roads {
+    exits: List.filled(stops.size, [none; 4]),
+    knot_hops: hops_leaving(stops, knots),
+    strand_hops: hops_leaving(stops, strands),
+    strand_points: graph_of(max(seen.size, stops.size), visits).reversed(),
+    stops,
+    points,
+    knots,
+    strands,
+  }
+
+  for knot in 0..roads.stops.size {
+    for number in roads.knot_hops.successors(knot) {
+      hop = Hop.numbered(number)
+      arm = roads.arm(hop, roads.stops[knot].cell)
+      if roads.exits[knot][arm] is none { roads.exits[knot][arm] = hop }
+    }
   }
 
   roads
@@ -124,18 +157,11 @@ fn hops_leaving(stops: [Stop], groups: [StopId]) -> Graph {
     }
   }
 
-  Graph.from_edges(2 * stops.size, edges) else panic("a map has under 2^29 stops")
+  graph_of(2 * stops.size, edges)
 }
 
-fn Roads.add_exit(edit self, hop: Hop) {
-  arm = @arm(hop, @stops[hop.from].cell)
-  edit exit = @exits[@knots[hop.from]][arm]
-  if exit is none { exit = hop }
-
-  is_short = @span(hop).columns * @span(hop).rows == 2
-  if is_short and @next(hop) is some(next) and @knots[next.to] == @knots[hop.from] {
-    for at in [hop.from, next.to] { @stepped_to[at] = @knots[hop.to] }
-  }
+fn graph_of(size: Size, edges: [(Int, Int)]) -> Graph {
+  Graph.from_edges(size, edges) else panic("a map has far fewer than 2^30 points")
 }
 
 pub fn Roads.draw(self, edit drawn: Strokes) {
@@ -180,9 +206,10 @@ fn Roads.stroke_in(self, cell: Cell, passages: [Passage], edit tried: Tried) -> 
   for at in 1..passages.size {
     own = @stroke(passages[at], cell)
     if own.arm_count() <= 1 and dead_ends.joined(own) == dead_ends { continue }
-    Drawing { stroke, is_junction } = @drawing(cell, passages[at], passages[at + 1..], edit tried)
+    next = @drawing(cell, passages[at], passages[at + 1..], edit tried)
+    stroke = next.stroke
     if stroke.arm_count() > 1 {
-      return if is_junction and not stroke.shares_arm(dead_ends) { stroke } else { top }
+      return if @is_junction(next) and not stroke.shares_arm(dead_ends) { stroke } else { top }
     }
 
     dead_ends = dead_ends.joined(stroke)
@@ -191,17 +218,20 @@ fn Roads.stroke_in(self, cell: Cell, passages: [Passage], edit tried: Tried) -> 
   top
 }
 
-// A junction with the upper road is drawn, even if it's with a later part of that road.
-fn Roads.drawing(self, cell: Cell, upper: Passage, lower: [Passage], edit tried: Tried) -> Drawing {
-  var whole = @with_forks(cell, upper, lower, edit tried)
-  parts = lower.filter(passage => @any_hop(passage, hop => @has_road(upper, @road(hop))))
-  if parts.is_empty() { return whole }
-
-  others = lower.filter(passage => @upper_road(passage) != @upper_road(upper))
-  for part in parts {
-    later = @with_forks(cell, part, others, edit tried)
-    if later.is_junction {
-      whole = Drawing { ..later, stroke: whole.stroke.joined(later.stroke) }
+// A junction with a road that's shown is drawn, even if it's with a later part of that road.
+fn Roads.drawing(self, cell: Cell, top: Passage, lower: [Passage], edit tried: Tried) -> Drawing {
+  var whole = @with_forks(cell, top, lower, edit tried), done = 0
+  while whole.passages.get(done) is some(upper) {
+    done += 1
+    parts = lower.filter(passage => @any_hop(passage, hop => @has_road(upper, @road(hop))))
+    if parts.is_empty() { continue }
+    others = lower.filter(passage => @upper_road(passage) != @upper_road(upper))
+    for part in parts {
+      later = @with_forks(cell, part, others, edit tried)
+      stroke = whole.stroke.joined(later.stroke)
+      if stroke != whole.stroke and @is_junction(later) {
+        whole = Drawing { passages: whole.passages + later.passages, stroke }
+      }
     }
   }
 
@@ -216,31 +246,40 @@ fn Roads.with_forks(
   others: [Passage],
   edit tried: Tried,
 ) -> Drawing {
-  var stroke = @stroke(top, cell), is_junction = @is_junction(top)
-  var upper = top, waiting = List<Passage>()
-  loop {
+  var passages: List<Passage> = [top], stroke = @stroke(top, cell), done = 0
+  while passages.get(done) is some(upper) {
+    done += 1
     for lower in others {
       joined = stroke.joined(@stroke(lower, cell))
-      if joined == stroke or not @parts_from(cell, lower, upper, edit tried) { continue }
-      (stroke, is_junction) = (joined, true)
-      waiting.push(lower)
+      if joined != stroke and @parts_from(cell, lower, upper, edit tried) {
+        passages.push(lower)
+        stroke = joined
+      }
     }
-
-    upper = waiting.pop() else return Drawing { stroke, is_junction }
   }
+
+  Drawing { passages, stroke }
 }
 
 // Roads that leave a junction at a narrow angle go through the same cells for a while, so the
 // turning can only be shown where they part. Until then, what joins the lower one passes under.
 fn Roads.parts_from(self, cell: Cell, lower: Passage, upper: Passage, edit tried: Tried) -> Bool {
   @any_hop(lower, back => {
-    if @onward(back.reversed()) is some(next) and @stops[next.from].cell == cell {
-      arm = @arm(next, cell)
-      if arm != @arm(back, cell) and @exits_of(upper, cell)[arm] is not none { return false }
-    }
-
-    @any_hop(upper, other => @run_to_junction(back, other, edit tried))
+    @may_part(cell, back, lower, upper)
+      and @any_hop(upper, other => @run_to_junction(back, other, edit tried))
   })
+}
+
+// A road doesn't part from the upper one in a cell where it goes on under it. Nor does it where it
+// ends on roads that leave by more than one other side, since those may be crossing under a bridge.
+fn Roads.may_part(self, cell: Cell, back: Hop, lower: Passage, upper: Passage) -> Bool {
+  if lower is :through(_) { return true }
+  if @onward(back.reversed()) is some(next) and @stops[next.from].cell == cell {
+    arm = @arm(next, cell)
+    return arm == @arm(back, cell) or @exits_of(upper, cell)[arm] is none
+  }
+
+  @stroke(lower, cell).arm_count() <= 2
 }
 
 // Tries each hop by which a passage leaves its cell, even one that's under another.
@@ -265,10 +304,12 @@ fn Roads.has_road(self, passage: Passage, road: FeatureId) -> Bool {
   hops.get(first) is some(number) and @road(Hop.numbered(number)) == road
 }
 
-fn Roads.is_junction(self, passage: Passage) -> Bool {
+// The place where a fork parts counts as a junction.
+fn Roads.is_junction(self, drawing: Drawing) -> Bool {
+  [passage] = drawing.passages else return true
   :stops(knot) = passage else return false
   uppermost = @knot_hops.successors(knot).first() else return false
-  @exits[knot].count(exit => exit is not none) > 2
+  drawing.stroke.arm_count() > 2
     or @any_hop(passage, hop => @road(hop) != @road(Hop.numbered(uppermost)))
 }
 
@@ -325,17 +366,27 @@ fn Roads.moves(self, lower: Hop, upper: Hop) -> [(Hop, Hop)?; 2] {
   moves
 }
 
-// Where the upper road ends, this returns another from that knot that goes on over the lower one.
+// Where the upper road ends on another that goes straight on over the lower one, this returns it.
 fn Roads.taking_over(self, upper: Hop, lower: Hop) -> Hop? {
-  cell = @stops[upper.to].cell
-  if @stops[lower.to].cell == cell { return none }
-  @exits[@knots[upper.to]][@arm(lower, cell)]
+  (cell, knot) = (@stops[upper.to].cell, @knots[upper.to])
+  if @stops[lower.to].cell == cell or @knots[lower.from] == knot { return none }
+  next = try @exits[knot][@arm(lower, cell)]
+  is_straight = pieces.is_straight_on(@bearing(upper.reversed()), @bearing(next))
+  if is_straight and @meet(upper.to, next.from) { next } else { none }
 }
 
+fn Roads.bearing(self, hop: Hop) -> Bearing { pieces.bearing(@points[hop.from], @points[hop.to]) }
+
 fn Roads.share_junction(self, one: Hop, other: Hop) -> Bool {
-  [one.from, one.to].any(a => [other.from, other.to].any(b => {
-    @knots[a] == @knots[b] or @stepped_to[a] == @knots[b] or @knots[a] == @stepped_to[b]
-  }))
+  [one.from, one.to].any(a => [other.from, other.to].any(b => @meet(a, b)))
+}
+
+// Returns whether two stops are one strand, or their strands share a point.
+fn Roads.meet(self, one: StopId, other: StopId) -> Bool {
+  if @strands[one] == @strands[other] { return true }
+  (a, b) = (@strand_points.successors(@strands[one]), @strand_points.successors(@strands[other]))
+  (few, many) = if a.size < b.size { (a, b) } else { (b, a) }
+  few.any(point => many.get(many.partition_point(each => each < point)) == point)
 }
 
 fn Roads.ends_along(self, hop: Hop, other: Hop) -> Bool {
@@ -349,12 +400,6 @@ fn Roads.ends_along(self, hop: Hop, other: Hop) -> Bool {
 fn Roads.onward(self, hop: Hop) -> Hop? {
   leaving = @strand_hops.successors(@strands[hop.to])
   Hop.numbered(try leaving.first_where(number => number != hop.reversed().number()))
-}
-
-// Returns the road's own next hop in the same direction, or none at its end.
-fn Roads.next(self, hop: Hop) -> Hop? {
-  to: Int = 2 * hop.to - hop.from
-  if @stops.get(to)?.road == @road(hop) { Hop.new(hop.to, to) } else { none }
 }
 
 fn Roads.span(self, hop: Hop) -> Window {

@@ -42,6 +42,17 @@ test "a lane that joins a slip road still goes under the main road" {
   expect lines_of(file) == ["    ╷", "╺━━━━━━━┯━╸", "    ╵   │", "        ╵"]
 }
 
+test "a slip road that ends under the main road is a turning only if one road leads off" {
+  (north, middle) = each((40, "╺━━━━━━━━━╸"), (-15, "╺━━━━━━┯━━╸"), (-20, "╺━━━━━━┯━━╸"))
+  file = "highway: 0,0 200,0 / road: 20,0 140,-20 / street: 140,{north} 140,-80"
+  expect lines_of(file).last_items(3) == [middle, "       │", "       ╵"]
+}
+
+test "a slip road is followed under a greater road that takes over from the main one" {
+  file = "road: 0,0 80,0 80,40 / highway: 80,0 200,0 / street: 20,0 160,-35 160,-80"
+  expect lines_of(file) == ["    ╷", "╶───┶━━━┯━╸", "        │", "        ╵"]
+}
+
 test "a junction of two streets is no turning off the motorway that passes over it" {
   file = "motorway: 0,0 80,0 / street: 0,-9 40,-9 80,-9 / street: 40,40 40,-9 40,-40"
   expect lines_of(file) == ["  ╷", "╺━━━╸", "  ╵"]
@@ -151,22 +162,42 @@ fn Fork.file(self, is_cut: Bool) -> Text {
     }
   }
 
-  lines.join(" / ")
+  lines.join("\n")
 }
 
 // A cut within a metre of another road makes a new junction, and so a different map.
-fn has_cut_by_another(file: Str) -> Bool {
-  lines = atlas_of(file.replace(" / ", "\n")).features
+fn has_cut_by_another(whole: Atlas) -> Bool {
+  lines = whole.features
   lines.filter(line => line.kind is :street | :path).any(side_road => {
     lines.count(line => is_within(side_road.points[0], line.points, 4)) > 2
   })
 }
 
+// Returns a line's cells in order.
+fn cells_along(shape: Shape, scale: Scale) -> List<Cell> {
+  corners = shape.points.map(point => scale.cell_of(point))
+  var cells = List
+    .filled_by(corners.size - 1, at => cells_between(corners[at], corners[at + 1]))
+    .flat_map(part => part)
+  cells.dedup()
+  cells
+}
+
 test "a fork of any heading looks the same when its roads are given in pieces" (forks: [Fork; 8]) {
   for fork in forks {
-    (file, whole) = (fork.file(is_cut: true), fork.file(is_cut: false))
+    file = fork.file(is_cut: true)
+    (cut, whole) = (atlas_of(file), atlas_of(fork.file(is_cut: false)))
     if has_cut_by_another(whole) { continue }
-    expect (file, lines_of(file)) == (file, lines_of(whole))
+    (sheet, window) = (Sheet.new(whole, scale_of(20)), scale_of(20).cells_of(whole.bounds))
+    expected = Picture.new(whole, sheet, window)
+    shown = Picture.new(cut, Sheet.new(cut, sheet.scale), window)
+
+    // Where a road passes over itself, its earlier part is on top, but of pieces it's the greater.
+    courses = sheet.lines.map(shape => cells_along(shape, sheet.scale))
+    for cell in courses.flat_map(cells => cells) {
+      if courses.any(cells => cells.count(each => each == cell) > 1) { continue }
+      expect (file, cell, shown.at(cell)) == (file, cell, expected.at(cell))
+    }
   }
 }
 
@@ -180,6 +211,7 @@ data Verge {
   is_cut: [Bool; 3],
   is_reversed: Bool,
   ends_at_side_road: Bool,
+  is_crossroads: Bool,
 }
 
 type Beyond = stops | goes_on | turns_left | turns_right
@@ -196,9 +228,9 @@ fn Verge.crossing(self, on: Int, is_cut: Bool, reach: Int) -> Text {
 }
 
 fn Verge.roads(self) -> Text {
-  (end, reach) = if @ends_at_side_road { (90, 70) } else { (130, 0) }
+  (end, reach) = (if @ends_at_side_road { 90 } else { 130 }, if @is_crossroads { 70 } else { 0 })
   [
-    line(@heading, "highway", [(-40, 0), (end, 0)]),
+    line(@heading, "highway", [(-40, 0), (90, 0), (end, 0)]),
     @crossing(0, @is_cut[0], 70),
     @crossing(90, @is_cut[1], reach),
   ].join("\n")
@@ -210,7 +242,8 @@ fn Verge.beside(self) -> Text {
     further: List<(Int, Int)> = match beyond {
       :stops => []
       :goes_on => [(past, @left())]
-      :turns_left => [(on, 50)]
+      // Straight along the side road, it would pass that road's junction and so be a part of it.
+      :turns_left => if on == 0 { [(on, 50)] } else { [(on + 5, @left()), (on + 5, 50)] }
       :turns_right => [(on, -50)]
     }
 
@@ -226,13 +259,8 @@ fn Verge.beside(self) -> Text {
 
 // Returns the cells of the sheet's lines that have this point.
 fn cells_through(sheet: Sheet, point: Point) -> Set<Cell> {
-  var cells = Set<Cell>()
-  for shape in sheet.lines.filter(shape => shape.points.has(point)) {
-    corners = shape.points.map(corner => sheet.scale.cell_of(corner))
-    for at in 1..corners.size { cells.extend(cells_between(corners[at - 1], corners[at])) }
-  }
-
-  cells
+  lines = sheet.lines.filter(shape => shape.points.has(point))
+  Set.of(lines.flat_map(shape => cells_along(shape, sheet.scale)))
 }
 
 test "a line that only runs beside the upper road leaves its bridge a bridge" (verges: [Verge; 8]) {

@@ -170,9 +170,7 @@ fn expect_junctions_joined(atlas: Atlas, sheet: Sheet) {
     for steps in [(1, 1), (1, -1), (-1, 1), (-1, -1)] {
       last = model.last_together(one, other, steps)
 
-      // One road may be all within a cell, or the lower may end or turn back under the upper.
-      upper_sides = model.sides(last[..1])
-      if upper_sides.is_empty() or upper_sides == model.sides(last) { continue }
+      if not model.part_here(last[0], last[1]) { continue }
       cell = model.visits[last[0]].cell
       if not sheet.labels.between(cell.row, cell.column, cell.column + 1).is_empty() { continue }
       (glyph, sides) = (picture.at(cell).text, model.sides(last))
@@ -205,6 +203,13 @@ fn Model.last_together(self, upper: Size, lower: Size, steps: (Int, Int)) -> [Si
   }
 
   [a, b]
+}
+
+// They don't if the upper road is all within this cell, or if the lower one leaves by no side of
+// its own. An upper road that steps to a junction and back has two visits that count as one.
+fn Model.part_here(self, upper: Size, lower: Size) -> Bool {
+  sides = @sides(@joined(upper).filter(at => @visits[at].road == @visits[upper].road))
+  not sides.is_empty() and @sides([lower]).any(side => not sides.has(side))
 }
 
 fn Model.next_cell(self, at: Size, step: Int) -> Cell? {
@@ -328,6 +333,12 @@ test "every cell looks the same in a window of its own" (
   for cell, _ in Model.new(atlas, whole).in_cell {
     picture.expect_same_ground(Picture.new(atlas, whole, Window.spanning(cell, cell)))
   }
+}
+
+test "a fork is joined under another part of a road that's only shown as a fork itself" {
+  roads = "road: -22,17 3,51 23,0 24,17 2,34\nroad: 0,0 -22,17 24,17"
+  atlas = helpers.atlas_of("motorway: 0,0 1,17 23,0 0,0\n{roads}")
+  expect_junctions_joined(atlas, Sheet.new(atlas, helpers.scale_of(20)))
 }
 
 test "a fork of a road that doubles back agrees with the model" {
