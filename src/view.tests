@@ -974,3 +974,52 @@ test "a path or a street beside a highway doesn't turn a bridge into a crossroad
     expect player.measured("w").ends_with("walk 3,400 m")
   }
 }
+
+// Returns what a box's south side is drawn in, and then what its other three sides are.
+fn Player.edges(edit self, west: Int, south: Int, east: Int, north: Int) -> (Text, List<Text>) {
+  (picture, first, last) = (@picture(), @cell_of(west, north), @cell_of(east, south))
+  var bottom = "", others = List<Text>()
+  for row in first.row..=last.row {
+    for column in first.column..=last.column {
+      glyph = picture.at(Cell { column, row }).text
+      if row == last.row {
+        bottom.add(glyph)
+      } else if row == first.row or column == first.column or column == last.column {
+        others.push_unique(glyph)
+      }
+    }
+  }
+
+  (bottom, others)
+}
+
+fn Player.after_search(file: Str, name: Str, palette: ColorSupport) -> Player {
+  var player = Player.on(file)
+  player.screen = Screen.new(player.screen.app, palette)
+  _ = player.press("/{name}\r0")
+  player
+}
+
+const inch = "water: 0,0 1000,0 1000,500 0,500 / island Inch: 300,150 700,150 700,350 300,350"
+
+test "with no colors, a searched island's shore is in waves, and a road shows over it" {
+  var player = Player.after_search(inch, "inch", :no_color)
+  expect player.edges(300, 150, 700, 350) == ("~".repeat(21), ["~"])
+  expect not map_area(player.press("")).chars.any(char => char is '─'..='╿')
+  player = Player.after_search("{inch} / road: 300,150 700,150", "inch", :no_color)
+  expect player.edges(300, 150, 700, 350) == ("╶{"─".repeat(19)}╴", ["~"])
+}
+
+test "with colors, a searched island is outlined in lines" {
+  (road, ends) = each(("", ("╰", "╯")), (" / road: 300,150 700,150", ("╶", "╴")))
+  var player = Player.after_search("{inch}{road}", "inch", each(:ansi256, :ansi16))
+  expect player.edges(300, 150, 700, 350)
+    == ("{ends.0}{"─".repeat(19)}{ends.1}", ["╭", "─", "╮", "│"])
+}
+
+test "with no colors, a searched field has an unbroken outline that's neither road nor water" {
+  kind = each("field", "wood", "marsh", "park", "urban", "water")
+  var player = Player.after_search("{kind} Glebe: 0,0 1000,0 1000,500 0,500", "glebe", :no_color)
+  glyph = if kind == "water" { "~" } else { "#" }
+  expect player.edges(0, 0, 1_000, 500) == (glyph.repeat(51), [glyph])
+}
