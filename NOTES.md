@@ -16,7 +16,7 @@
 5. The distance between my two marks is right to the nearest metre, whatever the scale.
 6. A map file is shown whole, or refused with the line that's wrong. Nothing is silently left out.
 7. Zoomed right in, I see the name of every place that has room for its name.
-8. With no colors, I can always tell water from a road.
+8. With no colors, I can always tell water from a road, and I never take an area's edge for a road.
 9. The way is one that I can really travel: only lines that I may use, joined at real junctions.
 10. No such way is shorter, and if there is one, it's found.
 11. The way and its length are the same at every scale, whatever I've searched for.

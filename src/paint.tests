@@ -192,6 +192,35 @@ test "a searched area is outlined" {
     == ["╭───────╮", "│ Docks │", "│   ◆ . │", "│  .    │", "╰───────╯"]
 }
 
+// Returns whether a line, a texture, a symbol or a pointer may be drawn in this character.
+fn is_taken(glyph: Char) -> Bool {
+  glyph is '─'..='╿' | '·' | '≈' | '+' | '▓' | '◆'
+    or Cover.all.any(cover => cover.texture == glyph)
+    or Kind.all.any(kind => looks.look(kind) is :symbol(symbol) and symbol == glyph)
+}
+
+test "with no colors, a searched area's edge is a shore's waves or else like nothing on a map" (
+  corners: [(Position, Position); 5],
+  level: Near,
+) {
+  points = corners.map(((x, y)) => Point { x: 23 * x + y, y: 17 * y })
+  palette: ColorSupport = each(:plain, :no_color)
+  for kind in Kind.all.filter(kind => kind.form is :area) {
+    atlas = Atlas.new("", [Feature.new(kind, "N", points)])
+    sheet = Sheet.new(atlas, Scale { level }, 0)
+    picture = Picture.new(atlas, sheet, sheet.scale.cells_of(atlas.bounds), none, palette)
+    outline = sheet.areas[0].points.map(point => sheet.scale.cell_of(point))
+    for at, from in outline {
+      for cell in cells_between(from, outline[(at + 1) % outline.size]) {
+        if not sheet.labels.between(cell.row, cell.column, cell.column + 1).is_empty() { continue }
+        [glyph] = picture.at(cell).text.char_list() else panic("it's one character")
+        is_right = if kind is :water | :island { glyph == '~' } else { not is_taken(glyph) }
+        expect (kind, glyph, is_right) == (kind, glyph, true)
+      }
+    }
+  }
+}
+
 test "whatever is searched for stands out, with its symbol on it and not just near it" {
   // The middle of this horseshoe's bounds is off the line, and outside the area.
   horseshoe = [
