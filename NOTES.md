@@ -102,4 +102,4 @@
   distance give way to a name. In the directions, a name gives way to its length.
 - On a terminal with under 256 colors, areas are told apart by a closer texture. An urban area shows
   its texture only where there are no colors. Nothing else is drawn in the color of its ground.
-- With no colors, a lake or a sea that was searched for is outlined like a stream, and not like a road.
+- A road, a railway or a river shows over a searched area's outline.

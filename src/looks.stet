@@ -61,6 +61,12 @@ pub const found_lettering = Style {
 // A line or an area has no symbol of its own, and gets this when it's searched for.
 pub const found_symbol = '◆'
 
+// With no colors, a searched area is outlined in this. A shore is in waves, and no line, texture or
+// symbol has the other.
+pub fn plain_edge(kind: Kind) -> Char {
+  if kind is :water | :island { '~' } else { '#' }
+}
+
 // The crosshair, and the dots between the marks.
 pub const pointer_color: u8 = 19
 

@@ -19,6 +19,8 @@ type Layers {
   ground: Ground,
   strokes: Strokes,
   highlight: Strokes,
+  // What the highlight is drawn in, if not in lines.
+  edge_glyph: Char?,
   ruler: Strokes,
   way: Set<Cell>,
   crosshair: Cell?,
@@ -51,7 +53,8 @@ pub fn map(
     window,
     ground: filled_ground(atlas, sheet, window),
     strokes: drawn_strokes(atlas, sheet, window),
-    highlight: traced_find(atlas, sheet, window),
+    highlight: traced_find(sheet, window),
+    edge_glyph: edge_glyph(atlas, sheet, palette),
     ruler,
     way,
     crosshair: pointers.map(given => sheet.scale.cell_of(given.center)),
@@ -112,19 +115,23 @@ fn drawn_strokes(atlas: Atlas, sheet: Sheet, window: Window) -> Strokes {
 }
 
 // Traces the line that was searched for, or the area's outline.
-fn traced_find(atlas: Atlas, sheet: Sheet, window: Window) -> Strokes {
+fn traced_find(sheet: Sheet, window: Window) -> Strokes {
   var strokes = Strokes.new(window)
   if sheet.lines.first_where(shape => sheet.found == shape.id) is some(line) {
     add_line(edit strokes, line.points, sheet.scale, :road)
   }
 
   if sheet.areas.first_where(shape => sheet.found == shape.id) is some(area) {
-    // With no colors, a lake's shore mustn't look like a road around it.
-    pen: Pen = if atlas.features[area.id].kind is :water { :stream } else { :road }
-    add_line(edit strokes, area.points + area.points[..1], sheet.scale, pen)
+    add_line(edit strokes, area.points + area.points[..1], sheet.scale, :road)
   }
 
   strokes
+}
+
+// Only color tells a searched area's outline from a road around it.
+fn edge_glyph(atlas: Atlas, sheet: Sheet, palette: ColorSupport) -> Char? {
+  kind = atlas.features[try sheet.found].kind
+  if kind.form is :area and not looks.has_colors(palette) { looks.plain_edge(kind) } else { none }
 }
 
 fn add_line(edit strokes: Strokes, points: [Point], scale: Scale, pen: Pen) {
@@ -150,11 +157,8 @@ fn Layers.look_at(self, cell: Cell, labels: Labels) -> (Char, Style) {
     (looks.way_glyph, looks.colored(looks.way_color, behind))
   } else if @highlight.at(cell) is some(traced) {
     // The glyph still shows the roads that join here.
-    stroke = @strokes.at(cell) else traced
-    (
-      stroke.glyph(@has_colors),
-      Style { ..looks.colored(looks.found_color, lower.color), bold: true },
-    )
+    glyph = @strokes.at(cell)?.glyph(@has_colors) else @edge_glyph else traced.glyph(@has_colors)
+    (glyph, Style { ..looks.colored(looks.found_color, lower.color), bold: true })
   } else if @strokes.at(cell) is some(stroke) {
     (stroke.glyph(@has_colors), looks.colored(stroke.pen.color, lower.color))
   } else if @ruler.at(cell) is not none {
