@@ -1023,3 +1023,22 @@ test "with no colors, a searched field has an unbroken outline that's neither ro
   glyph = if kind == "water" { "~" } else { "#" }
   expect player.edges(0, 0, 1_000, 500) == (glyph.repeat(51), [glyph])
 }
+
+test "a junction under a motorway stays hidden until zooming in parts them" {
+  roads = "road: 1500,-900 1500,-10 / road: 1500,-10 1500,900 / road: 1500,-10 2500,-700"
+  var player = Player.on("motorway: 0,0 4000,0 / {roads}")
+  rows = player.press("").lines()
+  at = rows.find_where(row => row.contains("╺{"━".repeat(49)}╸")) else panic("it has a turning")
+  expect rows[at + 1].contains("│ ╰──╮")
+  player.screen.app.center_on(Point { x: 1_500, y: -10 })
+  _ = player.press("+".repeat(20))
+  expect player.glyph_at(1_500, -10) == "├"
+}
+
+test "a service road's junctions stay hidden under its main road until zooming in parts them" {
+  streets = "street: 300,0 300,-25 700,-25 700,0 / street: 500,-25 500,-300"
+  var player = Player.on("road: 0,0 1000,0 / {streets}")
+  expect player.press("").contains("╶{"─".repeat(49)}╴")
+  _ = player.press("+")
+  for (x, y) in [(300, 0), (700, 0), (500, -25)] { expect player.glyph_at(x, y) == "┬" }
+}
