@@ -54,6 +54,7 @@ fn Loose.may_go_on_as(self, other: Loose) -> Bool {
 // then pair up across a gap of a metre.
 pub fn joints(features: [Feature]) -> List<Joint> {
   var ends = List<Loose>(), left = List<Loose>(), found = List<Joint>()
+  ends.reserve(2 * features.size)
   for road, feature in features {
     if not feature.kind.is_road() { continue }
     for is_last in [false, true] { ends.push(Loose.new(End { road, is_last }, feature)) }
@@ -102,10 +103,11 @@ fn straightest(around: [Loose], at: Size) -> Size {
 // `ends` are in order of their spots.
 fn across_gaps(ends: [Loose]) -> List<Joint> {
   var found = List<Joint>(), is_paired = List.filled(ends.size, false)
-  for at, one in ends {
-    for spot in [one.spot + 1, one.spot + column_size] {
-      other = ends.partition_point(end => end.spot < spot)
-      if ends.get(other)?.spot != spot or is_paired[at] or is_paired[other] { continue }
+  for gap in [1, column_size] {
+    var other = 0
+    for at, one in ends {
+      while other < ends.size and ends[other].spot < one.spot + gap { other += 1 }
+      if ends.get(other)?.spot != one.spot + gap or is_paired[at] or is_paired[other] { continue }
       if not one.may_go_on_as(ends[other]) { continue }
       found.push((one.end, ends[other].end))
       (is_paired[at], is_paired[other]) = (true, true)

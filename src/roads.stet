@@ -37,11 +37,8 @@ fn Hop.number(self) -> Size {
 
 fn Hop.numbered(number: Size) -> Hop { Hop.new(number / 2, number / 2 + 2 * (number % 2) - 1) }
 
-// A road either stops in a cell, or goes through it between two stops.
-type Passage = stops(Knot) | through(Hop)
-
-// For each arm, the uppermost of a passage's roads that leaves the cell by it.
-type Exits = [Hop?; 4]
+// Roads either stop in a cell, as the knot `at`, or one goes through it from that stop to the next.
+data Passage { at: StopId, is_through: Bool, is_lone: Bool, stroke: Stroke }
 
 // Passages that are drawn joined in a cell, with the top one first.
 data Drawing { passages: List<Passage>, stroke: Stroke }
@@ -55,12 +52,15 @@ pub type Roads {
   stops: List<Stop>,
   points: List<Point>,    // the first of each stop
   knots: List<Knot>,      // one for each stop
-  exits: List<Exits>,     // one for each knot
+  strokes: List<Stroke>,  // one for each knot
+  // For each stop, whether its road is one straight line with no junction.
+  is_lone: List<Bool>,
   knot_hops: Graph,       // for each knot, all the hops that leave it
   strands: List<Strand>,  // one for each stop
-  strand_hops: Graph,     // for each strand, the two hops that leave it, or fewer at a road's end
-  // For each strand, the numbers of its points, in order. Two roads may be in one knot by way of a
-  // third, and only have a junction of their own if they share a point.
+  // For each strand, the two hops that leave it, or fewer at a road's end.
+  strand_hops: List<[Hop?; 2]>,
+  // For each strand, the numbers of its junctions' points, in order. Two roads may be in one knot
+  // by way of a third, and only have a junction of their own if they share a point.
   strand_points: Graph,
 }
 
@@ -72,6 +72,7 @@ pub fn Roads.new(atlas: Atlas, scale: Scale, lines: [Shape]) -> Roads {
   var seen = Map<Point, Seen>(), visits = List<(Int, Int)>()
   var end_stops: List<(StopId, StopId)?> = List.filled(atlas.features.size, none)
   stops.reserve(2 * lines.size)
+  points.reserve(2 * lines.size)
   seen.reserve(2 * lines.size)
   for line in lines {
     :line(pen) = looks.look(atlas.features[line.id].kind) else panic("a line's kind has a pen")
@@ -89,8 +90,10 @@ pub fn Roads.new(atlas: Atlas, scale: Scale, lines: [Shape]) -> Roads {
       at = stops.size - 1
       Seen { number, first_stop } =
         seen.get_or_insert(point, Seen { number: u32(seen.size), first_stop: u32(at) })
-      _ = joined.union(at, first_stop)
-      visits.push((number, at))
+      if first_stop != at {
+        _ = joined.union(at, first_stop)
+        visits.extend([(number, first_stop), (number, at)])
+      }
 
       // A road that ends a metre from its junction steps there and back, which may be into the next
       // cell. The junction counts for both stops.
@@ -108,26 +111,68 @@ pub fn Roads.new(atlas: Atlas, scale: Scale, lines: [Shape]) -> Roads {
   knots = List.filled_by(stops.size, at => u32(joined.find(at)))
   strands = find_strands(stops.size, atlas.joints, end_stops)
   for edit visit in visits { visit.1 = strands[visit.1] }
-  var roads = Roads {
-    exits: List.filled(stops.size, [none; 4]),
-    knot_hops: hops_leaving(stops, knots),
-    strand_hops: hops_leaving(stops, strands),
+  Roads {
+    strokes: knot_strokes(stops, knots),
+    is_lone: find_lone(knots, end_stops),
+    knot_hops: knot_hops(stops, knots),
+    strand_hops: strand_hops(stops, strands),
     strand_points: graph_of(max(seen.size, stops.size), visits).reversed(),
     stops,
     points,
     knots,
     strands,
   }
+}
 
-  for knot in 0..roads.stops.size {
-    for number in roads.knot_hops.successors(knot) {
-      hop = Hop.numbered(number)
-      arm = roads.arm(hop, roads.stops[knot].cell)
-      if roads.exits[knot][arm] is none { roads.exits[knot][arm] = hop }
+// Goes through every hop in both directions, from the top down.
+fn each_hop(stops: [Stop], visit: fn(Hop)) {
+  for to in 1..stops.size {
+    if stops[to - 1].road != stops[to].road { continue }
+    visit(Hop.new(to - 1, to))
+    visit(Hop.new(to, to - 1))
+  }
+}
+
+fn knot_strokes(stops: [Stop], knots: [Knot]) -> List<Stroke> {
+  var drawn = stops.map(stop => Stroke { pen: stop.pen })
+  each_hop(stops, hop => {
+    Stop { pen, cell, .. } = stops[hop.from]
+    drawn[knots[hop.from]].add_arm(strokes.arm_leaving(cell, cell, stops[hop.to].cell), pen.weight)
+  })
+
+  drawn
+}
+
+fn knot_hops(stops: [Stop], knots: [Knot]) -> Graph {
+  var edges = List<(Int, Int)>()
+  edges.reserve(2 * stops.size)
+  each_hop(stops, hop => edges.push((knots[hop.from], hop.number())))
+  graph_of(2 * stops.size, edges)
+}
+
+fn strand_hops(stops: [Stop], strands: [Strand]) -> List<[Hop?; 2]> {
+  var hops: List<[Hop?; 2]> = List.filled(stops.size, [none; 2])
+  each_hop(stops, hop => {
+    edit leaving = hops[strands[hop.from]]
+    leaving = [hop, leaving[0]]
+  })
+
+  hops
+}
+
+fn find_lone(knots: [Knot], end_stops: [(StopId, StopId)?]) -> List<Bool> {
+  var sizes = List.filled(knots.size, u32(0)), is_lone = List.filled(knots.size, false)
+  for knot in knots { sizes[knot] += 1 }
+  for ends in end_stops {
+    if ends is some((first, last))
+        and last <= first + 1
+        and sizes[first] == 1
+        and sizes[last] == 1 {
+      (is_lone[first], is_lone[last]) = (true, true)
     }
   }
 
-  roads
+  is_lone
 }
 
 // `end_stops` has the first and last stop of each road that's drawn.
@@ -144,20 +189,6 @@ fn find_strands(count: Size, joints: [Joint], end_stops: [(StopId, StopId)?]) ->
 fn stop_at(end: End, end_stops: [(StopId, StopId)?]) -> StopId? {
   (first, last) = try end_stops[end.road]
   if end.is_last { last } else { first }
-}
-
-// Lists the hops that leave each group of stops, uppermost first. `groups` has each stop's group.
-fn hops_leaving(stops: [Stop], groups: [StopId]) -> Graph {
-  var edges = List<(Int, Int)>()
-  edges.reserve(2 * stops.size)
-  for to in 1..stops.size {
-    if stops[to - 1].road != stops[to].road { continue }
-    for hop in [Hop.new(to - 1, to), Hop.new(to, to - 1)] {
-      edges.push((groups[hop.from], hop.number()))
-    }
-  }
-
-  graph_of(2 * stops.size, edges)
 }
 
 fn graph_of(size: Size, edges: [(Int, Int)]) -> Graph {
@@ -177,8 +208,14 @@ pub fn Roads.draw(self, edit drawn: Strokes) {
 fn Roads.passages_in(self, window: Window) -> List<List<Passage>> {
   var passages = List.filled(window.columns * window.rows, List<Passage>())
   for at, stop in @stops {
+    is_lone = @is_lone[at]
     if window.position(stop.cell) is some(position) and @knots[at] == at {
-      passages[position].push(:stops(u32(at)))
+      passages[position].push(Passage {
+        at: u32(at),
+        is_through: false,
+        is_lone,
+        stroke: @strokes[at],
+      })
     }
 
     next = @stops.get(at + 1) else break
@@ -186,10 +223,10 @@ fn Roads.passages_in(self, window: Window) -> List<List<Passage>> {
       continue
     }
 
-    Staircase.new(stop.cell, next.cell).each_cell_in(window, cell => {
+    Staircase.new(stop.cell, next.cell).each_stroke_in(window, stop.pen, (cell, stroke) => {
       if cell == stop.cell or cell == next.cell { return }
       position = window.position(cell) else panic("it's in the window")
-      passages[position].push(:through(Hop.new(at, at + 1)))
+      passages[position].push(Passage { at: u32(at), is_through: true, is_lone, stroke })
     })
   }
 
@@ -204,7 +241,7 @@ fn Roads.stroke_in(self, cell: Cell, passages: [Passage], edit tried: Tried) -> 
   if top.arm_count() > 1 { return top }
   var dead_ends = top
   for at in 1..passages.size {
-    own = @stroke(passages[at], cell)
+    own = passages[at].stroke
     if own.arm_count() <= 1 and dead_ends.joined(own) == dead_ends { continue }
     next = @drawing(cell, passages[at], passages[at + 1..], edit tried)
     stroke = next.stroke
@@ -220,13 +257,18 @@ fn Roads.stroke_in(self, cell: Cell, passages: [Passage], edit tried: Tried) -> 
 
 // A junction with a road that's shown is drawn, even if it's with a later part of that road.
 fn Roads.drawing(self, cell: Cell, top: Passage, lower: [Passage], edit tried: Tried) -> Drawing {
+  if top.is_lone { return Drawing { passages: [top], stroke: top.stroke } }
   var whole = @with_forks(cell, top, lower, edit tried), done = 0
-  while whole.passages.get(done) is some(upper) {
+  while whole.stroke.arm_count() < 4 and whole.passages.get(done) is some(upper) {
     done += 1
-    parts = lower.filter(passage => @any_hop(passage, hop => @has_road(upper, @road(hop))))
+    var parts = lower.filter(passage => not passage.is_lone and @share_road(passage, upper))
     if parts.is_empty() { continue }
-    others = lower.filter(passage => @upper_road(passage) != @upper_road(upper))
+    others = lower.filter(passage => @stops[passage.at].road != @stops[upper.at].road)
+
+    // Where a road is heaped on itself, its plain junctions soon leave no arm to add.
+    parts.sort_by(part => not @is_plain_junction(part))
     for part in parts {
+      if whole.stroke.arm_count() == 4 { return whole }
       later = @with_forks(cell, part, others, edit tried)
       stroke = whole.stroke.joined(later.stroke)
       if stroke != whole.stroke and @is_junction(later) {
@@ -246,11 +288,12 @@ fn Roads.with_forks(
   others: [Passage],
   edit tried: Tried,
 ) -> Drawing {
-  var passages: List<Passage> = [top], stroke = @stroke(top, cell), done = 0
+  var passages: List<Passage> = [top], stroke = top.stroke, done = 0
   while passages.get(done) is some(upper) {
     done += 1
     for lower in others {
-      joined = stroke.joined(@stroke(lower, cell))
+      if lower.is_lone { continue }
+      joined = stroke.joined(lower.stroke)
       if joined != stroke and @parts_from(cell, lower, upper, edit tried) {
         passages.push(lower)
         stroke = joined
@@ -273,106 +316,86 @@ fn Roads.parts_from(self, cell: Cell, lower: Passage, upper: Passage, edit tried
 // A road doesn't part from the upper one in a cell where it goes on under it. Nor does it where it
 // ends on roads that leave by more than one other side, since those may be crossing under a bridge.
 fn Roads.may_part(self, cell: Cell, back: Hop, lower: Passage, upper: Passage) -> Bool {
-  if lower is :through(_) { return true }
+  if lower.is_through { return true }
   if @onward(back.reversed()) is some(next) and @stops[next.from].cell == cell {
     arm = @arm(next, cell)
-    return arm == @arm(back, cell) or @exits_of(upper, cell)[arm] is none
+    return arm == @arm(back, cell) or not upper.stroke.has_arm(arm)
   }
 
-  @stroke(lower, cell).arm_count() <= 2
+  lower.stroke.arm_count() <= 2
 }
 
 // Tries each hop by which a passage leaves its cell, even one that's under another.
 fn Roads.any_hop(self, passage: Passage, is_sought: fn(Hop) -> Bool) -> Bool {
-  match passage {
-    :stops(knot) => @knot_hops.successors(knot).any(number => is_sought(Hop.numbered(number)))
-    :through(hop) => is_sought(hop) or is_sought(hop.reversed())
+  if not passage.is_through {
+    return @knot_hops.successors(passage.at).any(number => is_sought(Hop.numbered(number)))
   }
+
+  hop = Hop.new(passage.at, passage.at + 1)
+  is_sought(hop) or is_sought(hop.reversed())
 }
 
-fn Roads.upper_road(self, passage: Passage) -> FeatureId {
-  match passage {
-    :stops(knot) => @stops[knot].road
-    :through(hop) => @road(hop)
-  }
+fn Roads.share_road(self, lower: Passage, upper: Passage) -> Bool {
+  if lower.is_through { return @has_road(upper, @stops[lower.at].road) }
+  @any_hop(lower, hop => @has_road(upper, @road(hop)))
 }
 
 fn Roads.has_road(self, passage: Passage, road: FeatureId) -> Bool {
-  :stops(knot) = passage else return @upper_road(passage) == road
-  hops = @knot_hops.successors(knot)
+  if passage.is_through { return @stops[passage.at].road == road }
+  hops = @knot_hops.successors(passage.at)
   first = hops.partition_point(number => @road(Hop.numbered(number)) < road)
   hops.get(first) is some(number) and @road(Hop.numbered(number)) == road
 }
 
 // The place where a fork parts counts as a junction.
 fn Roads.is_junction(self, drawing: Drawing) -> Bool {
-  [passage] = drawing.passages else return true
-  :stops(knot) = passage else return false
-  uppermost = @knot_hops.successors(knot).first() else return false
-  drawing.stroke.arm_count() > 2
+  drawing.passages.size > 1 or @is_plain_junction(drawing.passages[0])
+}
+
+fn Roads.is_plain_junction(self, passage: Passage) -> Bool {
+  if passage.is_through { return false }
+  uppermost = @knot_hops.successors(passage.at).first() else return false
+  passage.stroke.arm_count() > 2
     or @any_hop(passage, hop => @road(hop) != @road(Hop.numbered(uppermost)))
-}
-
-fn Roads.stroke(self, passage: Passage, cell: Cell) -> Stroke {
-  pen = match passage {
-    :stops(knot) => @stops[knot].pen
-    :through(hop) => @stops[hop.from].pen
-  }
-
-  var stroke = Stroke { pen }
-  for arm, exit in @exits_of(passage, cell) {
-    if exit is some(hop) { stroke.add_arm(Arm.all[arm], @stops[hop.from].pen.weight) }
-  }
-
-  stroke
-}
-
-fn Roads.exits_of(self, passage: Passage, cell: Cell) -> Exits {
-  match passage {
-    :stops(knot) => @exits[knot]
-    :through(hop) => {
-      var exits: Exits = [none; 4]
-      for exit in [hop, hop.reversed()] { exits[@arm(exit, cell)] = exit }
-      exits
-    }
-  }
 }
 
 // Follows two hops that share a cell, and returns whether they reach a junction before they part.
 // That may be any distance outside the window.
 fn Roads.run_to_junction(self, lower: Hop, upper: Hop, edit tried: Tried) -> Bool {
-  var pair = (lower, upper), reached = List<(Hop, Hop)>(), followed = 0
+  var pair = (lower, upper), followed = List<(Hop, Hop)>()
   while not @share_junction(pair.0, pair.1) {
-    for moved in @moves(pair.0, pair.1) {
-      if moved is some(next) and tried.add(next) { reached.push(next) }
-    }
-
-    pair = reached.get(followed) else return false
-    followed += 1
+    pair = @moved_on(pair.0, pair.1) else return false
+    if not tried.add(pair) { return false }
+    followed.push(pair)
   }
 
-  for next in reached { _ = tried.swap_remove(next) }
+  for each in followed { _ = tried.swap_remove(each) }
   true
 }
 
-// Returns the pairs that come next, if either hop ends before they part.
-fn Roads.moves(self, lower: Hop, upper: Hop) -> [(Hop, Hop)?; 2] {
-  var moves: [(Hop, Hop)?; 2] = [none; 2]
-  if @ends_along(lower, upper) { moves[0] = @onward(lower).map(next => (next, upper)) }
-  if @ends_along(upper, lower) {
-    moves[1] = (@onward(upper) else @taking_over(upper, lower)).map(next => (lower, next))
+// Moves on past the hop that ends first, or past both if they end together. Returns none if the
+// roads part before that, or one goes no further.
+fn Roads.moved_on(self, lower: Hop, upper: Hop) -> (Hop, Hop)? {
+  var next = lower
+  if @ends_along(lower, upper) {
+    next = try @onward(lower)
+    if @stops[lower.to].cell != @stops[upper.to].cell { return (next, upper) }
+  } else if not @ends_along(upper, lower) {
+    return none
   }
 
-  moves
+  (next, try (@onward(upper) else @taking_over(upper, next)))
 }
 
 // Where the upper road ends on another that goes straight on over the lower one, this returns it.
 fn Roads.taking_over(self, upper: Hop, lower: Hop) -> Hop? {
   (cell, knot) = (@stops[upper.to].cell, @knots[upper.to])
   if @stops[lower.to].cell == cell or @knots[lower.from] == knot { return none }
-  next = try @exits[knot][@arm(lower, cell)]
-  is_straight = pieces.is_straight_on(@bearing(upper.reversed()), @bearing(next))
-  if is_straight and @meet(upper.to, next.from) { next } else { none }
+  hops = @knot_hops.successors(knot)
+  next =
+    Hop.numbered(try hops.first_where(each => @arm(Hop.numbered(each), cell) == @arm(lower, cell)))
+  if not @meet(upper.to, next.from) { return none }
+  if pieces.is_straight_on(@bearing(upper.reversed()), @bearing(next)) { next } else { none }
 }
 
 fn Roads.bearing(self, hop: Hop) -> Bearing { pieces.bearing(@points[hop.from], @points[hop.to]) }
@@ -383,6 +406,7 @@ fn Roads.share_junction(self, one: Hop, other: Hop) -> Bool {
 
 // Returns whether two stops are one strand, or their strands share a point.
 fn Roads.meet(self, one: StopId, other: StopId) -> Bool {
+  if not @stops[one].cell.touches(@stops[other].cell) { return false }
   if @strands[one] == @strands[other] { return true }
   (a, b) = (@strand_points.successors(@strands[one]), @strand_points.successors(@strands[other]))
   (few, many) = if a.size < b.size { (a, b) } else { (b, a) }
@@ -398,8 +422,8 @@ fn Roads.ends_along(self, hop: Hop, other: Hop) -> Bool {
 
 // Returns the next hop in the same direction, which may be on the road's next piece.
 fn Roads.onward(self, hop: Hop) -> Hop? {
-  leaving = @strand_hops.successors(@strands[hop.to])
-  Hop.numbered(try leaving.first_where(number => number != hop.reversed().number()))
+  leaving = @strand_hops[@strands[hop.to]]
+  if leaving[0] == hop.reversed() { leaving[1] } else { leaving[0] }
 }
 
 fn Roads.span(self, hop: Hop) -> Window {
@@ -408,7 +432,7 @@ fn Roads.span(self, hop: Hop) -> Window {
 
 fn Roads.road(self, hop: Hop) -> FeatureId { @stops[hop.to].road }
 
-// Returns the position in `Exits` of the arm by which a hop leaves one of its cells.
-fn Roads.arm(self, hop: Hop, cell: Cell) -> Size {
-  Int(strokes.arm_leaving(cell, @stops[hop.from].cell, @stops[hop.to].cell))
+// Returns the arm by which a hop leaves one of its cells.
+fn Roads.arm(self, hop: Hop, cell: Cell) -> Arm {
+  strokes.arm_leaving(cell, @stops[hop.from].cell, @stops[hop.to].cell)
 }

@@ -25,6 +25,11 @@ pub data Scale { level: Level }
 // Columns count to the east, and rows to the south.
 pub data Cell { column: Int, row: Int }
 
+// Returns whether they're the same, or touch by a side or a corner.
+pub fn Cell.touches(self, other: Cell) -> Bool {
+  (@column - other.column).abs() <= 1 and (@row - other.row).abs() <= 1
+}
+
 pub fn Scale.cell_width(self) -> Metres { cell_widths[@level] }
 
 pub fn Scale.cell_height(self) -> Int { 2 * @cell_width() }

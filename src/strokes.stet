@@ -58,10 +58,16 @@ pub fn Stroke.add_arm(edit self, arm: Arm, weight: Weight) {
 
 // Returns both joined up, in the greater pen.
 pub fn Stroke.joined(self, other: Stroke) -> Stroke {
-  var both = Stroke { ..self, pen: if Int(other.pen) > Int(@pen) { other.pen } else { @pen } }
-  for arm, weight in other.weights() { both.add_arm(Arm.all[arm], weight) }
-  both
+  Stroke {
+    pen: if Int(other.pen) > Int(@pen) { other.pen } else { @pen },
+    up: max(@up, other.up),
+    right: max(@right, other.right),
+    down: max(@down, other.down),
+    left: max(@left, other.left),
+  }
 }
+
+pub fn Stroke.has_arm(self, arm: Arm) -> Bool { @weights()[Int(arm)] > 0 }
 
 pub fn Stroke.arm_count(self) -> Size { @weights().count(weight => weight > 0) }
 
@@ -83,12 +89,7 @@ pub fn Strokes.at(self, cell: Cell) -> Stroke? { @cells[try @window.position(cel
 // Draws a staircase between two cells.
 pub fn Strokes.add_segment(edit self, from: Cell, to: Cell, pen: Pen) {
   window = @window
-  Staircase.new(from, to).each_cell_in(window, cell => {
-    var stroke = Stroke { pen }
-    if cell != to { stroke.add_arm(arm_leaving(cell, from, to), pen.weight) }
-    if cell != from { stroke.add_arm(arm_leaving(cell, to, from), pen.weight) }
-    @add(cell, stroke)
-  })
+  Staircase.new(from, to).each_stroke_in(window, pen, (cell, stroke) => @add(cell, stroke))
 }
 
 pub fn Strokes.add(edit self, cell: Cell, stroke: Stroke) {
@@ -115,11 +116,17 @@ pub fn Staircase.rows_in(self, column: Int) -> (Int, Int) {
 }
 
 // It only visits the part that's in the window, since a segment may be millions of cells long.
-pub fn Staircase.each_cell_in(self, window: Window, visit: fn(Cell)) {
+pub fn Staircase.each_stroke_in(self, window: Window, pen: Pen, visit: fn(Cell, Stroke)) {
   for column in max(@west.column, window.left)..min(@east.column + 1, window.right()) {
-    (top, bottom) = @rows_in(column)
+    (entry, exit) = (row_entering(column, @west, @east), row_entering(column + 1, @west, @east))
+    (top, bottom) = (min(entry, exit), max(entry, exit))
     for row in max(top, window.top)..min(bottom + 1, window.bottom()) {
-      visit(Cell { column, row })
+      var stroke = Stroke { pen }
+      if row > top { stroke.up = pen.weight }
+      if row < bottom { stroke.down = pen.weight }
+      if row == entry and column > @west.column { stroke.left = pen.weight }
+      if row == exit and column < @east.column { stroke.right = pen.weight }
+      visit(Cell { column, row }, stroke)
     }
   }
 }

@@ -40,6 +40,14 @@ def crossed():
     return short_streets(-9)
 
 
+def strewn():
+    """125,000 streets at random, with bridges everywhere."""
+    rng = random.Random(1)
+    for _ in range(125_000):
+        x, y = rng.randrange(20_000), rng.randrange(20_000)
+        yield "street", [(x, y), (x + rng.randrange(-300, 300), y + rng.randrange(-300, 300))]
+
+
 def grid():
     """125,000 streets of 80 m."""
     for n in range(62_500):
@@ -176,7 +184,9 @@ def roam(features):
     """Each step should take under 0.3 s, but the machine may be slow or busy."""
     with opened(features) as press:
         assert press("", "help") < 5
-        for _ in range(8):
+        assert press("---?", "symbols") < 5
+        assert press("xmL", "Atohere") < 2
+        for _ in range(11):
             assert press("c+?", "symbols") < 2
             assert press("xmL", "Atohere") < 2
 
