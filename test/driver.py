@@ -181,7 +181,7 @@ def drive(features, finish, straight, length):
 
 
 def roam(features):
-    """Each step should take under 0.3 s, but the machine may be slow or busy."""
+    """Each step should take under 0.5 s, but the machine may be slow or busy."""
     with opened(features) as press:
         assert press("", "help") < 5
         assert press("---?", "symbols") < 5
