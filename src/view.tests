@@ -1042,3 +1042,16 @@ test "a service road's junctions stay hidden under its main road until zooming i
   _ = player.press("+")
   for (x, y) in [(300, 0), (700, 0), (500, -25)] { expect player.glyph_at(x, y) == "┬" }
 }
+
+test "a turning may be far from its junction, and a path that ends at a bridge joins it" {
+  var player = Player.on("highway: 0,0 2000,0 / road: 100,0 100,-25 1700,-25 1700,300")
+  expect player.glyph_at(1_700, 0) == "┷" and player.glyph_at(100, 0) == "━"
+  player = Player.on("motorway: 0,0 4000,0 / road: 1500,-900 1500,900 / path: 1500,0 1700,-300")
+  expect player.glyph_at(1_500, 0) == "┿"
+}
+
+test "a long name at the east edge of a tiny map can be read by searching" {
+  name = "Royal National Lifeboat Institution Station"
+  var player = Player.on("landmark {name}: 80,0 / road: 0,0 80,0")
+  expect map_area(player.press("/lifeboat\r0")).contains(name)
+}
