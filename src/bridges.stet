@@ -83,7 +83,9 @@ fn Roads.drawing(self, cell: Cell, top: Passage, lower: [Passage], edit tried: T
       if whole.stroke.arm_count() == 4 { return whole }
       later = @with_forks(cell, part, others, edit tried)
       stroke = whole.stroke.joined(later.stroke)
-      if stroke != whole.stroke and @is_junction(later) {
+
+      // The first junction counts even if it adds no arm, since a dead end gives way to it.
+      if @is_junction(later) and (stroke != whole.stroke or whole.passages.size == 1) {
         whole = Drawing { passages: whole.passages + later.passages, stroke }
       }
     }

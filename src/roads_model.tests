@@ -341,6 +341,12 @@ test "a fork is joined under another part of a road that's only shown as a fork 
   expect_junctions_joined(atlas, Sheet.new(atlas, helpers.scale_of(20)))
 }
 
+test "a dead end gives way to a junction that's right under another part of one of its roads" {
+  roads = "highway: 0,0 70,17 -1,-17 0,0 1,17 0,0\nhighway: 0,0 -1,-17 0,0 1,17 70,17"
+  atlas = helpers.atlas_of("motorway: 25,34 -20,51 0,0\n{roads}")
+  expect_junctions_joined(atlas, Sheet.new(atlas, helpers.scale_of(50)))
+}
+
 test "a fork of a road that doubles back agrees with the model" {
   atlas = helpers.atlas_of("road: 0,0 48,24 0,36\nroad: 36,24 -36,36 48,24")
   expect_same_as_model(atlas, Sheet.new(atlas, Scale { level: 0 }))
