@@ -82,6 +82,12 @@ test "a file and a seed can't both be given" {
   expect main() == 2
 }
 
+test "a seed that isn't a number is refused, and nothing is drawn" {
+  Env.arguments = ["--seed", "x"]
+  expect main() == 2 and Stdout.out.is_empty()
+  expect Log.lines == ["streetmap: --seed has to be an integer (see --help)"]
+}
+
 const four_lines = """
   river: 0,600 2000,600
   highway: 0,400 2000,400

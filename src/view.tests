@@ -1055,3 +1055,58 @@ test "a long name at the east edge of a tiny map can be read by searching" {
   var player = Player.on("landmark {name}: 80,0 / road: 0,0 80,0")
   expect map_area(player.press("/lifeboat\r0")).contains(name)
 }
+
+test "= and _ zoom as + and - do, and f does nothing until something is found" {
+  var player = Player.new(atlas_of(sample.utf8() else panic("it's text")))
+  opening = player.press("")
+  expect opening.contains("┤ 500 m")
+  closer = player.press("=")
+  expect closer.contains("┤ 300 m") and player.press("_") == opening
+  expect player.press("+") == closer and player.press("-") == opening
+  expect player.press("f") == opening and player.wait(2s) == opening
+}
+
+test "any key ends a flight at once, but one with Ctrl leaves it to go on" {
+  atlas = atlas_of(sample.utf8() else panic("it's text"))
+  var plain = Player.new(atlas), with_ctrl = Player.new(atlas)
+  _ = [plain.press("/Old Pump\r"), with_ctrl.press("/Old Pump\r")]
+  midway = plain.wait(200ms)
+  landed = plain.press("z")
+  expect landed.lines()[0].contains("◆ Old Pump (landmark)") and landed.contains("┤ 80 m")
+  expect landed.lines()[0].contains("1640,930") and plain.screen.app.flight is none
+
+  _ = with_ctrl.wait(200ms)
+  expect with_ctrl.press("\x0c") == midway and midway != landed
+  expect with_ctrl.wait(2s) == landed
+}
+
+test "railways that cross are joined, and so are waterways, but a railway bridges a river" {
+  railways = "railway: 0,0 1000,0 / railway: 300,-200 300,200"
+  var player = Player.on("{railways} / river: 700,-200 700,200 / stream: 600,100 800,100")
+  expect player.press("").lines()[0].contains("Untitled map")
+  for (x, y, glyph) in [(300, 0, "╬"), (700, 0, "═"), (700, 100, "╂")] {
+    expect player.glyph_at(x, y) == glyph
+  }
+}
+
+test "with no colors, a river and a railway show over a searched wood's outline" {
+  lines = "river: 200,-100 200,600 / railway: 800,-100 800,600"
+  file = "wood Copse: 0,0 1000,0 1000,500 0,500 / {lines}"
+  var player = Player.after_search(file, "Copse", :no_color)
+  side = "{"#".repeat(10)}≈{"#".repeat(29)}║{"#".repeat(10)}"
+  expect player.edges(0, 0, 1_000, 500).0 == side and player.edges(0, 500, 1_000, 500).0 == side
+}
+
+test "a slip road that ends on a crossing road stays a bridge until zooming in parts them" {
+  file = "highway: 0,0 2000,0 / road: 100,0 700,-20 / street: 700,300 700,-20 700,-300"
+  var player = Player.on(file)
+  for cell_width in [30, 20, 12] {
+    expect player.screen.app.camera.scale.cell_width() == cell_width
+    expect player.around(700, -20).map(row => row.char_list()[1]) == "│━│".char_list()
+    _ = player.press("+")
+  }
+
+  expect player.screen.app.camera.scale.cell_width() == 8 and player.glyph_at(700, -20) == "┤"
+  player = Player.between(file, "0,0", "700,300")
+  expect player.measured("w").ends_with("drive 1,020 m")
+}
