@@ -7,7 +7,7 @@ import ./junctions
 import ./kinds { Form }
 import ./labels { Labels }
 import ./naming
-import ./roads { Roads }
+import ./roads/roads { Roads }
 import ./scale { Scale }
 import ./simplify
 

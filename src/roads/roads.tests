@@ -1,5 +1,5 @@
-import ./helpers { Picture, Position, atlas_of, cells_between, is_within, painted, scale_of }
-import ./sheet { Sheet }
+import /src/helpers { Picture, Position, atlas_of, cells_between, is_within, painted, scale_of }
+import /src/sheet { Sheet }
 
 // Returns just the lines of a map, at 20 m to a column and 40 m to a row. A slash parts the lines
 // of the file. Each cell is painted in a window of its own.

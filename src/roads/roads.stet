@@ -2,13 +2,13 @@
 part bridges, forks
 
 import graph { Graph, UnionFind }
-import ./atlas { Atlas, FeatureId }
-import ./geometry { Point }
-import ./looks
-import ./pieces { Bearing, End, Joint }
-import ./scale { Cell, Scale, Window }
-import ./sheet { Shape }
-import ./strokes { Arm, Pen, Staircase, Stroke, Strokes }
+import /src/atlas { Atlas, FeatureId }
+import /src/geometry { Point }
+import /src/looks
+import /src/pieces { Bearing, End, Joint }
+import /src/scale { Cell, Scale, Window }
+import /src/sheet { Shape }
+import /src/strokes { Arm, Pen, Staircase, Stroke, Strokes }
 
 // One or more of a road's points in a row, which are all in one cell.
 data Stop { road: FeatureId, pen: Pen, cell: Cell }
