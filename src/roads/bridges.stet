@@ -1,9 +1,6 @@
 // What a cell shows: its upper road, and only those others that are joined to that one there.
 part of roads
 
-// Roads either stop in a cell, as the knot `at`, or one goes through it from that stop to the next.
-data Passage { at: StopId, is_through: Bool, is_lone: Bool, stroke: Stroke }
-
 // Passages that are drawn joined in a cell, with the top one first.
 data Drawing { passages: List<Passage>, stroke: Stroke }
 
@@ -14,35 +11,6 @@ pub fn Roads.draw(self, edit drawn: Strokes) {
     cell = drawn.window.cell_at(position)
     drawn.add(cell, @stroke_in(cell, passages, edit tried))
   }
-}
-
-// Returns each cell's passages, from the top down.
-fn Roads.passages_in(self, window: Window) -> List<List<Passage>> {
-  var passages = List.filled(window.columns * window.rows, List<Passage>())
-  for at, stop in @stops {
-    is_lone = @is_lone[at]
-    if window.position(stop.cell) is some(position) and @knots[at] == at {
-      passages[position].push(Passage {
-        at: u32(at),
-        is_through: false,
-        is_lone,
-        stroke: @strokes[at],
-      })
-    }
-
-    next = @stops.get(at + 1) else break
-    if next.road != stop.road or not window.overlaps(Window.spanning(stop.cell, next.cell)) {
-      continue
-    }
-
-    Staircase.new(stop.cell, next.cell).each_stroke_in(window, stop.pen, (cell, stroke) => {
-      if cell == stop.cell or cell == next.cell { return }
-      position = window.position(cell) else panic("it's in the window")
-      passages[position].push(Passage { at: u32(at), is_through: true, is_lone, stroke })
-    })
-  }
-
-  passages
 }
 
 // A road that only ends in a cell is no bridge for a junction to be under, and would leave that
@@ -75,7 +43,7 @@ fn Roads.drawing(self, cell: Cell, top: Passage, lower: [Passage], edit tried: T
     done += 1
     var parts = lower.filter(passage => not passage.is_lone and @share_road(passage, upper))
     if parts.is_empty() { continue }
-    others = lower.filter(passage => @stops[passage.at].road != @stops[upper.at].road)
+    others = lower.filter(passage => passage.stop.road != upper.stop.road)
 
     // Where a road is heaped on itself, its plain junctions soon leave no arm to add.
     parts.sort_by(part => not @is_plain_junction(part))
@@ -118,36 +86,7 @@ fn Roads.with_forks(
   Drawing { passages, stroke }
 }
 
-// Tries each hop by which a passage leaves its cell, even one that's under another.
-fn Roads.any_hop(self, passage: Passage, is_sought: fn(Hop) -> Bool) -> Bool {
-  if not passage.is_through {
-    return @knot_hops.successors(passage.at).any(number => is_sought(Hop.numbered(number)))
-  }
-
-  hop = Hop.new(passage.at, passage.at + 1)
-  is_sought(hop) or is_sought(hop.reversed())
-}
-
-fn Roads.share_road(self, lower: Passage, upper: Passage) -> Bool {
-  if lower.is_through { return @has_road(upper, @stops[lower.at].road) }
-  @any_hop(lower, hop => @has_road(upper, @road(hop)))
-}
-
-fn Roads.has_road(self, passage: Passage, road: FeatureId) -> Bool {
-  if passage.is_through { return @stops[passage.at].road == road }
-  hops = @knot_hops.successors(passage.at)
-  first = hops.partition_point(number => @road(Hop.numbered(number)) < road)
-  hops.get(first) is some(number) and @road(Hop.numbered(number)) == road
-}
-
 // The place where a fork parts counts as a junction.
 fn Roads.is_junction(self, drawing: Drawing) -> Bool {
   drawing.passages.size > 1 or @is_plain_junction(drawing.passages[0])
-}
-
-fn Roads.is_plain_junction(self, passage: Passage) -> Bool {
-  if passage.is_through { return false }
-  uppermost = @knot_hops.successors(passage.at).first() else return false
-  passage.stroke.arm_count() > 2
-    or @any_hop(passage, hop => @road(hop) != @road(Hop.numbered(uppermost)))
 }

@@ -18,9 +18,9 @@ fn Roads.parts_from(self, cell: Cell, lower: Passage, upper: Passage, edit tried
 // ends on roads that leave by more than one other side, since those may be crossing under a bridge.
 fn Roads.may_part(self, cell: Cell, back: Hop, lower: Passage, upper: Passage) -> Bool {
   if lower.is_through { return true }
-  if @onward(back.reversed()) is some(next) and @stops[next.from].cell == cell {
-    arm = @arm(next, cell)
-    return arm == @arm(back, cell) or not upper.stroke.has_arm(arm)
+  if @strands.onward(back.reversed()) is some(next) and next.from.cell == cell {
+    arm = @stops.arm(next, cell)
+    return arm == @stops.arm(back, cell) or not upper.stroke.has_arm(arm)
   }
 
   lower.stroke.arm_count() <= 2
@@ -45,50 +45,40 @@ fn Roads.run_to_junction(self, lower: Hop, upper: Hop, edit tried: Tried) -> Boo
 fn Roads.moved_on(self, lower: Hop, upper: Hop) -> (Hop, Hop)? {
   var next = lower
   if @ends_along(lower, upper) {
-    next = try @onward(lower)
-    if @stops[lower.to].cell != @stops[upper.to].cell { return (next, upper) }
+    next = try @strands.onward(lower)
+    if lower.to.cell != upper.to.cell { return (next, upper) }
   } else if not @ends_along(upper, lower) {
     return none
   }
 
-  (next, try (@onward(upper) else @taking_over(upper, next)))
+  (next, try (@strands.onward(upper) else @taking_over(upper, next)))
 }
 
 // Where the upper road ends on another that goes straight on over the lower one, this returns it.
 fn Roads.taking_over(self, upper: Hop, lower: Hop) -> Hop? {
-  (cell, knot) = (@stops[upper.to].cell, @knots[upper.to])
-  if @stops[lower.to].cell == cell or @knots[lower.from] == knot { return none }
-  hops = @knot_hops.successors(knot)
-  next =
-    Hop.numbered(try hops.first_where(each => @arm(Hop.numbered(each), cell) == @arm(lower, cell)))
+  (cell, knot) = (upper.to.cell, @knots.of(upper.to))
+  if lower.to.cell == cell or @knots.of(lower.from) == knot { return none }
+  next = try @knots.hops_from(upper.to)
+    .first_where(hop => @stops.arm(hop, cell) == @stops.arm(lower, cell))
   if not @meet(upper.to, next.from) { return none }
-  if pieces.is_straight_on(@bearing(upper.reversed()), @bearing(next)) { next } else { none }
+  if pieces.is_straight_on(@stops.bearing(upper.reversed()), @stops.bearing(next)) {
+    next
+  } else {
+    none
+  }
 }
-
-fn Roads.bearing(self, hop: Hop) -> Bearing { pieces.bearing(@points[hop.from], @points[hop.to]) }
 
 fn Roads.share_junction(self, one: Hop, other: Hop) -> Bool {
   [one.from, one.to].any(a => [other.from, other.to].any(b => @meet(a, b)))
 }
 
-// Returns whether two stops are one strand, or their strands share a point.
 fn Roads.meet(self, one: StopId, other: StopId) -> Bool {
-  if not @stops[one].cell.touches(@stops[other].cell) { return false }
-  if @strands[one] == @strands[other] { return true }
-  (a, b) = (@strand_points.successors(@strands[one]), @strand_points.successors(@strands[other]))
-  (few, many) = if a.size < b.size { (a, b) } else { (b, a) }
-  few.any(point => many.get(many.partition_point(each => each < point)) == point)
+  one.cell.touches(other.cell) and @strands.meet(one, other)
 }
 
 fn Roads.ends_along(self, hop: Hop, other: Hop) -> Bool {
-  end = @stops[hop.to].cell
-  if not @span(other).has(end) { return false }
-  (top, bottom) = Staircase.new(@stops[other.from].cell, @stops[other.to].cell).rows_in(end.column)
+  end = hop.to.cell
+  if not @stops.span(other).has(end) { return false }
+  (top, bottom) = @stops.staircase(other).rows_in(end.column)
   top <= end.row <= bottom
-}
-
-// Returns the next hop in the same direction, which may be on the road's next piece.
-fn Roads.onward(self, hop: Hop) -> Hop? {
-  leaving = @strand_hops[@strands[hop.to]]
-  if leaving[0] == hop.reversed() { leaving[1] } else { leaving[0] }
 }

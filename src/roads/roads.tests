@@ -1,3 +1,4 @@
+import /src/geometry { Point }
 import /src/helpers { Picture, Position, atlas_of, cells_between, is_within, painted, scale_of }
 import /src/sheet { Sheet }
 
