@@ -92,6 +92,14 @@ pub fn Window.overlaps(self, other: Window) -> Bool {
     and other.top < @bottom()
 }
 
+// Returns whether both cells are past the same edge, so that no line between them comes in.
+pub fn Window.has_to_one_side(self, a: Cell, b: Cell) -> Bool {
+  max(a.column, b.column) < @left
+    or min(a.column, b.column) >= @right()
+    or max(a.row, b.row) < @top
+    or min(a.row, b.row) >= @bottom()
+}
+
 // Numbers the window's cells row by row.
 pub fn Window.position(self, cell: Cell) -> Size? {
   if not @has(cell) { return none }

@@ -67,6 +67,9 @@ pub fn Stroke.joined(self, other: Stroke) -> Stroke {
   }
 }
 
+// Returns whether joining the other to it would change nothing.
+pub fn Stroke.covers(self, other: Stroke) -> Bool { @joined(other) == self }
+
 pub fn Stroke.has_arm(self, arm: Arm) -> Bool { @weights()[Int(arm)] > 0 }
 
 pub fn Stroke.arm_count(self) -> Size { @weights().count(weight => weight > 0) }

@@ -1,16 +1,21 @@
 // Follows two roads that share a cell, to see whether they've come from a junction together.
 part of roads
 
-// The pairs of a lower and an upper hop that have been followed, and led to no junction. None is
-// worth following again, and two rings of road would go round for ever.
-type Tried = Set<(Hop, Hop)>
+type Forks {
+  roads: read Roads,
+  // The pairs of a lower and an upper hop that have been followed, and led to no junction. None is
+  // worth following again, and two rings of road would go round for ever.
+  tried: Set<(Hop, Hop)> = Set(),
+}
 
-// Roads that leave a junction at a narrow angle go through the same cells for a while, so the
-// turning can only be shown where they part. Until then, what joins the lower one passes under.
-fn Roads.parts_from(self, cell: Cell, lower: Passage, upper: Passage, edit tried: Tried) -> Bool {
-  @any_hop(lower, back => {
-    @may_part(cell, back, lower, upper)
-      and @any_hop(upper, other => @run_to_junction(back, other, edit tried))
+// Returns whether two passages are a fork that parts in this cell. Roads that leave a junction at a
+// narrow angle go through the same cells for a while, so the turning can only be shown where they
+// part. Until then, what joins the lower one passes under.
+fn Forks.parts_from(edit self, cell: Cell, lower: Passage, upper: Passage) -> Bool {
+  roads = @roads
+  roads.any_hop(lower, back => {
+    roads.may_part(cell, back, lower, upper)
+      and roads.any_hop(upper, other => @run_to_junction(back, other))
   })
 }
 
@@ -28,15 +33,15 @@ fn Roads.may_part(self, cell: Cell, back: Hop, lower: Passage, upper: Passage) -
 
 // Follows two hops that share a cell, and returns whether they reach a junction before they part.
 // That may be any distance outside the window.
-fn Roads.run_to_junction(self, lower: Hop, upper: Hop, edit tried: Tried) -> Bool {
+fn Forks.run_to_junction(edit self, lower: Hop, upper: Hop) -> Bool {
   var pair = (lower, upper), followed = List<(Hop, Hop)>()
-  while not @share_junction(pair.0, pair.1) {
-    pair = @moved_on(pair.0, pair.1) else return false
-    if not tried.add(pair) { return false }
+  while not @roads.share_junction(pair.0, pair.1) {
+    pair = @roads.moved_on(pair.0, pair.1) else return false
+    if not @tried.add(pair) { return false }
     followed.push(pair)
   }
 
-  for each in followed { _ = tried.swap_remove(each) }
+  for each in followed { _ = @tried.swap_remove(each) }
   true
 }
 
@@ -56,16 +61,13 @@ fn Roads.moved_on(self, lower: Hop, upper: Hop) -> (Hop, Hop)? {
 
 // Where the upper road ends on another that goes straight on over the lower one, this returns it.
 fn Roads.taking_over(self, upper: Hop, lower: Hop) -> Hop? {
-  (cell, knot) = (upper.to.cell, @knots.of(upper.to))
-  if lower.to.cell == cell or @knots.of(lower.from) == knot { return none }
-  next = try @knots.hops_from(upper.to)
-    .first_where(hop => @stops.arm(hop, cell) == @stops.arm(lower, cell))
+  cell = upper.to.cell
+  if lower.to.cell == cell or @knots.of(lower.from) == @knots.of(upper.to) { return none }
+  leaving = @knots.hops_from(upper.to)
+  next = try leaving.first_where(hop => @stops.arm(hop, cell) == @stops.arm(lower, cell))
   if not @meet(upper.to, next.from) { return none }
-  if pieces.is_straight_on(@stops.bearing(upper.reversed()), @stops.bearing(next)) {
-    next
-  } else {
-    none
-  }
+  is_straight = pieces.is_straight_on(@stops.bearing(upper.reversed()), @stops.bearing(next))
+  if is_straight { next } else { none }
 }
 
 fn Roads.share_junction(self, one: Hop, other: Hop) -> Bool {

@@ -6,12 +6,12 @@ import ./stops { Hop, StopId, Stops }
 import ./vertices { Vertices }
 
 // `top` is its first stop, which is its upper road's. Its stroke has an arm for every hop.
-internal data Knot { top: StopId, stroke: Stroke }
+data Knot { top: StopId, stroke: Stroke }
 
 internal type KnotId = index of Knots.all
 
 internal type Knots {
-  internal readonly all: List<Knot>,
+  all: List<Knot>,
   by_stop: SideTable<StopId, KnotId>,
   hops: Groups<KnotId, Hop>,
 }
@@ -34,6 +34,12 @@ internal fn Knots.new(stops: Stops, vertices: Vertices) -> Knots {
 }
 
 internal fn Knots.of(self, stop: StopId) -> KnotId { @by_stop[stop] }
+
+// Returns a knot's stroke for its top stop, and none for its others.
+internal fn Knots.stroke_at_top(self, stop: StopId) -> Stroke? {
+  knot = @all[@by_stop[stop]]
+  if knot.top == stop { knot.stroke } else { none }
+}
 
 // Returns all the hops that leave a stop's knot, from the top down.
 internal fn Knots.hops_from(self, stop: StopId) -> [Hop] { @hops.at(@by_stop[stop]) }

@@ -5,7 +5,7 @@ import /src/atlas { Atlas, FeatureId }
 import /src/pieces
 import /src/scale { Cell, Scale, Window }
 import /src/sheet { Shape }
-import /src/strokes { Stroke, Strokes }
+import /src/strokes { Staircase, Stroke, Strokes }
 import ./knots { Knots }
 import ./stops { Hop, StopId, Stops }
 import ./strands { Strands }
@@ -14,8 +14,7 @@ pub type Roads {
   stops: Stops,
   knots: Knots,
   strands: Strands,
-  // Whether each stop's road is one straight line with no junction. Such a road is never drawn
-  // joined to another, and knowing that saves following it, on a map with thousands of bridges.
+  // Whether each stop's road is one straight line with no junction.
   is_lone: SideTable<StopId, Bool>,
 }
 
@@ -44,20 +43,28 @@ fn find_lone(stops: Stops, knots: Knots) -> SideTable<StopId, Bool> {
 // or it goes through, on the hop after its stop.
 data Passage { stop: StopId, is_through: Bool, is_lone: Bool, stroke: Stroke }
 
+// Goes through the others that could be drawn joined to this one. A lone road never is, and leaving
+// those out saves following each of them, on a map with thousands of bridges.
+fn Passage.each_joinable(self, others: [Passage], visit: fn(Passage)) {
+  if @is_lone { return }
+  for other in others {
+    if not other.is_lone { visit(other) }
+  }
+}
+
 // Returns each cell's passages, from the top down.
 fn Roads.passages_in(self, window: Window) -> List<List<Passage>> {
   var passages = List.filled(window.columns * window.rows, List<Passage>())
   for id: StopId, stop in @stops.all {
+    end = @stops.next(id)?.cell else stop.cell
+    if window.has_to_one_side(stop.cell, end) { continue }
     is_lone = @is_lone[id]
-    if window.position(stop.cell) is some(position) and @knots.of(id).top == id {
-      stroke = @knots.of(id).stroke
+    if window.position(stop.cell) is some(position) and @knots.stroke_at_top(id) is some(stroke) {
       passages[position].push(Passage { stop: id, is_through: false, is_lone, stroke })
     }
 
-    hop = @stops.hop_after(id) else continue
-    if not window.overlaps(@stops.span(hop)) { continue }
-    end = hop.to.cell
-    @stops.staircase(hop).each_stroke_in(window, stop.pen, (cell, stroke) => {
+    if end == stop.cell { continue }  // It's the road's last stop.
+    Staircase.new(stop.cell, end).each_stroke_in(window, stop.pen, (cell, stroke) => {
       if cell == stop.cell or cell == end { return }
       position = window.position(cell) else panic("it's in the window")
       passages[position].push(Passage { stop: id, is_through: true, is_lone, stroke })
@@ -76,6 +83,8 @@ fn Roads.any_hop(self, passage: Passage, is_sought: fn(Hop) -> Bool) -> Bool {
   hop = Hop.after(passage.stop)
   is_sought(hop) or is_sought(hop.reversed())
 }
+
+fn Roads.upper_road(self, passage: Passage) -> FeatureId { passage.stop.road }
 
 fn Roads.share_road(self, lower: Passage, upper: Passage) -> Bool {
   if lower.is_through { return @has_road(upper, lower.stop.road) }

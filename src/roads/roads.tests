@@ -69,6 +69,11 @@ test "a side road meets a road that's under an earlier part of itself" {
   expect lines_of(file) == ["╶─┬───────╮", "  ╵    ╰──╯"]
 }
 
+test "a cell's first junction brings in its roads' later parts, even if it adds no arm itself" {
+  file = "highway: 48,0 -16,16 8,32 / street: 7,31 48,-48 40,32 -8,48 16,-16"
+  expect lines_of(file) == ["╭╮", "╺╅─╮", " ┗━╸", "  ╰╯"]
+}
+
 test "a road that ends a metre from its junction, in the next cell, doesn't break the other" {
   expect lines_of("road: 0,0 120,5 180,0 / highway: 130,70 119,5")[1] == "   ╭─╼┹╮"
   expect lines_of("road: 0,0 40,-9 200,-9 / road: 39,-9 100,70")[2] == "╶─┴───────╴"

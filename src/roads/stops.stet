@@ -64,18 +64,18 @@ internal fn Stops.at_end(self, end: End) -> StopId? {
   if end.is_last { last } else { first }
 }
 
-// Returns the hop to the road's next stop, or none at its last.
-internal fn Stops.hop_after(self, from: StopId) -> Hop? {
-  next = try @all.get(Int(from) + 1)
-  if next.road == from.road { Hop.after(from) } else { none }
+// Returns the road's next stop, or none at its last.
+internal fn Stops.next(self, stop: StopId) -> read Stop? {
+  next = try @all.get(Int(stop) + 1)
+  if next.road == stop.road { next } else { none }
 }
 
 // Goes through every hop in both directions, from the top down.
 internal fn Stops.each_hop(self, visit: fn(Hop)) {
   for from: StopId, _ in @all {
-    hop = @hop_after(from) else continue
-    visit(hop)
-    visit(hop.reversed())
+    if @next(from) is none { continue }
+    visit(Hop.after(from))
+    visit(Hop.after(from).reversed())
   }
 }
 
