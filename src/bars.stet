@@ -33,8 +33,13 @@ pub fn top(app: App) {
     if app.found is some(id) {
       feature = app.atlas.features[id]
       name = " {looks.found_symbol} {feature.name} "
-      way = if feature.anchor == center { "" } else { ", {wording.way(center, feature.anchor)}" }
-      ui.label("{name}({feature.kind.name}{way})", style: Style { bold: true }, width: :fill)
+      distance = if feature.anchor == center {
+        ""
+      } else {
+        ", {wording.straight_distance(center, feature.anchor)}"
+      }
+
+      ui.label("{name}({feature.kind.name}{distance})", style: Style { bold: true }, width: :fill)
       if not fit_together([name, position], columns) { return }
     } else {
       ui.label(" {app.atlas.title}", style: Style { bold: true }, width: :fill)
@@ -49,7 +54,7 @@ const help_hint = "? help "
 // On a narrow screen, the hint, then the scale and then the way's length give way to the distance.
 pub fn bottom(app: App) {
   // The distance is from A to B, or to the crosshair until there's a B.
-  claim before wording.way(from, to) {
+  claim before wording.straight_distance(from, to) {
     app.marks == :two(from, to) or (app.marks == :one(from) and to == app.camera.center)
   }
 
@@ -57,7 +62,7 @@ pub fn bottom(app: App) {
   bar(columns => {
     if app.marks.ends(app.camera.center) is some((from, to)) {
       end = if app.marks is :one(_) { "here" } else { "B" }
-      distance = "A to {end}: {wording.way(from, to)}"
+      distance = "A to {end}: {wording.straight_distance(from, to)}"
       whole = distance + way_length(app)
       if fit_together([scale, whole], columns) { ui.label(scale) }
       shown = if fit_together([whole], columns) { whole } else { distance }

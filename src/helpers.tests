@@ -227,7 +227,7 @@ fn mark_letters(marks: Marks, sheet: Sheet) -> Map<Cell, Text> {
 }
 
 // Returns whether the straight line between the middles of two cells touches a third.
-fn is_on_the_way(cell: Cell, from: Cell, to: Cell) -> Bool {
+fn is_on_straight_line(cell: Cell, from: Cell, to: Cell) -> Bool {
   (run, rise) = (to.column - from.column, to.row - from.row)
   aside = run * (cell.row - from.row) - rise * (cell.column - from.column)
   min(from.column, to.column) <= cell.column <= max(from.column, to.column)
@@ -266,7 +266,7 @@ pub fn Picture.expect_only_pointers_over(self, plain: Picture, sheet: Sheet, poi
         }
       } else if shown != under {
         expect shown.text == "·" and not is_label and not under.is_line()
-        expect ruler is some((from, to)) and is_on_the_way(cell, from, to)
+        expect ruler is some((from, to)) and is_on_straight_line(cell, from, to)
       }
     }
   }

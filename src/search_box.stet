@@ -18,7 +18,7 @@ pub type Outcome = still_open | canceled | chosen(FeatureId)
 const visible_matches = 8
 const box_width = 60
 const kind_width = 8
-const way_width = 16
+const distance_width = 16
 
 // What the box takes besides its matches: its border, its padding, the scroll bar and the input.
 const frame_columns = 5
@@ -63,12 +63,16 @@ fn SearchBox.match_list(self, atlas: Atlas, width: Int, height: Size) -> Size {
     ui.row(gap: 1, () => {
       ui.label(feature.name, width: :fill)
       spare = width - feature.name_width
-      if spare >= kind_width + way_width + 2 {
+      if spare >= kind_width + distance_width + 2 {
         ui.label(feature.kind.name, style: Style { dim: true }, width: :fixed(kind_width))
       }
 
-      if spare >= way_width + 1 {
-        ui.label(wording.way(@near, feature.anchor), align: :right, width: :fixed(way_width))
+      if spare >= distance_width + 1 {
+        ui.label(
+          wording.straight_distance(@near, feature.anchor),
+          align: :right,
+          width: :fixed(distance_width),
+        )
       }
     })
   })

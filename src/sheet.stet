@@ -131,7 +131,7 @@ fn simplified_lines(atlas: Atlas, ids: [FeatureId], tolerance: F64) -> List<Shap
   claim keeps_junctions(atlas.features, result) and keeps_ends(atlas.features, result)
   claim joins_ends(atlas.features, result)
 
-  simplified = simplify.network(ids.map(id => atlas.routes[id][..]), tolerance)
+  simplified = simplify.together(ids.map(id => atlas.routes[id][..]), tolerance)
   List.filled_by(ids.size, at => Shape { id: ids[at], points: simplified[at] })
 }
 

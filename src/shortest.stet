@@ -7,60 +7,60 @@ pub type Node = Size
 // An edge goes in both directions.
 pub data Edge { one: Node, other: Node, length: Length }
 
-// A move along the edge with this position.
-pub data Hop { edge: Size, from: Node, to: Node }
+// Goes along the edge with this position.
+pub data Move { edge: Size, from: Node, to: Node }
 
-// The best path to a node that's known so far, and its last hop. The start has none.
-data Arrival { length: Length, by: Hop? }
+// The best path to a node that's known so far, and its last move. The start has none.
+data Arrival { length: Length, by: Move? }
 
-// The hop is along an edge, in one direction or the other.
-pub spec fn is_hop(edges: [Edge], hop: Hop) -> Bool {
-  edges.get(hop.edge) is some(edge)
-    and ((edge.one == hop.from and edge.other == hop.to)
-      or (edge.other == hop.from and edge.one == hop.to))
+// The move is along an edge, in one direction or the other.
+pub spec fn is_move(edges: [Edge], move: Move) -> Bool {
+  edges.get(move.edge) is some(edge)
+    and ((edge.one == move.from and edge.other == move.to)
+      or (edge.other == move.from and edge.one == move.to))
 }
 
-// Each hop starts where the last one ended.
-pub spec fn is_path(edges: [Edge], hops: [Hop], start: Node, goal: Node) -> Bool {
-  if hops.is_empty() { return start == goal }
-  hops[0].from == start
-    and hops[hops.size - 1].to == goal
-    and (every hop in hops { is_hop(edges, hop) })
-    and every at in 1..hops.size { hops[at - 1].to == hops[at].from }
+// Each move starts where the last one ended.
+pub spec fn is_path(edges: [Edge], moves: [Move], start: Node, goal: Node) -> Bool {
+  if moves.is_empty() { return start == goal }
+  moves[0].from == start
+    and moves[moves.size - 1].to == goal
+    and (every move in moves { is_move(edges, move) })
+    and every at in 1..moves.size { moves[at - 1].to == moves[at].from }
 }
 
-spec fn hop_length(edges: [Edge], hop: Hop) -> Int {
-  if hop.edge < edges.size { Int(edges[hop.edge].length) } else { 0 }
+spec fn move_length(edges: [Edge], move: Move) -> Int {
+  if move.edge < edges.size { Int(edges[move.edge].length) } else { 0 }
 }
 
-pub spec fn path_length(edges: [Edge], hops: [Hop]) -> Int {
-  hops.sum(hop => hop_length(edges, hop))
+pub spec fn path_length(edges: [Edge], moves: [Move]) -> Int {
+  moves.sum(move => move_length(edges, move))
 }
 
-// Taking the hop would be no better than what's known of the node that it leads to.
-spec fn is_no_shortcut(edges: [Edge], arrivals: [Arrival?], hop: Hop) -> Bool {
-  if arrivals.get(hop.from) is some(some(here)) {
-    arrivals.get(hop.to) is some(some(there))
-      and there.length <= here.length + hop_length(edges, hop)
+// Taking the move would be no better than what's known of the node that it leads to.
+spec fn is_no_shortcut(edges: [Edge], arrivals: [Arrival?], move: Move) -> Bool {
+  if arrivals.get(move.from) is some(some(here)) {
+    arrivals.get(move.to) is some(some(there))
+      and there.length <= here.length + move_length(edges, move)
   } else {
     true
   }
 }
 
 spec fn is_finished(edges: [Edge], arrivals: [Arrival?], start: Node) -> Bool {
-  arrivals.get(start) is some(some(first)) and first.length == 0 and every hop: Hop {
-    not is_hop(edges, hop) or is_no_shortcut(edges, arrivals, hop)
+  arrivals.get(start) is some(some(first)) and first.length == 0 and every move: Move {
+    not is_move(edges, move) or is_no_shortcut(edges, arrivals, move)
   }
 }
 
-// The node's last hop leads to it, from a node that's nearer by at least the hop's length.
+// The node's last move leads to it, from a node that's nearer by at least the move's length.
 spec fn leads_back(edges: [Edge], arrivals: [Arrival?], start: Node, node: Node) -> Bool {
   some(some(there)) = arrivals.get(node) else return true
-  hop = there.by else return node == start
-  is_hop(edges, hop)
-    and hop.to == node
-    and arrivals.get(hop.from) is some(some(here))
-    and here.length + hop_length(edges, hop) <= there.length
+  move = there.by else return node == start
+  is_move(edges, move)
+    and move.to == node
+    and arrivals.get(move.from) is some(some(here))
+    and here.length + move_length(edges, move) <= there.length
 }
 
 spec fn is_waiting(arrivals: [Arrival?], queue: [(Length, Node)], node: Node) -> Bool {
@@ -70,30 +70,30 @@ spec fn is_waiting(arrivals: [Arrival?], queue: [(Length, Node)], node: Node) ->
 proof fn no_path_is_shorter(
   edges: [Edge],
   arrivals: [Arrival?],
-  hops: [Hop],
+  moves: [Move],
   start: Node,
   goal: Node,
 ) {
-  claim if is_finished(edges, arrivals, start) and is_path(edges, hops, start, goal) {
-    arrivals.get(goal) is some(some(there)) and there.length <= path_length(edges, hops)
+  claim if is_finished(edges, arrivals, start) and is_path(edges, moves, start, goal) {
+    arrivals.get(goal) is some(some(there)) and there.length <= path_length(edges, moves)
   }
 
-  if hops.last() is some(last) {
-    no_path_is_shorter(edges, arrivals, hops[..hops.size - 1], start, last.from)
+  if moves.last() is some(last) {
+    no_path_is_shorter(edges, arrivals, moves[..moves.size - 1], start, last.from)
   }
 }
 
 // Between equally short paths, the choice depends only on the order of the nodes and the edges.
-pub fn path(node_count: Size, edges: [Edge], start: Node, goal: Node) -> List<Hop>? {
+pub fn path(node_count: Size, edges: [Edge], start: Node, goal: Node) -> List<Move>? {
   claim if result is some(found) { is_path(edges, found, start, goal) }
-  claim every other: List<Hop> {
+  claim every other: List<Move> {
     if is_path(edges, other, start, goal) {
       result is some(found) and path_length(edges, found) <= path_length(edges, other)
     }
   }
 
   arrivals = search(node_count, edges, start)
-  prove every other: List<Hop> {
+  prove every other: List<Move> {
     if is_path(edges, other, start, goal) {
       arrivals.get(goal) is some(some(there)) and there.length <= path_length(edges, other)
     }
@@ -101,20 +101,20 @@ pub fn path(node_count: Size, edges: [Edge], start: Node, goal: Node) -> List<Ho
     no_path_is_shorter(edges, arrivals, other, start, goal)
   }
 
-  var hops = List<Hop>(), arrival = try arrivals[goal]
+  var moves = List<Move>(), arrival = try arrivals[goal]
   spec whole = arrival.length
   spec var node = goal
-  while arrival.by is some(hop) {
+  while arrival.by is some(move) {
     invariant node < arrivals.size and arrivals[node] == arrival
-    invariant is_path(edges, hops.reversed(), node, goal)
-    invariant arrival.length + path_length(edges, hops) <= whole
+    invariant is_path(edges, moves.reversed(), node, goal)
+    invariant arrival.length + path_length(edges, moves) <= whole
 
-    spec node = hop.from
-    hops.push(hop)
-    arrival = arrivals[hop.from] else panic("a hop is from a node that was reached")
+    spec node = move.from
+    moves.push(move)
+    arrival = arrivals[move.from] else panic("a move is from a node that was reached")
   }
 
-  hops.reversed()
+  moves.reversed()
 }
 
 // Returns the positions of each node's edges.
@@ -146,10 +146,10 @@ fn search(node_count: Size, edges: [Edge], start: Node) -> List<Arrival?> {
   arrivals[start] = Arrival { length: 0, by: none }
   queue.push((0, start), (a, b) => a < b)
   while queue.pop((a, b) => a < b) is some((so_far, from)) {
-    invariant every hop: Hop {
-      not is_hop(edges, hop)
-        or is_no_shortcut(edges, arrivals, hop)
-        or is_waiting(arrivals, queue.items(), hop.from)
+    invariant every move: Move {
+      not is_move(edges, move)
+        or is_no_shortcut(edges, arrivals, move)
+        or is_waiting(arrivals, queue.items(), move.from)
     }
 
     if arrivals[from]?.length != so_far { continue }  // A shorter path has been found since.
@@ -157,18 +157,18 @@ fn search(node_count: Size, edges: [Edge], start: Node) -> List<Arrival?> {
       invariant arrivals.size == node_count and arrivals[start]?.length == 0
       invariant arrivals[from]?.length == so_far
       invariant every node in 0..node_count { leads_back(edges, arrivals, start, node) }
-      invariant every hop: Hop {
-        not is_hop(edges, hop)
-          or is_no_shortcut(edges, arrivals, hop)
-          or is_waiting(arrivals, queue.items(), hop.from)
-          or (hop.from == from and not by_node[from][..done].has(hop.edge))
+      invariant every move: Move {
+        not is_move(edges, move)
+          or is_no_shortcut(edges, arrivals, move)
+          or is_waiting(arrivals, queue.items(), move.from)
+          or (move.from == from and not by_node[from][..done].has(move.edge))
       }
 
       edge = edges[at]
       to = if edge.one == from { edge.other } else { edge.one }
       length = so_far + edge.length
       if arrivals[to] is some(known) and known.length <= length { continue }
-      arrivals[to] = Arrival { length, by: Hop { edge: at, from, to } }
+      arrivals[to] = Arrival { length, by: Move { edge: at, from, to } }
       queue.push((length, to), (a, b) => a < b)
     }
   }

@@ -4,13 +4,13 @@ fn edges_of(given: [(Few, Few, Few)]) -> List<Edge> {
   given.map(((one, other, length)) => Edge { one, other, length })
 }
 
-test "more hops may be shorter, and an edge may be taken backward" {
+test "more moves may be shorter, and an edge may be taken backward" {
   expect path(3, edges_of([(0, 2, 5), (0, 1, 2), (2, 1, 2)]), 0, 2)
-    == [Hop { edge: 1, from: 0, to: 1 }, Hop { edge: 2, from: 1, to: 2 }]
+    == [Move { edge: 1, from: 0, to: 1 }, Move { edge: 2, from: 1, to: 2 }]
 }
 
 test "of two equal edges, the first is taken" {
-  expect path(2, edges_of([(1, 0, 3), (0, 1, 3)]), 0, 1) == [Hop { edge: 0, from: 0, to: 1 }]
+  expect path(2, edges_of([(1, 0, 3), (0, 1, 3)]), 0, 1) == [Move { edge: 0, from: 0, to: 1 }]
 }
 
 // Tries every path that goes through no node twice.
@@ -36,13 +36,13 @@ test "the path is as short as any, even with loops and edges of no length" (
 ) {
   edges = edges_of(given)
   found = path(6, edges, start, goal)
-  expect found.map(hops => hops.sum(hop => edges[hop.edge].length))
+  expect found.map(moves => moves.sum(move => edges[move.edge].length))
     == least_length(edges, start, goal, [])
 
-  hops = found else return
-  expect [start] + hops.map(hop => hop.to) == hops.map(hop => hop.from) + [goal]
-  for hop in hops {
-    edge = edges[hop.edge]
-    expect [(edge.one, edge.other), (edge.other, edge.one)].has((hop.from, hop.to))
+  moves = found else return
+  expect [start] + moves.map(move => move.to) == moves.map(move => move.from) + [goal]
+  for move in moves {
+    edge = edges[move.edge]
+    expect [(edge.one, edge.other), (edge.other, edge.one)].has((move.from, move.to))
   }
 }

@@ -3,7 +3,7 @@ import ./geometry { Point }
 
 // Simplifies lines that may share junctions. Every point that's dropped is within `tolerance`
 // metres of the simplified line.
-pub fn network(lines: [[Point]], tolerance: F64) -> List<List<Point>> {
+pub fn together(lines: [[Point]], tolerance: F64) -> List<List<Point>> {
   claim result.size == lines.size
 
   // Two lines that share a point both keep it.

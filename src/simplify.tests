@@ -7,26 +7,26 @@ fn points_of(pairs: [(Int, Int)]) -> List<Point> { pairs.map(((x, y)) => Point {
 
 test "small bends go, and large ones stay" {
   line = points_of([(0, 0), (50, 4), (100, 0), (103, 50), (100, 100)])
-  expect network([line], 5.0) == [points_of([(0, 0), (100, 0), (100, 100)])]
-  expect network([line], 2.0) == [line]
-  expect network([line], 500.0) == [points_of([(0, 0), (100, 100)])]
+  expect together([line], 5.0) == [points_of([(0, 0), (100, 0), (100, 100)])]
+  expect together([line], 2.0) == [line]
+  expect together([line], 500.0) == [points_of([(0, 0), (100, 100)])]
 }
 
 test "a small bend stays if another road joins there" {
   through = points_of([(0, 0), (25, 1), (50, 4), (75, 1), (100, 0)])
   side = points_of([(50, 4), (51, 40), (50, 80)])
-  expect network([through, side], 9.0)
+  expect together([through, side], 9.0)
     == [points_of([(0, 0), (50, 4), (100, 0)]), points_of([(50, 4), (50, 80)])]
 }
 
 test "a road that doubles back keeps its far end" {
   line = points_of([(0, 0), (500, 0), (10, 0)])
-  expect network([line], 20.0) == [line]
+  expect together([line], 20.0) == [line]
 }
 
 test "a road that ends in a loop stays joined to itself" {
   line = points_of([(0, 0), (50, 1), (100, 0), (100, 60), (50, 1)])
-  expect network([line], 9.0) == [line]
+  expect together([line], 9.0) == [line]
 }
 
 test "a simplified line keeps its ends and its order, and stays near every point" (
@@ -34,7 +34,7 @@ test "a simplified line keeps its ends and its order, and stays near every point
   tolerance: Small,
 ) {
   lines = drawn.map(pairs => pairs.map(((x, y)) => Point { x: 2 * x, y: 2 * y }))
-  for at, simple in network(lines.map(line => line[..]), F64(tolerance)) {
+  for at, simple in together(lines.map(line => line[..]), F64(tolerance)) {
     line = lines[at]
     expect simple.first() == line.first() and simple.last() == line.last()
 
@@ -56,11 +56,11 @@ test "an outline loses its small bends too" {
 
 test "a line that's cut in half to save time still stays near every point" {
   wobbly = List.filled_by(400, at => Point { x: 10 * at, y: at / 2 % 2 * (900 - 2 * at) + at % 2 })
-  simple = network([wobbly], 12.0)[0]
+  simple = together([wobbly], 12.0)[0]
   expect simple.size < wobbly.size and wobbly.all(point => is_within(point, simple, 48))
 }
 
 test "a long zigzag is simplified quickly" {
   zigzag = List.filled_by(20_000, at => Point { x: 10 * at, y: at % 2 * (30_000 - at) })
-  expect network([zigzag], 1.0) == [zigzag]
+  expect together([zigzag], 1.0) == [zigzag]
 }

@@ -9,9 +9,9 @@ import ./strokes { Staircase }
 import ./way { Way }
 
 // A staircase never turns back, so a part of it is all that it has within a rectangle.
-data Piece { staircase: Staircase, within: Window }
+data Section { staircase: Staircase, within: Window }
 
-pub type Trail { pieces: List<Piece> = [], reached: Cell? = none }
+pub type Trail { sections: List<Section> = [], reached: Cell? = none }
 
 pub fn Trail.new(atlas: Atlas, sheet: Sheet, way: Way) -> Trail {
   var trail = Trail {}, drawn = Map<FeatureId, DrawnLine?>()
@@ -33,7 +33,7 @@ pub fn Trail.new(atlas: Atlas, sheet: Sheet, way: Way) -> Trail {
 
 pub fn Trail.cells_in(self, window: Window) -> Set<Cell> {
   var cells = Set<Cell>()
-  for Piece { staircase, within } in @pieces {
+  for Section { staircase, within } in @sections {
     if not within.overlaps(window) { continue }
     for column in max(within.left, window.left)..min(within.right(), window.right()) {
       (top, bottom) = staircase.rows_in(column)
@@ -52,7 +52,11 @@ pub fn Trail.cells_in(self, window: Window) -> Set<Cell> {
 fn Trail.go_to(edit self, cell: Cell) {
   if @reached == cell { return }
   from = @reached else cell
-  @pieces.push(Piece { staircase: Staircase.new(from, cell), within: Window.spanning(from, cell) })
+  @sections.push(Section {
+    staircase: Staircase.new(from, cell),
+    within: Window.spanning(from, cell),
+  })
+
   @reached = cell
 }
 
@@ -63,7 +67,10 @@ fn Trail.follow(edit self, line: DrawnLine, from: Place, to: Place) {
     start = if after == low.after { low.cell } else { line.corners[after].cell }
     end = if after == high.after { high.cell } else { line.corners[after + 1].cell }
     if start == end { continue }
-    @pieces.push(Piece { staircase: line.staircase(after), within: Window.spanning(start, end) })
+    @sections.push(Section {
+      staircase: line.staircase(after),
+      within: Window.spanning(start, end),
+    })
   }
 
   @reached = to.cell

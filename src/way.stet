@@ -3,7 +3,7 @@ import ./atlas { Feature }
 import ./geometry { Point }
 import ./measure { Length, Spot }
 import ./network { Link, Network, Travel }
-import ./shortest { Hop }
+import ./shortest { Move }
 
 pub data Stretch { link: Link, from: Spot, to: Spot, length: Length }
 
@@ -30,7 +30,7 @@ pub fn Way.find(features: [Feature], travel: Travel, a: Point, b: Point) -> Way?
   }
 
   // If the network has a path between the marks, there's a way, which is no longer.
-  claim every other: List<Hop> {
+  claim every other: List<Move> {
     if Network.new(features, travel, a, b) is some(all)
         and shortest.is_path(all.edges, other, network.node_a, network.node_b) {
       result is some(way) and length_of(way.stretches) <= shortest.path_length(all.edges, other)
@@ -38,9 +38,9 @@ pub fn Way.find(features: [Feature], travel: Travel, a: Point, b: Point) -> Way?
   }
 
   graph = try Network.new(features, travel, a, b)
-  hops = try shortest.path(graph.spots.size, graph.edges, network.node_a, network.node_b)
+  moves = try shortest.path(graph.spots.size, graph.edges, network.node_a, network.node_b)
 
-  stretches = stretches_of(graph, hops[1..hops.size - 1])  // The first and last are off the road.
+  stretches = stretches_of(graph, moves[1..moves.size - 1])  // The first and last are off the road.
   Way {
     travel,
     stretches,
@@ -50,20 +50,20 @@ pub fn Way.find(features: [Feature], travel: Travel, a: Point, b: Point) -> Way?
   }
 }
 
-fn stretches_of(graph: Network, hops: [Hop]) -> List<Stretch> {
-  claim length_of(result) == shortest.path_length(graph.edges, hops)
-  claim result.size == hops.size
-  claim every at, hop in hops {
-    result[at].link == graph.links[hop.edge]
-      and result[at].from == graph.spots[hop.from]
-      and result[at].to == graph.spots[hop.to]
+fn stretches_of(graph: Network, moves: [Move]) -> List<Stretch> {
+  claim length_of(result) == shortest.path_length(graph.edges, moves)
+  claim result.size == moves.size
+  claim every at, move in moves {
+    result[at].link == graph.links[move.edge]
+      and result[at].from == graph.spots[move.from]
+      and result[at].to == graph.spots[move.to]
   }
 
-  hops.map(hop => Stretch {
-    link: graph.links[hop.edge],
-    from: graph.spots[hop.from],
-    to: graph.spots[hop.to],
-    length: graph.edges[hop.edge].length,
+  moves.map(move => Stretch {
+    link: graph.links[move.edge],
+    from: graph.spots[move.from],
+    to: graph.spots[move.to],
+    length: graph.edges[move.edge].length,
   })
 }
 

@@ -5,7 +5,7 @@ import ./geometry { Point }
 const compass = ["N", "NE", "E", "SE", "S", "SW", "W", "NW"]
 
 // Returns how far it is from one point to another and in which direction, as in "1,250 m NE".
-pub fn way(from: Point, to: Point) -> Text {
+pub fn straight_distance(from: Point, to: Point) -> Text {
   // The number is the distance itself, not rounded any further.
   claim result.bytes.starts_with(decimal_with_commas(from.distance(to)) + " m".bytes)
 
@@ -19,10 +19,11 @@ pub fn compass_point(east: Int, north: Int) -> Str {
   compass[eighths.floor_mod(8)]
 }
 
-test "a way has its metres and the nearest compass point" {
+test "a straight distance has its metres and the nearest compass point" {
   origin = Point { x: 0, y: 0 }
-  expect way(origin, Point { x: 3_000, y: 4_000 }) == "5,000 m NE"
-  expect way(origin, Point { x: -1, y: -90 }) == "90 m S"
-    and way(origin, Point { x: 1, y: -90 }) == "90 m S"
-  expect way(origin, Point { x: -90, y: 30 }) == "95 m W" and way(origin, origin) == "0 m"
+  expect straight_distance(origin, Point { x: 3_000, y: 4_000 }) == "5,000 m NE"
+  expect straight_distance(origin, Point { x: -1, y: -90 }) == "90 m S"
+    and straight_distance(origin, Point { x: 1, y: -90 }) == "90 m S"
+  expect straight_distance(origin, Point { x: -90, y: 30 }) == "95 m W"
+    and straight_distance(origin, origin) == "0 m"
 }
