@@ -33,6 +33,12 @@ pub table look(kind: Kind) -> Look {
   :field    => :area(:field)
 }
 
+// Returns the pen of a kind of line.
+pub fn pen(kind: Kind) -> Pen {
+  :line(own) = look(kind) else panic("a line's kind has a pen")
+  own
+}
+
 // The style of a feature's name and symbol, apart from the background.
 pub table lettering(kind: Kind) -> Style {
   :city or :town                        => Style { color: :numbered(16), bold: true }

@@ -92,7 +92,7 @@ fn filled_ground(atlas: Atlas, sheet: Sheet, window: Window) -> Ground {
   ground.fill(atlas.bounds.corners(), :land)
   for area in sheet.areas {
     feature = atlas.features[area.id]
-    if not window.overlaps(sheet.scale.cells_of(feature.bounds)) { continue }
+    if not sheet.scale.shows(feature.bounds, window) { continue }
     :area(cover) = looks.look(feature.kind) else panic("an area's kind has a cover")
     ground.fill(area.points, cover)
   }
@@ -105,9 +105,8 @@ fn drawn_strokes(atlas: Atlas, sheet: Sheet, window: Window) -> Strokes {
   nearby = window.widened()  // A junction may take a line a metre past its bounds.
   for line in sheet.lines {
     feature = atlas.features[line.id]
-    :line(pen) = looks.look(feature.kind) else panic("a line's kind has a pen")
-    if pen.layer is :roads or not nearby.overlaps(sheet.scale.cells_of(feature.bounds)) { continue }
-    add_line(edit strokes, line.points, sheet.scale, pen)
+    if feature.kind.is_road() or not sheet.scale.shows(feature.bounds, nearby) { continue }
+    add_line(edit strokes, line.points, sheet.scale, looks.pen(feature.kind))
   }
 
   sheet.roads.draw(edit strokes)

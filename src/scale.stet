@@ -45,12 +45,16 @@ pub fn Scale.cell_of(self, point: Point) -> Cell {
 pub fn Scale.cells_of(self, bounds: Bounds) -> Window {
   first = @cell_of(Point { x: bounds.west, y: bounds.north })
   last = @cell_of(Point { x: bounds.east, y: bounds.south })
-  Window {
-    left: first.column,
-    top: first.row,
-    columns: last.column - first.column + 1,
-    rows: last.row - first.row + 1,
-  }
+  Window.spanning(first, last)
+}
+
+// Returns whether any of the bounds is in a window's cells.
+pub fn Scale.shows(self, bounds: Bounds, window: Window) -> Bool {
+  (width, height) = (@cell_width(), @cell_height())
+  window.left * width <= bounds.east
+    and bounds.west < window.right() * width
+    and window.top * height <= -bounds.south
+    and -bounds.north < window.bottom() * height
 }
 
 // A rectangle of cells, such as those that are on the screen.
@@ -116,4 +120,17 @@ test "cells are the same size on both sides of zero" {
   expect scale.cell_of(Point { x: -1, y: 1 }) == Cell { column: -1, row: -1 }
   expect scale.cell_of(Point { x: -5, y: 10 }) == Cell { column: -1, row: -1 }
   expect scale.cell_of(Point { x: -6, y: 11 }) == Cell { column: -2, row: -2 }
+}
+
+test "the quick tests of what's in a window agree with the cells" (
+  corners: [(i8, i8); 2],
+  place: (i8, i8),
+  level: u8,
+) {
+  (scale, points) = (Scale { level: level % 6 }, corners.map(((x, y)) => Point { x, y }))
+  (a, b) = (scale.cell_of(points[0]), scale.cell_of(points[1]))
+  window = Window { left: place.0 / 8, top: place.1 / 8, columns: 3, rows: 2 }
+  overlaps = window.overlaps(Window.spanning(a, b))
+  expect scale.shows(Bounds.of_points(points), window) == overlaps
+  expect window.has_to_one_side(a, b) != overlaps
 }

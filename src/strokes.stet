@@ -121,8 +121,8 @@ pub fn Staircase.rows_in(self, column: Int) -> (Int, Int) {
 // It only visits the part that's in the window, since a segment may be millions of cells long.
 pub fn Staircase.each_stroke_in(self, window: Window, pen: Pen, visit: fn(Cell, Stroke)) {
   for column in max(@west.column, window.left)..min(@east.column + 1, window.right()) {
-    (entry, exit) = (row_entering(column, @west, @east), row_entering(column + 1, @west, @east))
-    (top, bottom) = (min(entry, exit), max(entry, exit))
+    (top, bottom) = @rows_in(column)
+    (entry, exit) = if @west.row <= @east.row { (top, bottom) } else { (bottom, top) }
     for row in max(top, window.top)..min(bottom + 1, window.bottom()) {
       var stroke = Stroke { pen }
       if row > top { stroke.up = pen.weight }

@@ -14,7 +14,7 @@ pub type Roads {
   stops: Stops,
   knots: Knots,
   strands: Strands,
-  // Whether each stop's road is one straight line with no junction.
+  // Whether each stop's road is one straight line with no junction. It's only kept for speed.
   is_lone: SideTable<StopId, Bool>,
 }
 
@@ -63,7 +63,8 @@ fn Roads.passages_in(self, window: Window) -> List<List<Passage>> {
       passages[position].push(Passage { stop: id, is_through: false, is_lone, stroke })
     }
 
-    if end == stop.cell { continue }  // It's the road's last stop.
+    has_cells_between = (end.column - stop.cell.column).abs() + (end.row - stop.cell.row).abs() > 1
+    if not has_cells_between { continue }
     Staircase.new(stop.cell, end).each_stroke_in(window, stop.pen, (cell, stroke) => {
       if cell == stop.cell or cell == end { return }
       position = window.position(cell) else panic("it's in the window")

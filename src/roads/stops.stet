@@ -36,9 +36,9 @@ internal fn Stops.with_vertices(atlas: Atlas, scale: Scale, lines: [Shape]) -> (
   stops.first_points.items.reserve(2 * lines.size)
   vertices.reserve(2 * lines.size)
   for Shape { id, points } in lines {
-    :line(pen) = looks.look(atlas.features[id].kind) else panic("a line's kind has a pen")
-    if pen.layer is not :roads { continue }
-    first = StopId(stops.all.size)
+    kind = atlas.features[id].kind
+    if not kind.is_road() { continue }
+    (pen, first) = (looks.pen(kind), StopId(stops.all.size))
     for point in points {
       stops.go_on_to(Stop { road: id, pen, cell: scale.cell_of(point) }, point)
       if not atlas.landings.has((id, point)) { vertices.push(Vertex { stop: stops.last(), point }) }

@@ -44,10 +44,7 @@ fn junction_points(
   by_stop: SideTable<StopId, StrandId>,
 ) -> List<(StrandId, PointId)> {
   var found = List<(StrandId, PointId)>()
-  vertices.each_junction((point, one, other) => {
-    found.extend([(by_stop[one], point), (by_stop[other], point)])
-  })
-
+  vertices.each_at_junction((point, stop) => found.push((by_stop[stop], point)))
   vertices.each_step(stops, (point, stop) => found.push((by_stop[stop], point)))
   found
 }

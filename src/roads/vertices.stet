@@ -28,6 +28,15 @@ internal fn Vertices.each_junction(self, visit: fn(PointId, StopId, StopId)) {
   }
 }
 
+// Goes through each vertex whose point is a junction.
+internal fn Vertices.each_at_junction(self, visit: fn(PointId, StopId)) {
+  var is_junction = SideTable<PointId, Bool>.filled(@all, false)
+  @each_junction((point, _, _) => is_junction[point] = true)
+  for at, vertex in @all {
+    if is_junction[@points[at]] { visit(@points[at], vertex.stop) }
+  }
+}
+
 // A road that ends a metre from its junction steps there and back, which may be into the next
 // cell. So this goes through both points of each step of 1 m, and gives the stop at its other end.
 internal fn Vertices.each_step(self, stops: Stops, visit: fn(PointId, StopId)) {
