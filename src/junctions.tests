@@ -1,4 +1,5 @@
-import ./helpers { Scribble, is_within, tangled_atlas }
+import ./helpers/generated { Scribble, tangled_atlas }
+import ./helpers/plane { is_within }
 
 fn routes_of(lines: [List<(Int, Int)>]) -> List<List<(Int, Int)>> {
   points = lines.map(pairs => pairs.map(((x, y)) => Point { x, y }))

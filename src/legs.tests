@@ -1,5 +1,6 @@
 import ./geometry { Point }
-import ./helpers { Position, Scribble, atlas_of, tangled_atlas }
+import ./helpers/generated { Position, Scribble, tangled_atlas }
+import ./helpers/maps { atlas_of }
 import ./network { Travel }
 
 // A slash parts the lines of the file.

@@ -1,5 +1,6 @@
 import ./geometry { max_coordinate }
-import ./helpers { Position, is_within }
+import ./helpers/generated { Position }
+import ./helpers/plane { is_within }
 
 fn from_origin(x: Int, y: Int) -> Segment {
   Segment { from: Point { x: 0, y: 0 }, to: Point { x, y } }

@@ -1,4 +1,6 @@
-import ./helpers { Position, Sketch, atlas_of, crowded_atlas, is_within, scale_of }
+import ./helpers/generated { Position, Sketch, crowded_atlas }
+import ./helpers/maps { atlas_of, scale_of }
+import ./helpers/plane { is_within }
 import ./kinds { Kind }
 import ./sheet { Sheet }
 

@@ -1,10 +1,10 @@
 import ./county/county
 import ./geometry { Bounds }
 import ./ground { Cover }
-import ./helpers {
-  Letter, Picture, Position, Side, Sketch, Tile, arm_weight, atlas_of, cells_between, crowded_atlas,
-  crowded_lines, is_within, painted, scale_of,
-}
+import ./helpers/generated { Letter, Position, Sketch, crowded_atlas, crowded_lines }
+import ./helpers/maps { atlas_of, scale_of }
+import ./helpers/pictures { Picture, Tile, arm_weight, painted }
+import ./helpers/plane { Side, cells_between, is_within }
 import ./kinds { Kind }
 
 fn whole_map(text: Str, cell_width: Int) -> List<Text> {

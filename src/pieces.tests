@@ -1,4 +1,5 @@
-import ./helpers { atlas_of }
+import ./helpers/generated { Scribble, tangled_atlas }
+import ./helpers/maps { atlas_of }
 
 // Returns the names of the roads at each joint. A slash parts the lines of the file.
 fn paired(file: Str) -> List<Text> {
@@ -23,10 +24,10 @@ test paired {
 }
 
 test "no end is in two joints, and those of a joint are at most a metre apart" (
-  first: helpers.Scribble,
-  rest: List<helpers.Scribble>,
+  first: Scribble,
+  rest: List<Scribble>,
 ) {
-  atlas = helpers.tangled_atlas(first, rest)
+  atlas = tangled_atlas(first, rest)
   var seen = Set<End>()
   for (one, other) in atlas.joints {
     points =

@@ -1,5 +1,6 @@
 import ./geometry { max_coordinate }
-import ./helpers { Position, is_within }
+import ./helpers/generated { Position }
+import ./helpers/plane { is_within }
 
 fn expect_same_as_trying_all(points: [Point], from: Point, to: Point) {
   found = PointTree.new(copy points).near(Segment { from, to })

@@ -1,12 +1,15 @@
 // A slow model of bridges and turnings. It goes through every cell of every road, and takes the
 // junctions from the file's points. It shares only the sheet's shapes and the staircases.
 import graph
-import ./atlas { Atlas, Feature }
+import ./atlas { Atlas }
 import ./county/county
 import ./geometry { Point }
-import ./helpers {
-  Picture, Position, Side, Sketch, arm_weight, cells_between, crowded_lines, is_within,
+import ./helpers/generated {
+  Branch, Position, Sketch, branching_atlas, criss_crossed_atlas, crowded_lines, heaped_atlas,
 }
+import ./helpers/maps { atlas_of, scale_of }
+import ./helpers/pictures { Picture, Tile, arm_weight }
+import ./helpers/plane { Side, cells_between, is_within }
 import ./kinds { Kind }
 import ./scale { Cell, Scale, Window }
 import ./sheet { Sheet }
@@ -134,7 +137,7 @@ fn expect_same_as_model(atlas: Atlas, sheet: Sheet) {
   }
 }
 
-fn Model.allows(self, tile: helpers.Tile, top: Size, visits: [Size]) -> Bool {
+fn Model.allows(self, tile: Tile, top: Size, visits: [Size]) -> Bool {
   (cell, least) = (@visits[top].cell, @joined(top))
   height = least.map(at => @visits[at].height).min() else panic("it has itself")
   tile.style.color == :numbered(road_kinds[height].1) and Side.all.all(side => {
@@ -236,20 +239,11 @@ fn Model.is_under_third_road(self, visits: [Size]) -> Bool {
   })
 }
 
-// The lines often share points, and end on each other or just off.
-fn generated(lines: [(u8, [(Position, Position); 3])]) -> Atlas {
-  kinds = Kind.all.filter(kind => kind.form is :line)
-  Atlas.new("", lines.map(((kind, corners)) => {
-    points = corners.map(((x, y)) => Point { x: 12 * x + Int(kind / 8 % 3), y: 12 * y })
-    Feature.new(kinds[kind % kinds.size], "", points)
-  }))
-}
-
 test "bridges and turnings agree with the model" (
   lines: [(u8, [(Position, Position); 3]); 6],
   level: u8,
 ) {
-  atlas = generated(lines)
+  atlas = criss_crossed_atlas(lines)
   expect_same_as_model(atlas, Sheet.new(atlas, Scale { level: level % 6 }))
 }
 
@@ -258,52 +252,19 @@ test "the county's bridges and turnings agree with the model" {
   expect_same_as_model(atlas, Sheet.new(atlas, Scale { level: each(10, 12) }))
 }
 
-// Each line starts on a point of an earlier one, or between two, so there are many forks.
-data Branch { kind: u8, parent: u8, share: u8, corners: [(Position, Position); 2] }
-
-fn branching(branches: [Branch]) -> Atlas {
-  var lines = List<Feature>()
-  for Branch { kind, parent, share, corners } in branches {
-    var start = Point { x: -90, y: 0 }
-    if not lines.is_empty() {
-      points = lines[parent % lines.size].points
-      start = points[share % 2].toward(points[share % 2 + 1], share / 2 % 5, 4)
-    }
-
-    points = [start] + corners.map(((x, y)) => Point { x: 24 * x, y: 9 * y })
-    lines.push(
-      Feature.new(
-        road_kinds[kind % 5].0,
-        "",
-        if kind / 5 % 2 == 0 { points } else { points.reversed() },
-      )
-    )
-  }
-
-  Atlas.new("", lines)
-}
-
-// These end often, and all in a few cells.
 test "dead ends, bridges and junctions that are heaped up agree with the model" (
   branches: [Branch; 4],
   stubs: [(u8, Position, Position, Position); 3],
   level: u8,
 ) {
-  atlas = Atlas.new(
-    "",
-    branching(branches).features + stubs.map(((kind, x, y, lean)) => {
-      end = Point { x: 24 * x + 3, y: 9 * y + 3 }
-      Feature.new(road_kinds[kind % 5].0, "", [end, Point { x: end.x + 30 * lean, y: 170 }])
-    }),
-  )
-
+  atlas = heaped_atlas(branches, stubs)
   expect_same_as_model(atlas, Sheet.new(atlas, Scale { level: 4 + level % 3 }))
 }
 
 test "among many forks, every junction that isn't under a third road is drawn joined" (
   branches: [Branch; 6],
 ) {
-  atlas = branching(branches)
+  atlas = branching_atlas(branches)
   for level in 1..7 {
     expect_junctions_joined(atlas, Sheet.new(atlas, Scale { level }))
   }
@@ -327,7 +288,7 @@ test "every cell looks the same in a window of its own" (
   lines: [(u8, [(Position, Position); 3]); 6],
   level: u8,
 ) {
-  atlas = generated(lines)
+  atlas = criss_crossed_atlas(lines)
   whole = Sheet.new(atlas, Scale { level: 2 + level % 4 })
   picture = Picture.new(atlas, whole, whole.scale.cells_of(atlas.bounds))
   for cell, _ in Model.new(atlas, whole).in_cell {
@@ -337,17 +298,17 @@ test "every cell looks the same in a window of its own" (
 
 test "a fork is joined under another part of a road that's only shown as a fork itself" {
   roads = "road: -22,17 3,51 23,0 24,17 2,34\nroad: 0,0 -22,17 24,17"
-  atlas = helpers.atlas_of("motorway: 0,0 1,17 23,0 0,0\n{roads}")
-  expect_junctions_joined(atlas, Sheet.new(atlas, helpers.scale_of(20)))
+  atlas = atlas_of("motorway: 0,0 1,17 23,0 0,0\n{roads}")
+  expect_junctions_joined(atlas, Sheet.new(atlas, scale_of(20)))
 }
 
 test "a dead end gives way to a junction that's right under another part of one of its roads" {
   roads = "highway: 0,0 70,17 -1,-17 0,0 1,17 0,0\nhighway: 0,0 -1,-17 0,0 1,17 70,17"
-  atlas = helpers.atlas_of("motorway: 25,34 -20,51 0,0\n{roads}")
-  expect_junctions_joined(atlas, Sheet.new(atlas, helpers.scale_of(50)))
+  atlas = atlas_of("motorway: 25,34 -20,51 0,0\n{roads}")
+  expect_junctions_joined(atlas, Sheet.new(atlas, scale_of(50)))
 }
 
 test "a fork of a road that doubles back agrees with the model" {
-  atlas = helpers.atlas_of("road: 0,0 48,24 0,36\nroad: 36,24 -36,36 48,24")
+  atlas = atlas_of("road: 0,0 48,24 0,36\nroad: 36,24 -36,36 48,24")
   expect_same_as_model(atlas, Sheet.new(atlas, Scale { level: 0 }))
 }

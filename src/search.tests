@@ -1,4 +1,4 @@
-import ./helpers { atlas_of }
+import ./helpers/maps { atlas_of }
 
 const district = """
   city Welbrook: 0,0

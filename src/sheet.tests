@@ -1,5 +1,6 @@
 import ./county/county
-import ./helpers { Scribble, Sketch, crowded_atlas, is_within, tangled_atlas }
+import ./helpers/generated { Scribble, Sketch, crowded_atlas, tangled_atlas }
+import ./helpers/plane { is_within }
 import ./kinds { Kind }
 
 // Returns the shape of a map's only feature.

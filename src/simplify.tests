@@ -1,4 +1,4 @@
-import ./helpers { is_within }
+import ./helpers/plane { is_within }
 
 // Lines that are drawn from so few points often share some.
 type Small = Int where 0 <= it <= 6

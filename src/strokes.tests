@@ -1,4 +1,5 @@
-import ./helpers { Side, arm_weight }
+import ./helpers/pictures { arm_weight }
+import ./helpers/plane { Side }
 
 type Near = Int where -9 <= it <= 9
 

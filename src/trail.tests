@@ -1,5 +1,8 @@
 import ./atlas { Feature }
-import ./helpers { Picture, Position, Scribble, atlas_of, scale_of, tangled_atlas }
+import ./helpers/generated { Position, Scribble, tangled_atlas }
+import ./helpers/maps { atlas_of, scale_of }
+import ./helpers/pictures { Picture }
+import ./helpers/plane { is_unbroken }
 import ./network { Travel }
 
 fn trail_cells(atlas: Atlas, sheet: Sheet, way: Way) -> Set<Cell> {
@@ -28,7 +31,7 @@ fn is_by(cell: Cell, other: Cell) -> Bool {
 
 // Expects the cells to be joined by their sides, to pass every turn of the way, and not to stray.
 fn expect_unbroken(cells: Set<Cell>, way: Way, scale: Scale) {
-  expect helpers.is_unbroken(cells)
+  expect is_unbroken(cells)
 
   var on_way = Set<Cell>()
   for stretch in way.stretches {

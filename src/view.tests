@@ -1,9 +1,12 @@
 // A Session runs the view with no terminal.
 import extra/tui { Frame }
 import ./atlas { Atlas, Feature }
-import ./geometry { Point }
 import ./county/county
-import ./helpers { Picture, Position, Sketch, atlas_of, crowded_atlas, is_unbroken }
+import ./geometry { Point }
+import ./helpers/generated { Position, Sketch, crowded_atlas }
+import ./helpers/maps { atlas_of }
+import ./helpers/pictures { Picture, Tile }
+import ./helpers/plane { is_unbroken }
 import ./kinds { Kind }
 import ./marks { Marks }
 import ./scale { Cell, Window }
@@ -671,7 +674,7 @@ test "the crosshair doesn't break the way, and a searched line shows through it"
   center = player.screen.app.camera.scale.cell_of(player.center())
   expect picture.at(center).text == "▓" and picture.at(center).style.reverse
   expect picture.at(Cell { ..center, column: center.column + 1 })
-    == helpers.Tile { text: "▓", style: looks.colored(looks.way_color, looks.found_color) }
+    == Tile { text: "▓", style: looks.colored(looks.way_color, looks.found_color) }
 }
 
 test "the way can be seen on any ground, with 16 colors or 256" {

@@ -1,4 +1,4 @@
-import ./helpers { atlas_of }
+import ./helpers/maps { atlas_of }
 import ./kinds { Kind }
 
 // Returns the metres on the road and off it. A slash parts the lines of the file.

@@ -2,7 +2,9 @@
 // each line's places apart from every other's, with nothing between them but junctions.
 import ./atlas { Feature }
 import ./geometry { Point }
-import ./helpers { Position, Scribble, is_within, tangled_atlas }
+import ./helpers/generated { Position, Scribble, tangled_atlas }
+import ./helpers/maps { atlas_of }
+import ./helpers/plane { is_within }
 import ./network { Travel }
 import ./way { Way }
 
@@ -166,6 +168,6 @@ test "the way agrees with the model on a few roads that wind back to themselves"
 }
 
 test "a gap is crossed to a point that's listed twice in a row" {
-  features = helpers.atlas_of("road: 0,0 2,2 2,2\nroad: 2,1 0,2 0,0").features
+  features = atlas_of("road: 0,0 2,2 2,2\nroad: 2,1 0,2 0,0").features
   expect_same_as_model(features, :walk, Point { x: 2, y: 2 }, Point { x: 2, y: 1 })
 }

@@ -1,5 +1,8 @@
 import /src/geometry { Point }
-import /src/helpers { Picture, Position, atlas_of, cells_between, is_within, painted, scale_of }
+import /src/helpers/generated { Position }
+import /src/helpers/maps { atlas_of, scale_of }
+import /src/helpers/pictures { Picture, painted }
+import /src/helpers/plane { cells_between, is_within }
 import /src/sheet { Sheet }
 
 // Returns just the lines of a map, at 20 m to a column and 40 m to a row. A slash parts the lines

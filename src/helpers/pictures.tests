@@ -1,74 +1,17 @@
-// Shared by the tests that look at a painted map.
+// Reads a painted map cell by cell, and checks what it shows.
 import colors { ColorSupport }
-import graph
 import unicode
 import extra/tui { Frame, Style }
-import ./atlas { Atlas, Feature }
-import ./geometry { Point }
-import ./kinds { Kind }
-import ./looks
-import ./map_file
-import ./marks { Marks }
-import ./paint { Pointers }
-import ./scale { Cell, Scale, Window }
-import ./sheet { Sheet }
-import ./strokes { Pen, Staircase }
-
-pub fn atlas_of(text: Str) -> Atlas {
-  map_file.parse(text) catch e { panic("{e}") }
-}
-
-pub fn scale_of(cell_width: Int) -> Scale {
-  for level in 0..=32 {
-    if Scale { level }.cell_width() == cell_width { return Scale { level } }
-  }
-
-  panic("there's no such scale")
-}
-
-// Returns whether a point is at most this many quarters of a metre from a line. It's exact, and
-// shares nothing with the code that simplifies.
-pub fn is_within(point: Point, line: [Point], quarters: Int) -> Bool {
-  for at, from in line {
-    (x, y) = (i128(point.x - from.x), i128(point.y - from.y))
-    if 16 * (x * x + y * y) <= quarters * quarters { return true }
-    to = line.get(at + 1) else break
-    (run, rise) = (i128(to.x - from.x), i128(to.y - from.y))
-    (along, aside, squared) = (x * run + y * rise, x * rise - y * run, run * run + rise * rise)
-    if 0 < along < squared and 16 * aside * aside <= squared * quarters * quarters { return true }
-  }
-
-  false
-}
-
-pub table Side | east: Int | south: Int {
-  up           | 0         | -1
-  right        | 1         | 0
-  down         | 0         | 1
-  left         | -1        | 0
-}
-
-// Returns whether there are cells, and all are joined by their sides.
-pub fn is_unbroken(cells: Set<Cell>) -> Bool {
-  reached = graph.reachable(cells.keys().first_items(1), cell => {
-    Side.all
-      .map(side => Cell { column: cell.column + side.east, row: cell.row + side.south })
-      .filter(next => cells.has(next))
-  })
-
-  not cells.is_empty() and reached == cells
-}
-
-// Returns the cells that a segment is drawn in, in order.
-pub fn cells_between(from: Cell, to: Cell) -> List<Cell> {
-  var cells = List<Cell>()
-  for column in min(from.column, to.column)..=max(from.column, to.column) {
-    (top, bottom) = Staircase.new(from, to).rows_in(column)
-    for row in top..=bottom { cells.push(Cell { column, row }) }
-  }
-
-  cells.sorted_by(cell => (cell.column - from.column).abs() + (cell.row - from.row).abs())
-}
+import /src/atlas { Atlas }
+import /src/geometry { Point }
+import /src/looks
+import /src/marks { Marks }
+import /src/paint { Pointers }
+import /src/scale { Cell, Window }
+import /src/sheet { Sheet }
+import /src/strokes { Pen }
+import ./generated { Letter }
+import ./plane { Side, is_on_straight_line }
 
 // The box characters with a light or a heavy arm on each side, going by their names in Unicode.
 table glyphs_with_arm(side: Side, is_heavy: Bool) -> Str {
@@ -226,15 +169,6 @@ fn mark_letters(marks: Marks, sheet: Sheet) -> Map<Cell, Text> {
   letters
 }
 
-// Returns whether the straight line between the middles of two cells touches a third.
-fn is_on_straight_line(cell: Cell, from: Cell, to: Cell) -> Bool {
-  (run, rise) = (to.column - from.column, to.row - from.row)
-  aside = run * (cell.row - from.row) - rise * (cell.column - from.column)
-  min(from.column, to.column) <= cell.column <= max(from.column, to.column)
-    and min(from.row, to.row) <= cell.row <= max(from.row, to.row)
-    and 2 * aside.abs() <= run.abs() + rise.abs()
-}
-
 // A line that's all in one cell is drawn as a dot. Its style tells a stream's waves from a lake's.
 fn Tile.is_line(self) -> Bool {
   @text.chars.any(char => char is '─'..='╿' | '·' | '≈')
@@ -270,55 +204,4 @@ pub fn Picture.expect_only_pointers_over(self, plain: Picture, sheet: Sheet, poi
       }
     }
   }
-}
-
-// Characters for names, with their widths written out so that no test takes them from the program.
-pub table Letter  | text: Str      | columns: Size {
-  plain           | "n"            | 1
-  wide            | "東"           | 2
-  accented        | "e\u{301}"     | 1
-  with_vowel_sign | "कि"           | 2
-  flag            | "🇳🇴"           | 2
-  joined          | "👩\u{200d}🌾" | 2
-}
-
-// A generated map has so few positions that its names are crowded, and its lines share junctions.
-pub type Position = Int where -4 <= it <= 4
-
-pub data Sketch { kind: Kind, corners: [(Position, Position); 5], letter: Letter }
-
-// Each feature has a name that's no part of another's.
-pub fn crowded_atlas(first: Sketch, rest: [Sketch]) -> Atlas {
-  var features = List<Feature>()
-  for number, sketch in [first] + rest.first_items(40) {
-    corners = sketch.corners.map(((x, y)) => Point { x: 23 * x + y, y: 17 * y })
-    points = if sketch.kind.form is :point { copy corners[..1] } else { corners }
-    name = "<{sketch.letter.text.repeat((number + 1) % 5)}{number}>"
-    features.push(Feature.new(sketch.kind, name, points))
-  }
-
-  Atlas.new("Crowded", features)
-}
-
-// Every feature is made a line, with no name to cover it.
-pub fn crowded_lines(first: Sketch, rest: [Sketch]) -> Atlas {
-  kinds = Kind.all.filter(kind => kind.form is :line)
-  Atlas.new("", ([first] + rest.first_items(12)).map(sketch => {
-    points = sketch.corners.map(((x, y)) => Point { x: 23 * x + y, y: 17 * y })
-    Feature.new(kinds[sketch.kind.rank() % kinds.size], "", points)
-  }))
-}
-
-// A line on so small a patch of ground that it often ends on another, or just off it.
-pub data Scribble { kind: u8, corners: [(Position, Position); 3], is_long: Bool }
-
-pub fn tangled_atlas(first: Scribble, rest: [Scribble]) -> Atlas {
-  kinds = Kind.all.filter(kind => kind.form is :line)
-  Atlas.new("Tangled", ([first] + rest.first_items(16)).map(scribble => {
-    points = scribble.corners.map(((x, y)) => {
-      if scribble.is_long { Point { x: 5 * x + y, y: 3 * y } } else { Point { x, y } }
-    })
-
-    Feature.new(kinds[scribble.kind % kinds.size], "", points)
-  }))
 }
