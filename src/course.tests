@@ -1,4 +1,4 @@
-fn points_of(pairs: [(Int, Int)]) -> List<Point> { pairs.map(((x, y)) => Point { x, y }) }
+import ./helpers/maps { points_of }
 
 test "a point is found by how far along the line it is" {
   points = points_of([(0, 0), (0, 0), (30, 40), (30, 40), (30, -10)])

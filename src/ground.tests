@@ -1,4 +1,4 @@
-type Near = Int where -20 <= it <= 20
+type MetreOffset = Int where -20 <= it <= 20
 
 const closest = Scale { level: 0 }
 
@@ -36,7 +36,10 @@ test "an area as large as the grid is filled at every scale" {
   expect ground.at(Cell { column: 0, row: 0 }) == (:water, :water)
 }
 
-test "just the halves whose middles are inside are filled" (drawn: List<(Near, Near)>, left: Near) {
+test "just the halves whose middles are inside are filled" (
+  drawn: List<(MetreOffset, MetreOffset)>,
+  left: MetreOffset,
+) {
   corners = drawn.map(((x, y)) => (Int(x), Int(y)))
   window = Window { left: left / 4, top: -2, columns: 6, rows: 4 }
   ground = filled(window, Scale { level: 1 }, corners)

@@ -1,4 +1,4 @@
-type Small = Int where 0 <= it <= 12
+type Columns = Int where 0 <= it <= 12
 
 fn label_at(row: Int, start: Int, end: Int) -> Label {
   Label { id: 0, part: :name, row, start, end }
@@ -20,7 +20,7 @@ test "a label that's partly in the columns is found" {
   expect labels.between(3, 5, 10).is_empty() and labels.between(4, 0, 30).is_empty()
 }
 
-test "no cell is taken twice" (wanted: List<(Bool, Small, Small)>) {
+test "no cell is taken twice" (wanted: List<(Bool, Columns, Columns)>) {
   var labels = Labels.new(), taken = Set<(Int, Int)>()
   for (is_low, column, extra) in wanted {
     label = label_at(if is_low { 1 } else { 0 }, 2 * column, 2 * column + extra / 3 + 1)

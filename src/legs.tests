@@ -3,9 +3,8 @@ import ./helpers/generated { Position, Scribble, tangled_atlas }
 import ./helpers/maps { atlas_of }
 import ./network { Travel }
 
-// A slash parts the lines of the file.
 fn listed(file: Str, a: (Int, Int), b: (Int, Int)) -> List<Text> {
-  features = atlas_of(file.replace(" / ", "\n")).features
+  features = atlas_of(file).features
   way = Way.find(features, :drive, Point { x: a.0, y: a.1 }, Point { x: b.0, y: b.1 })
     else panic("there's a way")
   of(way, features).map(leg => "{leg.name} {leg.extent()}")

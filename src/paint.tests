@@ -1,7 +1,7 @@
 import ./county/county
 import ./geometry { Bounds }
 import ./ground { Cover }
-import ./helpers/generated { Letter, Position, Sketch, crowded_atlas, crowded_lines }
+import ./helpers/generated { CloseLevel, Letter, Position, Sketch, crowded_atlas, crowded_lines }
 import ./helpers/maps { atlas_of, scale_of }
 import ./helpers/pictures { Picture, Tile, arm_weight, painted }
 import ./helpers/plane { Side, cells_between, is_within }
@@ -201,7 +201,7 @@ fn is_taken(glyph: Char) -> Bool {
 
 test "with no colors, a searched area's edge is a shore's waves or else like nothing on a map" (
   corners: [(Position, Position); 5],
-  level: Near,
+  level: CloseLevel,
 ) {
   points = corners.map(((x, y)) => Point { x: 23 * x + y, y: 17 * y })
   palette: ColorSupport = each(:plain, :no_color)
@@ -272,7 +272,8 @@ test "a city keeps its name when a searched landmark takes its symbol's place" {
 
 // The rest check NOTES.md's rules on what's painted, which is past the end of their proofs.
 
-type Near = Int where 0 <= it <= 12
+// How far a window is panned, or a spot is moved.
+type Shift = Int where 0 <= it <= 12
 
 fn expect_steady_pan(atlas: Atlas, sheet: Sheet, window: Window, columns: Size, rows: Size) {
   panned = Window { ..window, left: window.left + columns, top: window.top + rows }
@@ -295,8 +296,8 @@ test "a name of any characters is painted whole, wherever the window's edges cut
 test "on a crowded map, every name is painted whole, and panning only slides the picture" (
   first: Sketch,
   rest: List<Sketch>,
-  level: Near,
-  pan: (Near, Near),
+  level: CloseLevel,
+  pan: (Shift, Shift),
   left: Position,
 ) {
   atlas = crowded_atlas(first, rest)
@@ -314,15 +315,15 @@ test "a road that steps past its bounds to a junction is painted the same in eve
 }
 
 // A spot on a crowded map, or just off it.
-data Spot { x: Position, y: Position, nudge: Near }
+data Spot { x: Position, y: Position, nudge: Shift }
 
 fn Spot.point(self) -> Point { Point { x: 23 * @x + 2 * @nudge, y: 17 * @y } }
 
 test "marks and the crosshair change only their own cells, and slide with the picture" (
   first: Sketch,
   rest: List<Sketch>,
-  level: Near,
-  pan: (Near, Near),
+  level: CloseLevel,
+  pan: (Shift, Shift),
   spots: [Spot; 3],
   palette: ColorSupport,
 ) {
@@ -433,15 +434,17 @@ fn reached_from(start: Cell, picture: Picture) -> Set<Cell> {
   reached
 }
 
+type Bend = Int where 0 <= it <= 6
+
 test "a side road meets the main road on the screen, wherever it joins" (
   main_road: [(Position, Position); 7],
   far_end: (Position, Position),
-  junction: Near,
-  level: Near,
+  junction: Bend,
+  level: CloseLevel,
 ) {
   // The main road goes east, with bends of about a cell at the middle scales.
   through = List.filled_by(7, at => Point { x: 60 * at + main_road[at].0, y: 9 * main_road[at].1 })
-  side: List<Point> = [through[junction % 7], Point { x: 180 + 40 * far_end.0, y: 150 + far_end.1 }]
+  side: List<Point> = [through[junction], Point { x: 180 + 40 * far_end.0, y: 150 + far_end.1 }]
   atlas = Atlas.new("", [Feature.new(:highway, "", through), Feature.new(:road, "", side)])
   sheet = Sheet.new(atlas, Scale { level: level % 11 })
   picture = without_bridges(atlas, sheet, side[0])
@@ -478,7 +481,7 @@ test "a road that ends within a metre of another meets it on the screen, at ever
 test "on a crowded map, each road leads to all its junctions, over rivers and railways" (
   first: Sketch,
   rest: List<Sketch>,
-  level: Near,
+  level: CloseLevel,
 ) {
   atlas = crowded_lines(first, rest)
   sheet = Sheet.new(atlas, Scale { level: level % 9 })

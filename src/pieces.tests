@@ -1,9 +1,9 @@
 import ./helpers/generated { Scribble, tangled_atlas }
 import ./helpers/maps { atlas_of }
 
-// Returns the names of the roads at each joint. A slash parts the lines of the file.
+// Returns the names of the roads at each joint.
 fn paired(file: Str) -> List<Text> {
-  atlas = atlas_of(file.replace(" / ", "\n"))
+  atlas = atlas_of(file)
   atlas.joints
     .map(((one, other)) => [one, other].map(end => atlas.features[end.road].name).sorted().join(""))
     .sorted()

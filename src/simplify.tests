@@ -1,9 +1,8 @@
+import ./helpers/maps { points_of }
 import ./helpers/plane { is_within }
 
 // Lines that are drawn from so few points often share some.
 type Small = Int where 0 <= it <= 6
-
-fn points_of(pairs: [(Int, Int)]) -> List<Point> { pairs.map(((x, y)) => Point { x, y }) }
 
 test "small bends go, and large ones stay" {
   line = points_of([(0, 0), (50, 4), (100, 0), (103, 50), (100, 100)])

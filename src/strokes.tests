@@ -1,7 +1,7 @@
 import ./helpers/pictures { arm_weight }
 import ./helpers/plane { Side }
 
-type Near = Int where -9 <= it <= 9
+type CellOffset = Int where -9 <= it <= 9
 
 // Each segment is a pen, and the column and row of both ends.
 fn drawn(window: Window, segments: [(Pen, Int, Int, Int, Int)]) -> Strokes {
@@ -59,7 +59,12 @@ test "a segment across the whole grid is drawn at once" {
     == ["   │   ", "───┼───", "   │   "]
 }
 
-test "following the arms from one end leads to the other" (a: Near, b: Near, c: Near, d: Near) {
+test "following the arms from one end leads to the other" (
+  a: CellOffset,
+  b: CellOffset,
+  c: CellOffset,
+  d: CellOffset,
+) {
   strokes = drawn(Window { left: -9, top: -9, columns: 19, rows: 19 }, [(:road, a, b, c, d)])
   var column = a, row = b
   for _ in 0..(c - a).abs() + (d - b).abs() {
@@ -78,7 +83,9 @@ test "following the arms from one end leads to the other" (a: Near, b: Near, c: 
   expect (column, row) == (c, d)
 }
 
-test "a small window shows what a large one does" (segments: List<(Pen, Near, Near, Near, Near)>) {
+test "a small window shows what a large one does" (
+  segments: List<(Pen, CellOffset, CellOffset, CellOffset, CellOffset)>,
+) {
   wide = segments.map(((pen, a, b, c, d)) => (pen, Int(a), Int(b), Int(c), Int(d)))
   large = drawn(Window { left: -9, top: -9, columns: 19, rows: 19 }, wide)
   small = drawn(Window { left: -1, top: 0, columns: 4, rows: 3 }, wide)

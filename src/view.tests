@@ -559,9 +559,9 @@ fn Player.on_sample() -> Player {
   player
 }
 
-// Puts the marks on two landmarks, Start and Finish. A slash parts the lines of the file.
+// Puts the marks on two landmarks, Start and Finish.
 fn Player.between(file: Str, a: Str, b: Str) -> Player {
-  text = "{file} / landmark Start: {a} / landmark Finish: {b}".replace(" / ", "\n")
+  text = "{file} / landmark Start: {a} / landmark Finish: {b}"
   var player = Player.new(atlas_of(text))
   _ = player.press("/start\rm/finish\rm")
   player
@@ -809,8 +809,7 @@ test "a long list scrolls to the chosen leg, on a small screen too" {
   expect player.center() == Point { x: 390, y: 0 }
 }
 
-// A slash parts the lines of the file.
-fn Player.on(file: Str) -> Player { Player.new(atlas_of(file.replace(" / ", "\n"))) }
+fn Player.on(file: Str) -> Player { Player.new(atlas_of(file)) }
 
 fn Player.cell_of(self, x: Int, y: Int) -> Cell { @screen.app.camera.scale.cell_of(Point { x, y }) }
 

@@ -1,9 +1,9 @@
 import ./helpers/maps { atlas_of }
 import ./kinds { Kind }
 
-// Returns the metres on the road and off it. A slash parts the lines of the file.
+// Returns the metres on the road and off it.
 fn lengths(file: Str, travel: Travel, a: (Int, Int), b: (Int, Int)) -> (Int, Int)? {
-  features = atlas_of(file.replace(" / ", "\n")).features
+  features = atlas_of(file).features
   way = try Way.find(features, travel, Point { x: a.0, y: a.1 }, Point { x: b.0, y: b.1 })
   (way.metres, way.a.metres + way.b.metres)
 }

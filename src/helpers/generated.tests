@@ -16,6 +16,9 @@ pub table Letter  | text: Str      | columns: Size {
 // A generated map has so few positions that its names are crowded, and its lines share junctions.
 pub type Position = Int where -4 <= it <= 4
 
+// These levels go from the closest out to where such a map is all in a cell or two.
+pub type CloseLevel = Int where 0 <= it <= 12
+
 pub data Sketch { kind: Kind, corners: [(Position, Position); 5], letter: Letter }
 
 // Each feature has a name that's no part of another's.

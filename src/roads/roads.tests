@@ -5,10 +5,10 @@ import /src/helpers/pictures { Picture, painted }
 import /src/helpers/plane { cells_between, is_within }
 import /src/sheet { Sheet }
 
-// Returns just the lines of a map, at 20 m to a column and 40 m to a row. A slash parts the lines
-// of the file. Each cell is painted in a window of its own.
+// Returns just the lines of a map, at 20 m to a column and 40 m to a row. Each cell is painted in a
+// window of its own.
 fn lines_of(file: Str) -> List<Text> {
-  atlas = atlas_of(file.replace(" / ", "\n"))
+  atlas = atlas_of(file)
   whole = Sheet.new(atlas, scale_of(20))
   Window { left, top, columns, rows } = whole.scale.cells_of(atlas.bounds)
   List.filled_by(rows, row => {
