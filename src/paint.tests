@@ -1,10 +1,10 @@
 import ./county/county
 import ./geometry { Bounds }
 import ./ground { Cover }
-import ./helpers/generated { CloseLevel, Letter, Position, Sketch, crowded_atlas, crowded_lines }
+import ./helpers/generated { CloseLevel, Letter, Position, Sketch, crowded_atlas }
 import ./helpers/maps { atlas_of, scale_of }
-import ./helpers/pictures { Picture, Tile, arm_weight, painted }
-import ./helpers/plane { Side, cells_between, is_within }
+import ./helpers/pictures { Picture, Tile, painted }
+import ./helpers/plane { cells_between }
 import ./kinds { Kind }
 
 fn whole_map(text: Str, cell_width: Int) -> List<Text> {
@@ -369,135 +369,6 @@ test "names are whole and panning is steady in the county, at every scale" {
     sheet = Sheet.new(atlas, Scale { level })
     window = Window.around(sheet.scale.cell_of(atlas.features[0].anchor), 80, 22)
     expect_steady_pan(atlas, sheet, window, 7, 3)
-  }
-}
-
-// Paints a whole sheet, but joins up the roads in each cell where one may be under another. That's
-// where two segments pass that don't end together, unless the cell has this junction.
-fn without_bridges(atlas: Atlas, sheet: Sheet, junction: Point? = none) -> Picture {
-  var on_others = Set<Point>()
-  for id, feature in atlas.features {
-    if not feature.kind.is_road() { on_others.extend(atlas.routes[id]) }
-  }
-
-  window = sheet.scale.cells_of(atlas.bounds)
-  var joined = Strokes.new(window), passing = Map<Cell, List<List<Point>>>()
-  for line in sheet.lines {
-    road = atlas.features[line.id]
-    if not road.kind.is_road() { continue }
-    add_line(edit joined, line.points, sheet.scale, :road)
-    for at in 1..line.points.size {
-      (from, to) = (line.points[at - 1], line.points[at])
-
-      // A point that the road gained from water or a railway may be in the middle of a bridge.
-      ends = [from, to].filter(end => {
-        is_listed = line.points.count(each => each == end) == road.points.count(each => each == end)
-        is_listed or not on_others.has(end)
-      })
-
-      for cell in cells_between(sheet.scale.cell_of(from), sheet.scale.cell_of(to)) {
-        passing.get_or_insert(cell, []).push(ends)
-      }
-    }
-  }
-
-  var picture = Picture.new(atlas, sheet, window)
-  for cell, segments in passing {
-    all_meet = segments.all(one => {
-      segments.all(other => one.any(end => other.any(near => near.squared_distance(end) <= 1)))
-    })
-
-    if all_meet or junction.map(point => sheet.scale.cell_of(point)) == cell { continue }
-    edit tile = picture.rows[cell.row - window.top][cell.column - window.left]
-    expect Pen.all.any(pen => pen.layer is :roads and tile.style.color == :numbered(pen.color))
-    tile.text = "{(joined.at(cell) else panic("a road is there")).glyph(has_colors: true)}"
-  }
-
-  picture
-}
-
-// Returns the cells that can be reached from `start` by the arms of the characters that are shown.
-fn reached_from(start: Cell, picture: Picture) -> Set<Cell> {
-  var reached = Set.of([start]), waiting: List<Cell> = [start]
-  while waiting.pop() is some(cell) {
-    for side in Side.all {
-      next = Cell { column: cell.column + side.east, row: cell.row + side.south }
-      if arm_weight(picture.at(cell).text, side) == 0 or reached.has(next) { continue }
-      facing = Side.all[(Int(side) + 2) % 4]
-      expect arm_weight(picture.at(next).text, facing) > 0
-
-      reached.add(next)
-      waiting.push(next)
-    }
-  }
-
-  reached
-}
-
-type Bend = Int where 0 <= it <= 6
-
-test "a side road meets the main road on the screen, wherever it joins" (
-  main_road: [(Position, Position); 7],
-  far_end: (Position, Position),
-  junction: Bend,
-  level: CloseLevel,
-) {
-  // The main road goes east, with bends of about a cell at the middle scales.
-  through = List.filled_by(7, at => Point { x: 60 * at + main_road[at].0, y: 9 * main_road[at].1 })
-  side: List<Point> = [through[junction], Point { x: 180 + 40 * far_end.0, y: 150 + far_end.1 }]
-  atlas = Atlas.new("", [Feature.new(:highway, "", through), Feature.new(:road, "", side)])
-  sheet = Sheet.new(atlas, Scale { level: level % 11 })
-  picture = without_bridges(atlas, sheet, side[0])
-  reached = reached_from(sheet.scale.cell_of(side[1]), picture)
-  for point in [side[0], through[0], through[6]] { expect reached.has(sheet.scale.cell_of(point)) }
-}
-
-test "a road that ends within a metre of another meets it on the screen, at every scale" (
-  main_road: [(Position, Position); 7],
-  far_end: (Position, Position),
-  share: u8,
-  is_reversed: Bool,
-  is_greater: Bool,
-) {
-  through = List.filled_by(7, at => Point { x: 30 * at + main_road[at].0, y: 5 * main_road[at].1 })
-  spot = through[share % 6].toward(through[share % 6 + 1], share, 255)
-  ends = List
-    .filled_by(9, n => Point { x: spot.x - 1 + n % 3, y: spot.y - 1 + n / 3 })
-    .filter(end => is_within(end, through, 4))
-  far = Point { x: 90 + 20 * far_end.0, y: 70 + far_end.1 }
-  for end in ends {
-    side: List<Point> = if is_reversed { [far, end] } else { [end, far] }
-    kind: Kind = if is_greater { :highway } else { :road }
-    atlas = Atlas.new("", [Feature.new(:road, "", through), Feature.new(kind, "", side)])
-    for level in 0..=10 {
-      sheet = Sheet.new(atlas, Scale { level })
-      picture = without_bridges(atlas, sheet, end)
-      reached = reached_from(sheet.scale.cell_of(far), picture)
-      for point in [end, through[0], through[6]] { expect reached.has(sheet.scale.cell_of(point)) }
-    }
-  }
-}
-
-test "on a crowded map, each road leads to all its junctions, over rivers and railways" (
-  first: Sketch,
-  rest: List<Sketch>,
-  level: CloseLevel,
-) {
-  atlas = crowded_lines(first, rest)
-  sheet = Sheet.new(atlas, Scale { level: level % 9 })
-  picture = without_bridges(atlas, sheet)
-  roads = atlas.features.filter(line => {
-    atlas.draws(line, sheet.scale) and line.kind is not :river | :stream | :railway
-  })
-
-  for at, road in roads {
-    reached = reached_from(sheet.scale.cell_of(road.points[0]), picture)
-    for other_at, other in roads {
-      if other_at == at { continue }
-      for junction in road.points.filter(point => other.points.has(point)) {
-        expect reached.has(sheet.scale.cell_of(junction))
-      }
-    }
   }
 }
 

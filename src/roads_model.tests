@@ -1,13 +1,12 @@
 // A slow model of bridges and turnings. It goes through every cell of every road, and takes the
 // junctions from the file's points. It shares only the sheet's shapes and the staircases.
+// roads_meet.tests checks rule 3 with it.
 import graph
 import ./atlas { Atlas }
 import ./county/county
 import ./geometry { Point }
-import ./helpers/generated {
-  Branch, Position, Sketch, branching_atlas, criss_crossed_atlas, crowded_lines, heaped_atlas,
-}
-import ./helpers/maps { atlas_of, scale_of }
+import ./helpers/generated { Branch, Position, criss_crossed_atlas, heaped_atlas }
+import ./helpers/maps { atlas_of }
 import ./helpers/pictures { Picture, Tile, arm_weight }
 import ./helpers/plane { Side, cells_between, is_within }
 import ./kinds { Kind }
@@ -24,11 +23,15 @@ const road_kinds: [(Kind, u8); 5] = [
 ]
 
 // One stay of a road in a cell, with the points that it has there.
-data Visit { road: Size, height: Size, cell: Cell, points: List<Point> = [] }
+pub data Visit { road: Size, height: Size, cell: Cell, points: List<Point> = [] }
 
-type Model { roads: Map<Size, List<Point>>, visits: List<Visit>, in_cell: Map<Cell, List<Size>> }
+pub data Model {
+  roads: Map<Size, List<Point>>,
+  visits: List<Visit>,
+  in_cell: Map<Cell, List<Size>>,
+}
 
-fn Model.new(atlas: Atlas, sheet: Sheet) -> Model {
+pub fn Model.new(atlas: Atlas, sheet: Sheet) -> Model {
   var model = Model { roads: Map(), visits: [], in_cell: Map() }
   for id, feature in atlas.features {
     height = road_kinds.find_where(((kind, _)) => kind == feature.kind) else continue
@@ -59,13 +62,13 @@ fn Model.meet_at(self, one: Visit, other: Visit, point: Point) -> Bool {
   })
 }
 
-fn Model.meet(self, a: Size, b: Size) -> Bool {
+pub fn Model.meet(self, a: Size, b: Size) -> Bool {
   (one, other) = (@visits[a], @visits[b])
   one.points.any(point => other.points.has(point) and @meet_at(one, other, point))
 }
 
 // Returns the visits that junctions join to this one within its cell.
-fn Model.joined(self, start: Size) -> List<Size> {
+pub fn Model.joined(self, start: Size) -> List<Size> {
   there = @in_cell.get(@visits[start].cell) else panic("it's listed")
   graph.reachable([start], at => there.filter(next => @meet(at, next))).keys()
 }
@@ -164,79 +167,9 @@ fn Model.meets_another(self, at: Size, visits: [Size]) -> Bool {
     or visits.any(other => @visits[other].road != @visits[at].road and @may_be_fork(at, other))
 }
 
-// Rule 3, on the screen as it's really drawn. From each junction, both roads are followed each way
-// to the last cell that they share. That cell has all their arms, unless it's under a third road.
-fn expect_junctions_joined(atlas: Atlas, sheet: Sheet) {
-  model = Model.new(atlas, sheet)
-  picture = Picture.new(atlas, sheet, sheet.scale.cells_of(atlas.bounds).widened())
-  for (one, other) in model.junctions() {
-    for steps in [(1, 1), (1, -1), (-1, 1), (-1, -1)] {
-      last = model.last_together(one, other, steps)
-
-      if not model.part_here(last[0], last[1]) { continue }
-      cell = model.visits[last[0]].cell
-      if not sheet.labels.between(cell.row, cell.column, cell.column + 1).is_empty() { continue }
-      (glyph, sides) = (picture.at(cell).text, model.sides(last))
-      is_joined = sides.all(side => arm_weight(glyph, side) > 0)
-      expect (cell, glyph, is_joined or model.is_under_third_road(last)) == (cell, glyph, true)
-    }
-  }
-}
-
-// Returns each two visits at which different roads have a junction, with the upper one first.
-fn Model.junctions(self) -> List<(Size, Size)> {
-  var found = List<(Size, Size)>()
-  for _, there in @in_cell {
-    for one in there {
-      for other in there {
-        if @visits[one].road < @visits[other].road and @meet(one, other) {
-          found.push((one, other))
-        }
-      }
-    }
-  }
-
-  found
-}
-
-fn Model.last_together(self, upper: Size, lower: Size, steps: (Int, Int)) -> [Size; 2] {
-  var a = upper, b = lower
-  while @next_cell(a, steps.0) is some(next) and @next_cell(b, steps.1) == next {
-    (a, b) = (a + steps.0, b + steps.1)
-  }
-
-  [a, b]
-}
-
-// They don't if the upper road is all within this cell, or if the lower one leaves by no side of
-// its own. An upper road that steps to a junction and back has two visits that count as one.
-fn Model.part_here(self, upper: Size, lower: Size) -> Bool {
-  sides = @sides(@joined(upper).filter(at => @visits[at].road == @visits[upper].road))
-  not sides.is_empty() and @sides([lower]).any(side => not sides.has(side))
-}
-
-fn Model.next_cell(self, at: Size, step: Int) -> Cell? {
-  next = try @visits.get(at + step)
-  if next.road == @visits[at].road { next.cell } else { none }
-}
-
 // Returns the sides by which these visits leave their cell.
-fn Model.sides(self, visits: [Size]) -> List<Side> {
+pub fn Model.sides(self, visits: [Size]) -> List<Side> {
   Side.all.filter(side => @weight(visits, @visits[visits[0]].cell, side) > 0)
-}
-
-// A third road is over these visits if it's higher than all that join them, and has no junction
-// with their roads in that cell. If it only ends there, it also has to come in over a road.
-fn Model.is_under_third_road(self, visits: [Size]) -> Bool {
-  there = @in_cell.get(@visits[visits[0]].cell) else panic("it's listed")
-  highest = visits.flat_map(at => @joined(at)).min() else panic("it has itself")
-  there.any(over => {
-    third = @joined(over)
-    below = there.filter(at => at > over and not third.has(at))
-    over < highest
-      and not third.any(at => visits.any(own => @visits[own].road == @visits[at].road))
-      and (@sides(third).size > 1 or @sides(third).any(side => @sides(below).has(side)))
-  })
 }
 
 test "bridges and turnings agree with the model" (
@@ -261,29 +194,6 @@ test "dead ends, bridges and junctions that are heaped up agree with the model" 
   expect_same_as_model(atlas, Sheet.new(atlas, Scale { level: 4 + level % 3 }))
 }
 
-test "among many forks, every junction that isn't under a third road is drawn joined" (
-  branches: [Branch; 6],
-) {
-  atlas = branching_atlas(branches)
-  for level in 1..7 {
-    expect_junctions_joined(atlas, Sheet.new(atlas, Scale { level }))
-  }
-}
-
-test "on a crowded map, every junction that isn't under a third road is drawn joined" (
-  first: Sketch,
-  rest: List<Sketch>,
-  level: u8,
-) {
-  atlas = crowded_lines(first, rest)
-  expect_junctions_joined(atlas, Sheet.new(atlas, Scale { level: level % 9 }))
-}
-
-test "in the county, every junction that isn't under a third road is drawn joined" {
-  atlas = county.make_up(1)
-  expect_junctions_joined(atlas, Sheet.new(atlas, Scale { level: each(10, 12) }))
-}
-
 test "every cell looks the same in a window of its own" (
   lines: [(u8, [(Position, Position); 3]); 6],
   level: u8,
@@ -294,18 +204,6 @@ test "every cell looks the same in a window of its own" (
   for cell, _ in Model.new(atlas, whole).in_cell {
     picture.expect_same_ground(Picture.new(atlas, whole, Window.spanning(cell, cell)))
   }
-}
-
-test "a fork is joined under another part of a road that's only shown as a fork itself" {
-  roads = "road: -22,17 3,51 23,0 24,17 2,34\nroad: 0,0 -22,17 24,17"
-  atlas = atlas_of("motorway: 0,0 1,17 23,0 0,0\n{roads}")
-  expect_junctions_joined(atlas, Sheet.new(atlas, scale_of(20)))
-}
-
-test "a dead end gives way to a junction that's right under another part of one of its roads" {
-  roads = "highway: 0,0 70,17 -1,-17 0,0 1,17 0,0\nhighway: 0,0 -1,-17 0,0 1,17 70,17"
-  atlas = atlas_of("motorway: 25,34 -20,51 0,0\n{roads}")
-  expect_junctions_joined(atlas, Sheet.new(atlas, scale_of(50)))
 }
 
 test "a fork of a road that doubles back agrees with the model" {

@@ -1,5 +1,5 @@
 import ./county/county
-import ./helpers/generated { Scribble, Sketch, crowded_atlas, tangled_atlas }
+import ./helpers/generated { Sketch, crowded_atlas }
 import ./helpers/plane { is_within }
 import ./kinds { Kind }
 
@@ -36,24 +36,6 @@ fn expect_close_shapes(atlas: Atlas, sheet: Sheet) {
 test "no shape strays on a crowded map" (first: Sketch, rest: List<Sketch>, level: u8) {
   atlas = crowded_atlas(first, rest)
   expect_close_shapes(atlas, Sheet.new(atlas, Scale { level: level % 12 }))
-}
-
-test "a line of any kind meets every line that's within a metre of its end, at any scale" (
-  first: Scribble,
-  rest: List<Scribble>,
-  level: u8,
-) {
-  atlas = tangled_atlas(first, rest)
-  lines = Sheet.new(atlas, Scale { level: level % 12 }).lines
-  for line in lines {
-    points = atlas.features[line.id].points
-    for end in [points[0], points[points.size - 1]] {
-      for other in lines {
-        if not is_within(end, atlas.features[other.id].points, 4) { continue }
-        expect line.points.any(point => is_within(point, [end], 4) and other.points.has(point))
-      }
-    }
-  }
 }
 
 test "a loop that ends on itself, or a metre off, stays closed at every scale" {
