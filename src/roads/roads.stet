@@ -56,23 +56,29 @@ fn Passage.each_joinable(self, others: [Passage], visit: fn(Passage)) {
 fn Roads.passages_in(self, window: Window) -> List<List<Passage>> {
   var passages = List.filled(window.columns * window.rows, List<Passage>())
   for id: StopId, stop in @stops.all {
-    end = @stops.next(id)?.cell else stop.cell
-    if window.has_to_one_side(stop.cell, end) { continue }
-    is_lone = @is_lone[id]
     if window.position(stop.cell) is some(position) and @knots.stroke_at_top(id) is some(stroke) {
-      passages[position].push(Passage { stop: id, is_through: false, is_lone, stroke })
+      // Roads that never leave their cell can't show under another, or lead to a junction.
+      if passages[position].is_empty() or stroke.arm_count() > 0 {
+        passages[position].push(@passage(id, stroke, is_through: false))
+      }
     }
 
+    end = @stops.next(id)?.cell else continue
+    if window.has_to_one_side(stop.cell, end) { continue }
     has_cells_between = (end.column - stop.cell.column).abs() + (end.row - stop.cell.row).abs() > 1
     if not has_cells_between { continue }
     Staircase.new(stop.cell, end).each_stroke_in(window, stop.pen, (cell, stroke) => {
       if cell == stop.cell or cell == end { return }
       position = window.position(cell) else panic("it's in the window")
-      passages[position].push(Passage { stop: id, is_through: true, is_lone, stroke })
+      passages[position].push(@passage(id, stroke, is_through: true))
     })
   }
 
   passages
+}
+
+fn Roads.passage(self, stop: StopId, stroke: Stroke, is_through: Bool) -> Passage {
+  Passage { stop, is_through, is_lone: @is_lone[stop], stroke }
 }
 
 // Tries each hop by which a passage leaves its cell, even one that's under another.
